@@ -1,0 +1,62 @@
+// Spends the time that mandatory checks leave over. Whatever ranks the checks only proposes an
+// order, and this decides what runs.
+
+import ./checks { Entry }
+
+// The microseconds that the mandatory and chosen checks take together.
+pub spec fn time_taken(entries: [Entry]) -> Int {
+  entries.sum(entry => if entry.decision is :skipped { 0 } else { entry.duration.micros() })
+}
+
+// Returns the microseconds that are left of the budget, which is negative if it's overrun.
+pub fn time_left(entries: [Entry], budget: Duration) -> i128 {
+  claim result == budget.micros() - time_taken(entries)
+
+  var left = i128(budget.micros())
+  for at, entry in entries {
+    invariant left == budget.micros() - time_taken(entries[..at])
+
+    if entry.decision is not :skipped { left -= entry.duration.micros() }
+  }
+
+  left
+}
+
+// Goes through the positions in order, and chooses each skipped check that still fits.
+pub fn fill(edit entries: List<Entry>, budget: Duration, order: [Int]) {
+  require every at in order { 0 <= at < entries.size }
+  require every entry in entries { entry.duration >= 0s }
+
+  claim only_chose(old entries, entries)
+  claim entries == old entries or time_taken(entries) <= budget.micros()
+  claim every at in order {
+    is_settled(entries[at], budget.micros() - time_taken(entries))
+  }
+
+  var left = time_left(entries, budget)
+  for step, at in order {
+    invariant only_chose(old entries, entries)
+    invariant left == budget.micros() - time_taken(entries)
+    invariant entries == old entries or left >= 0
+    invariant every done in order[..step] { is_settled(entries[done], left) }
+
+    cost = entries[at].duration.micros()
+    if entries[at].decision is :skipped and cost <= left {
+      entries[at].decision = :chosen
+      left -= cost
+    }
+  }
+}
+
+// The check either runs or is too long for the time that's left.
+pub spec fn is_settled(entry: Entry, left: Int) -> Bool {
+  entry.decision is not :skipped or entry.duration.micros() > left
+}
+
+// Nothing differs, except that some skipped checks have been chosen.
+pub spec fn only_chose(before: [Entry], after: [Entry]) -> Bool {
+  after.size == before.size and every at, entry in before {
+    after[at] == entry
+      or (entry.decision is :skipped and after[at] == Entry { ..entry, decision: :chosen })
+  }
+}
