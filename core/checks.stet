@@ -13,3 +13,7 @@ pub table Decision | runs: Bool | is_mandatory: Bool {
 }
 
 pub data Entry { name: Text, duration: Duration, decision: Decision }
+
+// How a check ended. A flaky one failed and then passed on a retry, with nothing changed between.
+// A check that didn't run has no outcome.
+pub type Outcome = passed | failed | flaky

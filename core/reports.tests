@@ -1,0 +1,35 @@
+const entries: List<Entry> = [
+  Entry { name: "build", duration: 1s, decision: :required },
+  Entry { name: "links", duration: 1s, decision: :skipped },
+]
+
+fn report(results: List<(Text, Outcome)>) -> Report { report_on(entries, Map.of_pairs(results)) }
+
+test "a skipped check isn't a pass" {
+  expect report([("build", :passed)]) == Report {
+    verdict: :passed_with_skips,
+    passed: ["build"],
+    failed: [],
+    flaky: [],
+    skipped: ["links"],
+    unreported: [],
+  }
+}
+
+test "a check that was to run and has no result isn't a pass" {
+  expect report([]).verdict == :incomplete
+  expect report([("links", :passed)]).unreported == ["build"]
+}
+
+test "a skipped check that was run anyway is reported by its result" {
+  expect report([("build", :flaky), ("links", :passed)]).verdict == :all_passed
+  expect report([("links", :failed)]).verdict == :failed
+}
+
+test "each check is in exactly one list" (build: Outcome?, links: Outcome?) {
+  var results = List<(Text, Outcome)>()
+  if build is some(outcome) { results.push(("build", outcome)) }
+  if links is some(outcome) { results.push(("links", outcome)) }
+  Report { passed, failed, flaky, skipped, unreported, .. } = report(results)
+  expect (passed + failed + flaky + skipped + unreported).sorted() == ["build", "links"]
+}
