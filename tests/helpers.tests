@@ -1,0 +1,19 @@
+import worthwhile { Check, Decision, Outcome, Plan, Planner, Report }
+
+// Optional checks that take a minute each.
+pub fn minute_checks(names: [Str]) -> List<Check> {
+  names.map(name => Check { name, duration: 1m })
+}
+
+pub fn decisions(plan: Plan) -> List<Decision> { plan.entries.map(entry => entry.decision) }
+
+// The results of running a plan, if just these checks are broken.
+pub fn results_of(plan: Plan, broken: [Text]) -> Map<Text, Outcome> {
+  Map.of(plan.to_run(), name => (name, if broken.has(name) { Outcome.failed } else { :passed }))
+}
+
+// Plans a change that breaks some checks, runs the plan and records it.
+pub fn run_change(edit planner: Planner, tags: [Text], suite: [Check], broken: [Text]) -> Report {
+  plan = planner.plan(tags, suite)
+  planner.record(plan, results_of(plan, broken))
+}

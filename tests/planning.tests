@@ -1,0 +1,80 @@
+import worthwhile { Check, Outcome, Planner, Settings }
+import ./helpers { decisions, minute_checks, results_of, run_change }
+
+fn planner_with(budget: Duration, max_skips: Size = 30) -> Planner {
+  Planner(Settings { max_budget: budget, max_skips })
+}
+
+test "required and new checks run even with no budget" {
+  var planner = planner_with(0s)
+  suite = [
+    Check { name: "build", duration: 1m, is_required: true },
+    Check { name: "a", duration: 2m },
+  ]
+  first = planner.plan([], suite)
+  expect decisions(first) == [:required, :new] and first.duration() == 3m
+  _ = planner.record(first, results_of(first, []))
+  expect decisions(planner.plan([], suite)) == [:required, :skipped]
+}
+
+test "a check that was skipped too often stays in every plan until it has a result" {
+  var planner = planner_with(0s, max_skips: 2)
+  suite = minute_checks(["a"])
+  _ = run_change(edit planner, [], suite, [])
+  for _ in 0..2 {
+    expect run_change(edit planner, [], suite, []).skipped == ["a"]
+  }
+
+  abandoned = planner.plan([], suite)
+  expect decisions(abandoned) == [:overdue]
+  expect planner.record(abandoned, Map()).verdict == :incomplete
+  expect run_change(edit planner, [], suite, []).passed == ["a"]
+  expect run_change(edit planner, [], suite, []).skipped == ["a"]
+}
+
+test "a late result doesn't excuse the skips that came after its plan" {
+  var planner = planner_with(0s, max_skips: 2)
+  suite = minute_checks(["a"])
+  slow = planner.plan([], suite)
+  _ = run_change(edit planner, [], suite, [])
+  for _ in 0..2 { expect decisions(planner.plan([], suite)) == [:skipped] }
+  _ = planner.record(slow, results_of(slow, []))
+  expect decisions(planner.plan([], suite)) == [:overdue]
+}
+
+test "spare time goes to the checks that have waited longest" {
+  var planner = planner_with(1m)
+  suite = minute_checks(["a", "b", "c"])
+  _ = run_change(edit planner, [], suite, [])
+  for name in ["a", "b", "c", "a"] {
+    expect run_change(edit planner, [], suite, []).passed == [name]
+  }
+}
+
+test "a forgotten check is new again" {
+  var planner = planner_with(0s)
+  suite = minute_checks(["a", "b"])
+  _ = run_change(edit planner, [], suite, [])
+  planner.retain(name => name != "b")
+  expect decisions(planner.plan([], suite)) == [:skipped, :new]
+}
+
+test "an empty list of checks makes an empty plan" {
+  var planner = planner_with(1m)
+  expect planner.plan(["a"], []).to_run().is_empty()
+}
+
+test "bad checks are refused" {
+  var planner = planner_with(1m)
+  expect planner.plan([], minute_checks(["a", "b", "a"])) fails :duplicate_check("a")
+  expect planner.plan([], [Check { name: "a", duration: -1s }]) fails :negative_duration("a")
+  expect planner.plan([], []).number == 1
+}
+
+test "a plan is recorded once, and only with its own checks" {
+  var planner = planner_with(1m)
+  plan = planner.plan([], minute_checks(["a"]))
+  expect planner.record(plan, Map.of_pairs([("b", Outcome.passed)])) fails :unknown_check("b")
+  expect planner.record(plan, results_of(plan, [])).verdict == :all_passed
+  expect planner.record(plan, results_of(plan, [])) fails :plan_not_open(1)
+}
