@@ -8,20 +8,19 @@ import ./core/checks
 import ./core/fill { fill, is_settled, time_left, time_taken }
 import ./core/history { History }
 import ./core/reports { names_where, report_on }
+import ./core/schedule { is_full_run_due }
+import ./core/settings
+
+pub type Count = settings.Count
 
 pub type Check = checks.Check
 pub type Decision = checks.Decision
 pub type Entry = checks.Entry
+pub type Finding = reports.Finding
 pub type Outcome = checks.Outcome
 pub type Report = reports.Report
+pub type Settings = settings.Settings
 pub type Verdict = reports.Verdict
-
-pub data Settings {
-  max_budget: Duration,
-
-  // The most plans in a row that may leave a check out.
-  max_skips: Size = 30,
-} where 0s <= max_budget
 
 // Why a call was refused. It has changed nothing.
 pub type Problem =
@@ -46,6 +45,7 @@ pub type Plan {
   pub readonly number: Size,
   pub readonly tags: List<Text>,
   pub readonly budget: Duration,
+  pub readonly is_full: Bool,
 
   // One for each check, in the order that they were given.
   pub readonly entries: List<Entry>,
@@ -85,8 +85,10 @@ pub type Planner {
 pub fn Planner.new(settings: Settings) -> Planner { Planner { settings } }
 
 // Decides what to run after a change that touches these tags. The checks may differ from one call
-// to the next, and several plans may be waiting for their results at once.
-pub fn Planner.plan(edit self, tags: [Text], all_checks: [Check]) -> Plan fails Problem {
+// to the next, and several plans may be waiting for their results at once. Pass `full` to
+// ask for a full run besides the scheduled ones.
+pub fn Planner.plan(edit self, tags: [Text], all_checks: [Check], full: Bool = false) -> Plan
+    fails Problem {
   claim fails == not are_valid(all_checks)
   claim if fails { identical(self, old self) }
   claim identical(@histories, old @histories)
@@ -94,14 +96,22 @@ pub fn Planner.plan(edit self, tags: [Text], all_checks: [Check]) -> Plan fails 
     result.number == @plans_made == old @plans_made + 1
       and @open_plans.has(result.number)
       and result.budget == @settings.max_budget
-      and (old self).is_sound(result.entries, all_checks)
+      and (old self).is_sound(result.entries, all_checks, result.is_full)
+      and (result.is_full or not full)
   }
 
   validate(all_checks)
-  entries = @decide(all_checks)
+  is_full = full or is_full_run_due(@plans_made, @settings.full_run_every)
+  entries = @decide(all_checks, is_full)
   @plans_made += 1
   @open_plans.add(@plans_made)
-  Plan { number: @plans_made, tags: Set.of(tags).keys(), budget: @settings.max_budget, entries }
+  Plan {
+    number: @plans_made,
+    tags: Set.of(tags).keys(),
+    budget: @settings.max_budget,
+    is_full,
+    entries,
+  }
 }
 
 // Learns from a plan's results, which are keyed by the checks' names. Leave out any check that
@@ -112,7 +122,7 @@ pub fn Planner.record(edit self, plan: Plan, results: Map<Text, Outcome>) -> Rep
       or any name, _ in results { not plan.entries.any(entry => entry.name == name) })
 
   claim if fails { identical(self, old self) } else { not @open_plans.has(plan.number) }
-  claim if succeeds { result == report_on(plan.entries, results) }
+  claim if succeeds { result == report_on(plan.entries, plan.is_full, results) }
   claim every name: Text {
     results.has(name) or identical(@histories.get(name), (old @histories).get(name))
   }
@@ -125,7 +135,7 @@ pub fn Planner.record(edit self, plan: Plan, results: Map<Text, Outcome>) -> Rep
 
   _ = @open_plans.swap_remove(plan.number)
   for name, _ in results { @histories.get_or_insert(name, History()).learn(plan.number) }
-  report_on(plan.entries, results)
+  report_on(plan.entries, plan.is_full, results)
 }
 
 // Forgets each check whose name isn't kept, such as one that was deleted or rewritten. If it's
@@ -149,14 +159,15 @@ fn validate(all_checks: [Check]) fails Problem {
   }
 }
 
-fn Planner.decide(self, all_checks: [Check]) -> List<Entry> {
+fn Planner.decide(self, all_checks: [Check], is_full: Bool) -> List<Entry> {
   require every check in all_checks { check.duration >= 0s }
-  claim @is_sound(result, all_checks)
+  claim @is_sound(result, all_checks, is_full)
 
+  left_out: Decision = if is_full { :audited } else { :skipped }
   var entries = all_checks.map(check => Entry {
     name: check.name,
     duration: check.duration,
-    decision: @obligation(check),
+    decision: @obligation(check) else left_out,
   })
 
   // The checks that have waited longest go first, so that fewer fall overdue at once.
@@ -167,11 +178,11 @@ fn Planner.decide(self, all_checks: [Check]) -> List<Entry> {
   entries
 }
 
-// Why the next plan has to include the check, or :skipped if it needn't.
-fn Planner.obligation(self, check: Check) -> Decision {
+// Why the next plan has to include the check, if it does.
+fn Planner.obligation(self, check: Check) -> Decision? {
   if check.is_required { return :required }
   past = @histories.get(check.name) else return :new
-  if @plans_made - past.last_plan >= @settings.max_skips { :overdue } else { :skipped }
+  if @plans_made - past.last_plan >= @settings.max_skips { :overdue } else { none }
 }
 
 // The claims above are written in these terms.
@@ -190,7 +201,7 @@ spec fn Planner.may_leave_out(self, check: Check) -> Bool {
 }
 
 // What has to be true of the next plan's entries.
-spec fn Planner.is_sound(self, entries: [Entry], all_checks: [Check]) -> Bool {
+spec fn Planner.is_sound(self, entries: [Entry], all_checks: [Check], is_full: Bool) -> Bool {
   left = @settings.max_budget.micros() - time_taken(entries)
   entries.size == all_checks.size and every at, check in all_checks {
     entry = entries[at]
@@ -199,5 +210,6 @@ spec fn Planner.is_sound(self, entries: [Entry], all_checks: [Check]) -> Bool {
       and (entry.decision is :required | :new | :overdue) == not @may_leave_out(check)
       and (entry.decision is not :chosen or left >= 0)
       and is_settled(entry, left)
+      and entry.decision != if is_full { :skipped } else { :audited }
   }
 }

@@ -3,13 +3,15 @@
 // One of the user's checks. Its name is what ties it to its history.
 pub data Check { name: Text, duration: Duration, is_required: Bool = false }
 
-// What a plan does with a check, and why.
-pub table Decision | runs: Bool | is_mandatory: Bool {
-  required         | true       | true
-  new              | true       | true
-  overdue          | true       | true
+// What a plan does with a check, and why. A check that the budget leaves out is skipped, unless the
+// plan is a full run, which audits it to see what skipping it would have missed.
+pub table Decision | runs: Bool | is_left_out: Bool {
+  required         | true       | false
+  new              | true       | false
+  overdue          | true       | false
   chosen           | true       | false
-  skipped          | false      | false
+  audited          | true       | true
+  skipped          | false      | true
 }
 
 pub data Entry { name: Text, duration: Duration, decision: Decision }

@@ -5,7 +5,11 @@ import ./checks { Entry }
 
 // The microseconds that the mandatory and chosen checks take together.
 pub spec fn time_taken(entries: [Entry]) -> Int {
-  entries.sum(entry => if entry.decision is :skipped { 0 } else { entry.duration.micros() })
+  entries.sum(entry => if entry.decision is :skipped | :audited {
+    0
+  } else {
+    entry.duration.micros()
+  })
 }
 
 // Returns the microseconds that are left of the budget, which is negative if it's overrun.
@@ -16,13 +20,13 @@ pub fn time_left(entries: [Entry], budget: Duration) -> i128 {
   for at, entry in entries {
     invariant left == budget.micros() - time_taken(entries[..at])
 
-    if entry.decision is not :skipped { left -= entry.duration.micros() }
+    if not entry.decision.is_left_out { left -= entry.duration.micros() }
   }
 
   left
 }
 
-// Goes through the positions in order, and chooses each skipped check that still fits.
+// Goes through the positions in order, and chooses each check that was left out and still fits.
 pub fn fill(edit entries: List<Entry>, budget: Duration, order: [Int]) {
   require every at in order { 0 <= at < entries.size }
   require every entry in entries { entry.duration >= 0s }
@@ -41,22 +45,22 @@ pub fn fill(edit entries: List<Entry>, budget: Duration, order: [Int]) {
     invariant every done in order[..step] { is_settled(entries[done], left) }
 
     cost = entries[at].duration.micros()
-    if entries[at].decision is :skipped and cost <= left {
+    if entries[at].decision.is_left_out and cost <= left {
       entries[at].decision = :chosen
       left -= cost
     }
   }
 }
 
-// The check either runs or is too long for the time that's left.
+// The check is either within the budget or too long for the time that's left.
 pub spec fn is_settled(entry: Entry, left: Int) -> Bool {
-  entry.decision is not :skipped or entry.duration.micros() > left
+  not entry.decision.is_left_out or entry.duration.micros() > left
 }
 
-// Nothing differs, except that some skipped checks have been chosen.
+// Nothing differs, except that some checks that were left out have been chosen.
 pub spec fn only_chose(before: [Entry], after: [Entry]) -> Bool {
   after.size == before.size and every at, entry in before {
     after[at] == entry
-      or (entry.decision is :skipped and after[at] == Entry { ..entry, decision: :chosen })
+      or (entry.decision.is_left_out and after[at] == Entry { ..entry, decision: :chosen })
   }
 }

@@ -8,9 +8,17 @@ pub type Verdict =
   | incomplete         // None failed, but one that was to run has no result.
   | failed
 
+// What a run showed about the checks that the budget picked.
+pub type Finding =
+  | not_measured  // It wasn't a full run, or some check has no result.
+  | nothing_failed
+  | caught  // One of them failed.
+  | missed  // None of them failed, but an audited check did.
+
 // Each of the plan's checks is in exactly one of the lists.
 pub data Report {
   verdict: Verdict,
+  finding: Finding,
   passed: List<Text>,
   failed: List<Text>,
   flaky: List<Text>,
@@ -18,7 +26,8 @@ pub data Report {
   unreported: List<Text>,
 }
 
-pub fn report_on(entries: [Entry], results: Map<Text, Outcome>) -> Report {
+pub fn report_on(entries: [Entry], is_full: Bool, results: Map<Text, Outcome>) -> Report {
+  claim result.finding == finding_of(entries, is_full, results)
   claim every name in result.passed { results.get(name) == :passed }
   claim (result.verdict is :failed) == entries.any(entry => results.get(entry.name) == :failed)
   claim (result.verdict is :all_passed) == every entry in entries {
@@ -44,7 +53,27 @@ pub fn report_on(entries: [Entry], results: Map<Text, Outcome>) -> Report {
     :all_passed
   }
 
-  Report { verdict, passed, failed, flaky, skipped, unreported }
+  finding = finding_of(entries, is_full, results)
+  Report { verdict, finding, passed, failed, flaky, skipped, unreported }
+}
+
+// A full run that was cut short isn't measured even if a check failed. Runs that stop at their
+// first failure would otherwise count only when they were caught.
+pub fn finding_of(entries: [Entry], is_full: Bool, results: Map<Text, Outcome>) -> Finding {
+  claim (result is not :not_measured)
+    == (is_full and every entry in entries { results.has(entry.name) })
+  claim if result is not :not_measured {
+    (result is :nothing_failed) == (every entry in entries { results.get(entry.name) != :failed })
+      and (result is :caught) == any entry in entries {
+        entry.decision is :required | :new | :overdue | :chosen
+          and results.get(entry.name) == :failed
+      }
+  }
+
+  if not is_full or entries.any(entry => not results.has(entry.name)) { return :not_measured }
+  failures = entries.filter(entry => results.get(entry.name) == :failed)
+  if failures.is_empty() { return :nothing_failed }
+  if failures.all(entry => entry.decision.is_left_out) { :missed } else { :caught }
 }
 
 pub fn names_where(entries: [Entry], matches: pure fn(Entry) -> Bool) -> List<Text> {

@@ -3,11 +3,14 @@ const entries: List<Entry> = [
   Entry { name: "links", duration: 1s, decision: :skipped },
 ]
 
-fn report(results: List<(Text, Outcome)>) -> Report { report_on(entries, Map.of_pairs(results)) }
+fn report(results: List<(Text, Outcome)>) -> Report {
+  report_on(entries, false, Map.of_pairs(results))
+}
 
 test "a skipped check isn't a pass" {
   expect report([("build", :passed)]) == Report {
     verdict: :passed_with_skips,
+    finding: :not_measured,
     passed: ["build"],
     failed: [],
     flaky: [],

@@ -1,0 +1,67 @@
+import worthwhile { Check, Finding, Outcome, Planner, Settings }
+import ./helpers { decisions, results_of, run_change }
+
+const suite: List<Check> = [
+  Check { name: "build", duration: 1m, is_required: true },
+  Check { name: "slow", duration: 1h },
+]
+
+// No budget here has room for the slow check, and it's no longer new.
+fn warm_planner() -> Planner {
+  var planner = Planner(Settings { max_budget: 17m, max_skips: 1000, full_run_every: none })
+  _ = run_change(edit planner, [], suite, [])
+  planner
+}
+
+fn full_run(edit planner: Planner, broken: [Text]) -> Finding {
+  plan = planner.plan([], suite, full: true)
+  planner.record(plan, results_of(plan, broken)).finding
+}
+
+test "a full run also runs what the budget leaves out" {
+  var planner = warm_planner()
+  plan = planner.plan([], suite, full: true)
+  expect decisions(plan) == [:required, :audited]
+  expect plan.to_run() == ["build", "slow"] and plan.duration() == 61m
+}
+
+test "a change is missed if only the checks that were left out fail" {
+  var planner = warm_planner()
+  expect full_run(edit planner, []) == :nothing_failed
+  expect full_run(edit planner, ["slow"]) == :missed
+  expect full_run(edit planner, ["build", "slow"]) == :caught
+}
+
+test "a flaky result neither misses nor catches a change" {
+  var planner = warm_planner()
+  (build, slow, finding) = each(
+    (Outcome.passed, Outcome.flaky, Finding.nothing_failed),
+    (Outcome.flaky, Outcome.failed, Finding.missed),
+  )
+
+  plan = planner.plan([], suite, full: true)
+  expect planner.record(plan, Map.of_pairs([("build", build), ("slow", slow)])).finding == finding
+}
+
+test "a full run that was cut short measures nothing" {
+  var planner = warm_planner()
+  plan = planner.plan([], suite, full: true)
+  results: Map<Text, Outcome> = Map.of_pairs([(each("build", "slow"), Outcome.failed)])
+  expect planner.record(plan, results).finding == :not_measured
+}
+
+test "an ordinary plan measures nothing, even if every check was run" {
+  var planner = warm_planner()
+  plan = planner.plan([], suite)
+  results: Map<Text, Outcome> = Map.of_pairs([("build", Outcome.passed), ("slow", Outcome.failed)])
+  expect planner.record(plan, results).finding == :not_measured
+}
+
+test "one plan in twenty is a full run, however many are waiting for results" {
+  var planner = Planner(Settings { max_budget: 1m }), full_runs = 0
+  for _ in 0..100 {
+    if planner.plan([], suite).is_full { full_runs += 1 }
+  }
+
+  expect full_runs == 5
+}
