@@ -6,6 +6,7 @@ pub module
 
 import ./core/checks
 import ./core/fill { fill, is_settled, time_left, time_taken }
+import ./core/gauge { Gauge }
 import ./core/history { History }
 import ./core/reports { names_where, report_on }
 import ./core/schedule { is_full_run_due }
@@ -17,7 +18,9 @@ pub type Check = checks.Check
 pub type Decision = checks.Decision
 pub type Entry = checks.Entry
 pub type Finding = reports.Finding
+pub type MissRate = gauge.MissRate
 pub type Outcome = checks.Outcome
+pub type Percent = settings.Percent
 pub type Report = reports.Report
 pub type Settings = settings.Settings
 pub type Verdict = reports.Verdict
@@ -80,9 +83,20 @@ pub type Planner {
 
   // A check has a history from its first result on.
   histories: Map<Text, History> = Map(),
+  gauge: Gauge,
+}
+  claim @settings.min_budget <= @gauge.budget <= @settings.max_budget
+
+pub fn Planner.new(settings: Settings) -> Planner { Planner { settings, gauge: Gauge(settings) } }
+
+// The budget that the next plan gets.
+pub fn Planner.budget(self) -> Duration {
+  claim @settings.min_budget <= result <= @settings.max_budget
+
+  @gauge.budget
 }
 
-pub fn Planner.new(settings: Settings) -> Planner { Planner { settings } }
+pub fn Planner.miss_rate(self) -> MissRate { @gauge.miss_rate() }
 
 // Decides what to run after a change that touches these tags. The checks may differ from one call
 // to the next, and several plans may be waiting for their results at once. Pass `full` to
@@ -91,11 +105,11 @@ pub fn Planner.plan(edit self, tags: [Text], all_checks: [Check], full: Bool = f
     fails Problem {
   claim fails == not are_valid(all_checks)
   claim if fails { identical(self, old self) }
-  claim identical(@histories, old @histories)
+  claim identical(@histories, old @histories) and identical(@gauge, old @gauge)
   claim if succeeds {
     result.number == @plans_made == old @plans_made + 1
       and @open_plans.has(result.number)
-      and result.budget == @settings.max_budget
+      and result.budget == @budget()
       and (old self).is_sound(result.entries, all_checks, result.is_full)
       and (result.is_full or not full)
   }
@@ -105,13 +119,7 @@ pub fn Planner.plan(edit self, tags: [Text], all_checks: [Check], full: Bool = f
   entries = @decide(all_checks, is_full)
   @plans_made += 1
   @open_plans.add(@plans_made)
-  Plan {
-    number: @plans_made,
-    tags: Set.of(tags).keys(),
-    budget: @settings.max_budget,
-    is_full,
-    entries,
-  }
+  Plan { number: @plans_made, tags: Set.of(tags).keys(), budget: @budget(), is_full, entries }
 }
 
 // Learns from a plan's results, which are keyed by the checks' names. Leave out any check that
@@ -123,6 +131,11 @@ pub fn Planner.record(edit self, plan: Plan, results: Map<Text, Outcome>) -> Rep
 
   claim if fails { identical(self, old self) } else { not @open_plans.has(plan.number) }
   claim if succeeds { result == report_on(plan.entries, plan.is_full, results) }
+  claim if succeeds { @gauge.follows(old @gauge, result.finding, @settings) }
+  claim if not plan.is_full {
+    @budget() == (old self).budget() and @miss_rate() == (old self).miss_rate()
+  }
+
   claim every name: Text {
     results.has(name) or identical(@histories.get(name), (old @histories).get(name))
   }
@@ -135,12 +148,16 @@ pub fn Planner.record(edit self, plan: Plan, results: Map<Text, Outcome>) -> Rep
 
   _ = @open_plans.swap_remove(plan.number)
   for name, _ in results { @histories.get_or_insert(name, History()).learn(plan.number) }
-  report_on(plan.entries, plan.is_full, results)
+  report = report_on(plan.entries, plan.is_full, results)
+  @gauge.observe(report.finding, @settings)
+  report
 }
 
 // Forgets each check whose name isn't kept, such as one that was deleted or rewritten. If it's
 // passed in again, it's new.
 pub fn Planner.retain(edit self, keep: fn(Str) -> Bool) {
+  claim identical(@gauge, old @gauge)
+
   @histories.retain((name, _) => keep(name))
 }
 
@@ -174,7 +191,7 @@ fn Planner.decide(self, all_checks: [Check], is_full: Bool) -> List<Entry> {
   last_plans = all_checks.map(check => @histories.get(check.name)?.last_plan else 0)
   var order = List.filled_by(entries.size, at => at)
   order.sort_by_int(at => last_plans[at])
-  fill(edit entries, @settings.max_budget, order)
+  fill(edit entries, @budget(), order)
   entries
 }
 
@@ -202,7 +219,7 @@ spec fn Planner.may_leave_out(self, check: Check) -> Bool {
 
 // What has to be true of the next plan's entries.
 spec fn Planner.is_sound(self, entries: [Entry], all_checks: [Check], is_full: Bool) -> Bool {
-  left = @settings.max_budget.micros() - time_taken(entries)
+  left = @budget().micros() - time_taken(entries)
   entries.size == all_checks.size and every at, check in all_checks {
     entry = entries[at]
     entry.name == check.name

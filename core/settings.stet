@@ -1,8 +1,11 @@
 // What the user chooses.
 
 pub type Count = Int where 1 <= it <= 1 << 56
+pub type Percent = Int where 0 <= it <= 100
 
 pub data Settings {
+  // The bounds that the budget moves between.
+  min_budget: Duration,
   max_budget: Duration,
 
   // The most plans in a row that may leave a check out.
@@ -10,4 +13,12 @@ pub data Settings {
 
   // One plan in this many is a full run. With none, only those that the caller asks for are.
   full_run_every: Count? = 20,
-} where 0s <= max_budget
+
+  // The miss rate that the budget is steered toward.
+  target_miss_percent: Percent = 5,
+
+  // The miss rate is over this many of the latest full runs in which some check failed.
+  miss_window: Count = 40,
+} where 0s <= min_budget <= max_budget
+
+pub fn Settings.allows(self, budget: Duration) -> Bool { @min_budget <= budget <= @max_budget }

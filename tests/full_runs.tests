@@ -1,4 +1,4 @@
-import worthwhile { Check, Finding, Outcome, Planner, Settings }
+import worthwhile { Check, Finding, MissRate, Outcome, Planner, Settings }
 import ./helpers { decisions, results_of, run_change }
 
 const suite: List<Check> = [
@@ -8,7 +8,8 @@ const suite: List<Check> = [
 
 // No budget here has room for the slow check, and it's no longer new.
 fn warm_planner() -> Planner {
-  var planner = Planner(Settings { max_budget: 17m, max_skips: 1000, full_run_every: none })
+  var planner =
+    Planner(Settings { min_budget: 1m, max_budget: 17m, max_skips: 1000, full_run_every: none })
   _ = run_change(edit planner, [], suite, [])
   planner
 }
@@ -48,6 +49,7 @@ test "a full run that was cut short measures nothing" {
   plan = planner.plan([], suite, full: true)
   results: Map<Text, Outcome> = Map.of_pairs([(each("build", "slow"), Outcome.failed)])
   expect planner.record(plan, results).finding == :not_measured
+  expect planner.miss_rate().fraction() is none and planner.budget() == 17m
 }
 
 test "an ordinary plan measures nothing, even if every check was run" {
@@ -55,13 +57,55 @@ test "an ordinary plan measures nothing, even if every check was run" {
   plan = planner.plan([], suite)
   results: Map<Text, Outcome> = Map.of_pairs([("build", Outcome.passed), ("slow", Outcome.failed)])
   expect planner.record(plan, results).finding == :not_measured
+  expect planner.miss_rate().fraction() is none and planner.budget() == 17m
 }
 
 test "one plan in twenty is a full run, however many are waiting for results" {
-  var planner = Planner(Settings { max_budget: 1m }), full_runs = 0
+  var planner = Planner(Settings { min_budget: 1m, max_budget: 1m }), full_runs = 0
   for _ in 0..100 {
     if planner.plan([], suite).is_full { full_runs += 1 }
   }
 
   expect full_runs == 5
+}
+
+test "catches lower the budget, and misses raise it, as far as its bounds" {
+  var planner = warm_planner()
+  _ = full_run(edit planner, ["build"])
+  expect planner.budget() == 16m
+  for _ in 0..16 { _ = full_run(edit planner, ["build"]) }
+  expect planner.budget() == 1m
+
+  for budget in [5m, 9m, 13m, 17m, 17m] {
+    _ = full_run(edit planner, ["slow"])
+    expect planner.budget() == budget
+  }
+
+  expect planner.miss_rate() == MissRate { missed: 5, out_of: 22 }
+}
+
+test "a full run with no failure says nothing about misses" {
+  var planner = warm_planner()
+  _ = full_run(edit planner, [])
+  expect planner.miss_rate().out_of == 0 and planner.budget() == 17m
+}
+
+test "the budget doesn't fall while the miss rate is over its target" {
+  var planner = warm_planner()
+  _ = full_run(edit planner, ["slow"])
+  for _ in 0..18 { _ = full_run(edit planner, ["build"]) }
+  expect planner.budget() == 17m
+  _ = full_run(edit planner, ["build"])
+  expect planner.miss_rate().fraction() == 0.05 and planner.budget() == 16m
+}
+
+test "a miss within the target leaves the budget alone, and drops out of the window in time" {
+  var planner = warm_planner()
+  for _ in 0..19 { _ = full_run(edit planner, ["build"]) }
+  _ = full_run(edit planner, ["slow"])
+  expect planner.budget() == 1m
+  for _ in 0..39 { _ = full_run(edit planner, ["build"]) }
+  expect planner.miss_rate() == MissRate { missed: 1, out_of: 40 }
+  _ = full_run(edit planner, ["build"])
+  expect planner.miss_rate() == MissRate { missed: 0, out_of: 40 }
 }

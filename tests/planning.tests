@@ -2,7 +2,7 @@ import worthwhile { Check, Outcome, Planner, Settings }
 import ./helpers { decisions, minute_checks, results_of, run_change }
 
 fn planner_with(budget: Duration, max_skips: Size = 30) -> Planner {
-  Planner(Settings { max_budget: budget, max_skips, full_run_every: none })
+  Planner(Settings { min_budget: budget, max_budget: budget, max_skips, full_run_every: none })
 }
 
 test "required and new checks run even with no budget" {
