@@ -8,6 +8,7 @@ import ./core/checks
 import ./core/fill { fill, is_settled, time_left, time_taken }
 import ./core/gauge { Gauge }
 import ./core/history { History }
+import ./core/ranking { Candidate, propose }
 import ./core/reports { names_where, report_on }
 import ./core/schedule { is_full_run_due }
 import ./core/settings
@@ -98,6 +99,13 @@ pub fn Planner.budget(self) -> Duration {
 
 pub fn Planner.miss_rate(self) -> MissRate { @gauge.miss_rate() }
 
+// Estimates, from 0 to 1, the chance that a change to these tags breaks a check. Returns none if
+// the check is new.
+pub fn Planner.risk(self, name: Str, tags: [Text]) -> F64? {
+  past = try @histories.get(name)
+  past.risk(Set.of(tags))
+}
+
 // Decides what to run after a change that touches these tags. The checks may differ from one call
 // to the next, and several plans may be waiting for their results at once. Pass `full` to
 // ask for a full run besides the scheduled ones.
@@ -116,10 +124,11 @@ pub fn Planner.plan(edit self, tags: [Text], all_checks: [Check], full: Bool = f
 
   validate(all_checks)
   is_full = full or is_full_run_due(@plans_made, @settings.full_run_every)
-  entries = @decide(all_checks, is_full)
+  tag_set = Set.of(tags)
+  entries = @decide(tag_set, all_checks, is_full)
   @plans_made += 1
   @open_plans.add(@plans_made)
-  Plan { number: @plans_made, tags: Set.of(tags).keys(), budget: @budget(), is_full, entries }
+  Plan { number: @plans_made, tags: tag_set.keys(), budget: @budget(), is_full, entries }
 }
 
 // Learns from a plan's results, which are keyed by the checks' names. Leave out any check that
@@ -147,7 +156,11 @@ pub fn Planner.record(edit self, plan: Plan, results: Map<Text, Outcome>) -> Rep
   }
 
   _ = @open_plans.swap_remove(plan.number)
-  for name, _ in results { @histories.get_or_insert(name, History()).learn(plan.number) }
+  tags = Set.of(plan.tags)
+  for name, outcome in results {
+    @histories.get_or_insert(name, History()).learn(plan.number, tags, outcome, @settings.max_links)
+  }
+
   report = report_on(plan.entries, plan.is_full, results)
   @gauge.observe(report.finding, @settings)
   report
@@ -176,7 +189,7 @@ fn validate(all_checks: [Check]) fails Problem {
   }
 }
 
-fn Planner.decide(self, all_checks: [Check], is_full: Bool) -> List<Entry> {
+fn Planner.decide(self, tags: Set<Text>, all_checks: [Check], is_full: Bool) -> List<Entry> {
   require every check in all_checks { check.duration >= 0s }
   claim @is_sound(result, all_checks, is_full)
 
@@ -187,12 +200,27 @@ fn Planner.decide(self, all_checks: [Check], is_full: Bool) -> List<Entry> {
     decision: @obligation(check) else left_out,
   })
 
-  // The checks that have waited longest go first, so that fewer fall overdue at once.
-  last_plans = all_checks.map(check => @histories.get(check.name)?.last_plan else 0)
-  var order = List.filled_by(entries.size, at => at)
-  order.sort_by_int(at => last_plans[at])
+  order = @preferences(entries, tags)
   fill(edit entries, @budget(), order)
   entries
+}
+
+// Returns the order in which checks are offered the time that's left. First come those that are
+// worth it for this change. Then come all of them, longest wait first, so that few fall overdue.
+fn Planner.preferences(self, entries: [Entry], tags: Set<Text>) -> List<Int> {
+  claim every at in 0..entries.size { result.has(at) }
+
+  var optional = List<Candidate>()
+  for at, entry in entries {
+    if entry.decision.is_left_out and @histories.get(entry.name) is some(past) {
+      optional.push(Candidate { at, micros: entry.duration.micros(), risk: past.risk(tags) })
+    }
+  }
+
+  last_plans = entries.map(entry => @histories.get(entry.name)?.last_plan else 0)
+  var by_wait = List.filled_by(entries.size, at => at)
+  by_wait.sort_by_int(at => last_plans[at])
+  propose(optional, time_left(entries, @budget())) + by_wait
 }
 
 // Why the next plan has to include the check, if it does.

@@ -19,6 +19,10 @@ pub data Settings {
 
   // The miss rate is over this many of the latest full runs in which some check failed.
   miss_window: Count = 40,
+
+  // The most tags that one check stays linked to, which bounds the memory that it takes. A change
+  // that touches more tags than this adds no links.
+  max_links: Count = 100,
 } where 0s <= min_budget <= max_budget
 
 pub fn Settings.allows(self, budget: Duration) -> Bool { @min_budget <= budget <= @max_budget }

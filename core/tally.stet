@@ -1,0 +1,25 @@
+// A count of runs and failures in which old results fade, so that what's learned can change.
+
+// Counts are kept in thousandths of a result.
+const one = 1000
+
+// Each run takes away one part in this many, so a tally reflects about that many runs.
+const memory = 100
+
+type Weight = Int where 0 <= it <= one * memory
+
+pub type Tally { run_weight: Weight, failure_weight: Weight } where failure_weight <= run_weight
+
+pub fn Tally.new() -> Tally { Tally { run_weight: 0, failure_weight: 0 } }
+
+pub fn Tally.runs(self) -> F64 { F64(@run_weight) / F64(one) }
+pub fn Tally.failures(self) -> F64 { F64(@failure_weight) / F64(one) }
+
+pub fn Tally.add(edit self, is_failure: Bool) {
+  self = Tally {
+    run_weight: faded(@run_weight) + one,
+    failure_weight: faded(@failure_weight) + if is_failure { one } else { 0 },
+  }
+}
+
+fn faded(weight: Weight) -> Int { weight * (memory - 1) / memory }
