@@ -99,8 +99,8 @@ pub fn Planner.budget(self) -> Duration {
 
 pub fn Planner.miss_rate(self) -> MissRate { @gauge.miss_rate() }
 
-// Estimates, from 0 to 1, the chance that a change to these tags breaks a check. Returns none if
-// the check is new.
+// Estimates, from 0 to 1, the chance that a change to these tags breaks a check, less a discount
+// for failing erratically. Returns none if the check is new.
 pub fn Planner.risk(self, name: Str, tags: [Text]) -> F64? {
   past = try @histories.get(name)
   past.risk(Set.of(tags))

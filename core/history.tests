@@ -1,5 +1,7 @@
+import random
+
 fn History.see(edit self, tags: [Text], outcome: Outcome, times: Int = 1, max_links: Size = 3) {
-  for _ in 0..times { @learn(1, Set.of(tags), outcome, max_links) }
+  for _ in 0..times { @learn(@last_plan + 1, Set.of(tags), outcome, max_links) }
 }
 
 fn History.risk_of(self, tags: [Text]) -> F64 { @risk(Set.of(tags)) }
@@ -54,4 +56,60 @@ test "a risk is always from 0 to 1" (results: List<(Bool, Outcome)>) {
     history.see([if is_db { "db" } else { "ui" }], outcome)
     expect 0.0 <= history.risk_of(["db"]) <= 1.0
   }
+}
+
+// Makes 600 changes, each to one of `tag_count` tags. The check fails at one percentage after the
+// tag "0", and at another after the rest.
+fn History.live(edit self, seed: Int, tag_count: Int, after_zero: Int, after_others: Int) {
+  var rng = random.new(seed)
+  for _ in 0..600 {
+    tag = rng.below(tag_count)
+    is_failure = rng.below(100) < if tag == 0 { after_zero } else { after_others }
+    @see(["{tag}"], if is_failure { :failed } else { :passed }, max_links: 100)
+  }
+}
+
+fn History.mean_risk(self, tag_count: Int) -> F64 {
+  var total = 0.0
+  for tag in 0..tag_count { total += @risk_of(["{tag}"]) }
+  total / F64(tag_count)
+}
+
+test "a check that fails at random is discounted, even if it used to be steady" {
+  seed = each(0..5)
+  tag_count = each(1, 3, 40, 1000)
+  var erratic = if each(false, true) { steady() } else { History() }
+  erratic.live(seed, tag_count, 30, 30)
+  expect erratic.mean_risk(tag_count) < 0.1
+}
+
+test "a check that fails as often, but only after one tag, isn't discounted" {
+  var linked = History()
+  linked.live(each(0..5), each(2, 5), 30, 0)
+  expect linked.risk_of(["0"]) > 0.15 and linked.risk_of(["1"]) < 0.01
+}
+
+test "a real link shows through the noise" {
+  var both = History()
+  both.live(each(0..5), 10, 90, 10)
+  expect both.risk_of(["0"]) > 0.5 and both.risk_of(["1"]) < 0.1
+}
+
+test "a link holds when the check is seldom run after anything else" {
+  var history = steady()
+  for _ in 0..50 {
+    history.see(["db"], :failed, 10)
+    history.see(["db"], :passed, 9)
+    history.see(["ui"], :passed)
+  }
+
+  expect history.risk_of(["db"]) > 0.25
+}
+
+test "flaky results make no links, and discount the ones there are" {
+  var history = steady()
+  history.see(["db"], :failed)
+  before = history.risk_of(["db"])
+  history.see(["ui"], :flaky, 50)
+  expect history.risk_of(["db"]) < before * 0.6 and history.risk_of(["ui"]) < 0.001
 }

@@ -22,4 +22,7 @@ pub fn Tally.add(edit self, is_failure: Bool) {
   }
 }
 
+// The share of runs that failed. One more run is counted, so that an empty tally has a rate.
+pub fn Tally.rate(self) -> F64 { @failures() / (@runs() + 1.0) }
+
 fn faded(weight: Weight) -> Int { weight * (memory - 1) / memory }

@@ -35,3 +35,17 @@ test "skipping a check doesn't make it look safer" {
   expect planner.risk("queries", ["db"]) == risk and risk is some(chance) and chance > 0.2
   expect planner.risk("unheard of", ["db"]) is none
 }
+
+test "a check that fails erratically loses to one that fails less often, for a reason" {
+  suite = minute_checks(["erratic", "queries"])
+  var planner = settled_planner(suite, 1m)
+  for change in 0..210 {
+    is_db = change % 5 == 0
+    var broken = List<Text>()
+    if change % 7 < 4 { broken.push("erratic") }
+    if is_db and change % 3 == 0 { broken.push("queries") }
+    teach(edit planner, [if is_db { "db" } else { "ui" }], suite, broken)
+  }
+
+  expect planner.plan(["db"], suite).to_run() == ["queries"]
+}
