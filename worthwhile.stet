@@ -210,17 +210,18 @@ fn Planner.decide(self, tags: Set<Text>, all_checks: [Check], is_full: Bool) -> 
 fn Planner.preferences(self, entries: [Entry], tags: Set<Text>) -> List<Int> {
   claim every at in 0..entries.size { result.has(at) }
 
-  var optional = List<Candidate>()
+  var mandatory = List<Candidate>(), optional = List<Candidate>()
   for at, entry in entries {
-    if entry.decision.is_left_out and @histories.get(entry.name) is some(past) {
-      optional.push(Candidate { at, micros: entry.duration.micros(), risk: past.risk(tags) })
-    }
+    past = @histories.get(entry.name) else continue
+    micros = entry.duration.micros()
+    candidate = Candidate { at, micros, risk: past.risk(tags), failed_in: past.failed_in }
+    if entry.decision.is_left_out { optional.push(candidate) } else { mandatory.push(candidate) }
   }
 
   last_plans = entries.map(entry => @histories.get(entry.name)?.last_plan else 0)
   var by_wait = List.filled_by(entries.size, at => at)
   by_wait.sort_by_int(at => last_plans[at])
-  propose(optional, time_left(entries, @budget())) + by_wait
+  propose(mandatory, optional, time_left(entries, @budget())) + by_wait
 }
 
 // Why the next plan has to include the check, if it does.

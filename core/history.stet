@@ -15,9 +15,16 @@ const stray_credit = 0.1
 // It takes this many linked runs in a row to decide that a check's links point to everything.
 const blanket_runs = 30
 
+// A check that stands in for others fails far more often than they get to, so it has to remember
+// many more failures than they're judged by.
+const remembered_failures = 64
+
 pub type History {
   // The number of the latest plan that it has a result from.
   pub readonly last_plan: Size = 0,
+
+  // The numbers of the latest plans in which it failed.
+  pub readonly failed_in: List<Size> = [],
 
   // For each tag that it has failed after, its results after that tag from then on. Counting the
   // earlier passes too would take a tally for every pair of a check and a tag.
@@ -84,6 +91,11 @@ pub fn History.learn(edit self, plan: Size, tags: Set<Text>, outcome: Outcome, m
   }
 
   @flakes.add(outcome is :flaky)
+
+  if is_failure {
+    @failed_in.push(plan)
+    if @failed_in.size > remembered_failures { _ = @failed_in.remove(0) }
+  }
 
   // A very wide change says little about any one tag, and would push out the links that do.
   if is_failure and tags.size <= max_links {

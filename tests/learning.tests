@@ -49,3 +49,18 @@ test "a check that fails erratically loses to one that fails less often, for a r
 
   expect planner.plan(["db"], suite).to_run() == ["queries"]
 }
+
+test "checks that always fail together leave room for one that fails by itself" {
+  suite = minute_checks(["twin 1", "twin 2", "twin 3", "loner"])
+  var planner = settled_planner(suite, 2m)
+  for _ in 0..8 {
+    for _ in 0..2 {
+      teach(edit planner, ["db"], suite, ["twin 1", "twin 2", "twin 3"])
+    }
+
+    teach(edit planner, ["db"], suite, ["loner"])
+    for _ in 0..3 { teach(edit planner, ["ui"], suite, []) }
+  }
+
+  expect planner.plan(["db"], suite).to_run() == ["twin 1", "loner"]
+}
