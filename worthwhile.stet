@@ -4,6 +4,8 @@
 
 pub module
 
+import json { Json }
+import time
 import ./core/checks
 import ./core/fill { fill, is_settled, time_left, time_taken }
 import ./core/gauge { Gauge }
@@ -32,6 +34,7 @@ pub type Problem =
   | negative_duration(Text)
   | unknown_check(Text)
   | plan_not_open(Int)
+  | damaged(Text)
 
 Problem is Shown {
   fn text(self) -> Text {
@@ -40,6 +43,7 @@ Problem is Shown {
       :negative_duration(name) => "the check \"{name}\" has a negative duration"
       :unknown_check(name) => "there's a result for \"{name}\", which isn't in the plan"
       :plan_not_open(number) => "plan {number} is already recorded, or is another planner's"
+      :damaged(reason) => "the saved text can't be read: {reason}"
     }
   }
 }
@@ -48,11 +52,20 @@ Problem is Shown {
 pub type Plan {
   pub readonly number: Size,
   pub readonly tags: List<Text>,
-  pub readonly budget: Duration,
+  pub readonly budget: time.Seconds,
   pub readonly is_full: Bool,
 
   // One for each check, in the order that they were given.
   pub readonly entries: List<Entry>,
+}
+
+Plan is Json { is_saved = true }
+
+// Returns the plan as JSON, for when its results will be recorded by another process.
+pub fn Plan.save(self) -> Text { json.encode(self) }
+
+pub fn Plan.load(saved: [u8]) -> Plan fails Problem {
+  json.decode_strict<Plan>(saved) catch e { fail :damaged("{e}") }
 }
 
 // The names of the checks to run.
@@ -87,8 +100,35 @@ pub type Planner {
   gauge: Gauge,
 }
   claim @settings.min_budget <= @gauge.budget <= @settings.max_budget
+  claim every number in @open_plans { number <= @plans_made }
+  claim every _, past in @histories { past.last_plan <= @plans_made }
 
 pub fn Planner.new(settings: Settings) -> Planner { Planner { settings, gauge: Gauge(settings) } }
+
+// All of a planner but its settings. A result from a plan that's yet to be made would keep its
+// check from falling overdue, so such a text is refused.
+type Saved { plans_made: Size, open_plans: Set<Size>, histories: Map<Text, History>, gauge: Gauge }
+  claim every number in @open_plans { number <= @plans_made }
+  claim every _, past in @histories { past.last_plan <= @plans_made }
+
+Saved is Json { is_saved = true }
+
+// Returns all that has been learned, as JSON. Save after each plan as well as after each record.
+pub fn Planner.save(self) -> Text {
+  json.encode(Saved {
+    plans_made: @plans_made,
+    open_plans: @open_plans,
+    histories: @histories,
+    gauge: @gauge,
+  })
+}
+
+// Carries on from a saved planner. The settings needn't be the ones that it had.
+pub fn Planner.load(settings: Settings, saved: [u8]) -> Planner fails Problem {
+  state = json.decode_strict<Saved>(saved) catch e { fail :damaged("{e}") }
+  Saved { plans_made, open_plans, histories, gauge } = take state
+  Planner { settings, plans_made, open_plans, histories, gauge: gauge.fitted_to(settings) }
+}
 
 // The budget that the next plan gets.
 pub fn Planner.budget(self) -> Duration {

@@ -1,5 +1,7 @@
 // The words that the rest of the package shares.
 
+import time
+
 // One of the user's checks. Its name is what ties it to its history.
 pub data Check { name: Text, duration: Duration, is_required: Bool = false }
 
@@ -14,7 +16,7 @@ pub table Decision | runs: Bool | is_left_out: Bool {
   skipped          | false      | true
 }
 
-pub data Entry { name: Text, duration: Duration, decision: Decision }
+pub data Entry { name: Text, duration: time.Seconds, decision: Decision }
 
 // How a check ended. A flaky one failed and then passed on a retry, with nothing changed between.
 // A check that didn't run has no outcome.

@@ -1,5 +1,7 @@
 // Measures the miss rate, and moves the budget by it.
 
+import json { Json }
+import time
 import ./reports { Finding }
 import ./settings { Settings }
 
@@ -17,14 +19,27 @@ pub fn MissRate.fraction(self) -> F64? {
 }
 
 pub type Gauge {
-  pub readonly budget: Duration,
+  pub readonly budget: time.Seconds,
 
   // For each of the latest full runs that had a failure, whether it was missed. Oldest first.
   pub readonly misses: List<Bool> = [],
 }
 
+pub Gauge is Json
+
 // The budget starts at its most generous, since nothing is known yet.
 pub fn Gauge.new(settings: Settings) -> Gauge { Gauge { budget: settings.max_budget } }
+
+// Returns the gauge with its budget and its window brought within these settings.
+pub fn Gauge.fitted_to(self, settings: Settings) -> Gauge {
+  claim settings.allows(result.budget)
+  claim if settings.allows(@budget) and @misses.size <= settings.miss_window { result == self }
+
+  Gauge {
+    budget: @budget.clamp(settings.min_budget, settings.max_budget),
+    misses: @misses.last_items(settings.miss_window),
+  }
+}
 
 pub fn Gauge.miss_rate(self) -> MissRate {
   claim result.missed == @misses.count(is_miss => is_miss) and result.out_of == @misses.size

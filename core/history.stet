@@ -1,5 +1,6 @@
 // What has been learned about one check. Only results change it, so a skip teaches it nothing.
 
+import json { Json }
 import ./checks { Outcome }
 import ./tally { Tally }
 
@@ -40,6 +41,8 @@ pub type History {
   // Its results, with the flaky ones as the failures. The other tallies don't count those.
   flakes: Tally = Tally(),
 }
+
+pub History is Json
 
 pub fn History.new() -> History { History {} }
 

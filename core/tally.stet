@@ -1,5 +1,7 @@
 // A count of runs and failures in which old results fade, so that what's learned can change.
 
+import json { Json }
+
 // Counts are kept in thousandths of a result.
 const one = 1000
 
@@ -9,6 +11,11 @@ const memory = 100
 type Weight = Int where 0 <= it <= one * memory
 
 pub type Tally { run_weight: Weight, failure_weight: Weight } where failure_weight <= run_weight
+
+pub Tally is Json {
+  run_weight as "runs"
+  failure_weight as "failures"
+}
 
 pub fn Tally.new() -> Tally { Tally { run_weight: 0, failure_weight: 0 } }
 

@@ -1,0 +1,54 @@
+import worthwhile { Check, MissRate, Plan, Planner, Settings }
+import ./helpers { minute_checks, results_of, run_change }
+
+const settings = Settings { min_budget: 1m, max_budget: 2m, full_run_every: 2 }
+
+// A planner with links, a miss rate and a budget that has moved.
+fn used_planner(suite: [Check]) -> Planner {
+  var planner = Planner(settings)
+  for _ in 0..50 {
+    _ = run_change(edit planner, ["ui"], suite, [])
+    _ = run_change(edit planner, ["db"], suite, ["c"])
+  }
+
+  planner
+}
+
+test "a planner and its open plan carry on after being saved" {
+  suite = minute_checks(["a", "b", "c"])
+  var planner = used_planner(suite)
+  plan = planner.plan(["db"], suite)
+  var loaded = Planner.load(settings, planner.save())
+  results = results_of(plan, ["c"])
+  expect loaded.record(Plan.load(plan.save()), results) == planner.record(plan, results)
+  expect loaded.plan(["db"], suite).save() == planner.plan(["db"], suite).save()
+  expect loaded.save() == planner.save() and loaded.budget() < 2m
+}
+
+test "any duration is saved exactly" (duration: Duration) {
+  var planner = Planner(Settings { min_budget: 0s, max_budget: duration.abs() })
+  plan = planner.plan([], [Check { name: "a", duration: duration.abs() }])
+  expect Plan.load(plan.save()).duration() == duration.abs()
+  expect Planner.load(planner.settings, planner.save()).budget() == duration.abs()
+}
+
+test "new settings apply to a loaded planner" {
+  saved = used_planner(minute_checks(["a", "b", "c"])).save()
+  loaded = Planner.load(Settings { min_budget: 5m, max_budget: 9m, miss_window: 2 }, saved)
+  expect loaded.budget() == 5m and loaded.miss_rate() == MissRate { missed: 0, out_of: 2 }
+}
+
+test "a damaged text is refused" {
+  saved = used_planner(minute_checks(["a", "b", "c"])).save()
+  damaged: Text = each(
+    "",
+    "\{}",
+    saved[..saved.size - 1],
+    saved.replace(`"plans_made":100`, `"plans_made":3`),
+    saved.replace(`"open_plans":[]`, `"open_plans":[101]`),
+    saved.replace(`"failures":0`, `"failures":99999`),
+  )
+
+  expect Planner.load(settings, damaged) fails :damaged(_)
+  expect Plan.load(saved) fails :damaged(_)
+}
