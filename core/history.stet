@@ -2,13 +2,8 @@
 
 import json { Json }
 import ./checks { Outcome }
+import ./links { Link, drop_weakest }
 import ./tally { Tally }
-
-// A link is judged as if it had this many more runs, so that one failure isn't a certainty.
-const doubt = 2.0
-
-// A link only counts the failures that are this many standard deviations over the check's noise.
-const deviations = 2.0
 
 // How much a failure that no tag foretold is worth. It's not nothing, since some are real.
 const stray_credit = 0.1
@@ -27,9 +22,8 @@ pub type History {
   // The numbers of the latest plans in which it failed.
   pub readonly failed_in: List<Size> = [],
 
-  // For each tag that it has failed after, its results after that tag from then on. Counting the
-  // earlier passes too would take a tally for every pair of a check and a tag.
-  links: Map<Text, Tally> = Map(),
+  // One for each tag that it has failed after.
+  links: Map<Text, Link> = Map(),
 
   // Its results after changes that no link pointed to at the time. Their rate is its noise.
   strays: Tally = Tally(),
@@ -57,16 +51,11 @@ pub fn History.risk(self, tags: Set<Text>) -> F64 {
   chance * trust
 }
 
-// How often the check fails after these tags, beyond what noise explains. It goes by the strongest
-// link, since tags such as a file and its folder would count the same failures twice.
+// Links aren't added up, since tags such as a file and its folder would count the same failures.
 fn History.strongest_link(self, tags: Set<Text>) -> F64 {
-  noise = @strays.rate()
   var strongest = 0.0
   for tag, link in @links {
-    if not tags.has(tag) { continue }
-    expected = link.runs() * noise
-    excess = link.failures() - expected - deviations * expected.sqrt()
-    strongest = max(strongest, excess / (link.runs() + doubt))
+    if tags.has(tag) { strongest = max(strongest, link.strength()) }
   }
 
   strongest
@@ -84,37 +73,43 @@ pub fn History.learn(edit self, plan: Size, tags: Set<Text>, outcome: Outcome, m
 
   is_failure = outcome is :failed
   @last_plan = max(@last_plan, plan)
-  is_linked = @strongest_link(tags) > 0.0
-  if not is_linked or @has_blanket_links() { @strays.add(is_failure) }
-  if is_linked {
-    @linked_runs += 1
-  } else {
-    @linked_runs = 0
-    @last_unlinked_plan = @last_plan
-  }
-
   @flakes.add(outcome is :flaky)
-
   if is_failure {
     @failed_in.push(plan)
     if @failed_in.size > remembered_failures { _ = @failed_in.remove(0) }
   }
 
+  strongest = @strongest_link(tags)
+
   // A very wide change says little about any one tag, and would push out the links that do.
   if is_failure and tags.size <= max_links {
-    for tag in tags { _ = @links.get_or_insert(tag, Tally()) }
+    for tag in tags {
+      _ = @links.get_or_insert(tag, Link { with_tag: Tally(), without_tag: @strays })
+    }
   }
 
-  for tag in tags {
-    if edit @links.get(tag) is some(link) { link.add(is_failure) }
+  for tag, edit link in @links {
+    if tags.has(tag) and not (is_failure and link.is_bystander(strongest)) {
+      link.with_tag.add(is_failure)
+    }
   }
 
   if @links.size > max_links { drop_weakest(edit @links, @links.size - max_links) }
+  if strongest > 0.0 { @note_linked_run(is_failure) } else { @note_unlinked_run(tags, is_failure) }
 }
 
-// Drops the links with the fewest failures, and the oldest of those first.
-fn drop_weakest(edit links: Map<Text, Tally>, count: Size) {
-  ranked = links.entry_list().sorted_by(link => link.value.failures())
-  weakest = Set.of(ranked[..count].map(link => link.key))
-  links.retain((tag, _) => not weakest.has(tag))
+fn History.note_linked_run(edit self, is_failure: Bool) {
+  @linked_runs += 1
+  if not @has_blanket_links() { return }
+  @strays.add(is_failure)
+  for _, edit link in @links { link.without_tag.add(is_failure) }
+}
+
+fn History.note_unlinked_run(edit self, tags: Set<Text>, is_failure: Bool) {
+  @linked_runs = 0
+  @last_unlinked_plan = @last_plan
+  @strays.add(is_failure)
+  for tag, edit link in @links {
+    if not tags.has(tag) { link.without_tag.add(is_failure) }
+  }
 }

@@ -18,7 +18,7 @@ test "a link grows with failures, and fades once they stop" {
   expect 0.2 < history.risk_of(["db"]) < 0.4
   history.see(["db"], :failed, 30)
   expect history.risk_of(["db", "ui"]) > 0.8 and history.risk_of(["ui"]) < 0.01
-  history.see(["db"], :passed, 400)
+  history.see(["db"], :passed, 1200)
   expect history.risk_of(["db"]) < 0.01
 }
 
@@ -47,7 +47,7 @@ test "a very wide change adds no links, but counts toward those that exist" {
   var history = steady()
   history.see(["db"], :failed)
   history.see(["a", "b", "c", "db"], :failed)
-  expect history.links.keys() == ["db"] and history.links["db"].failures() > 1.9
+  expect history.links.keys() == ["db"] and history.links["db"].with_tag.failures() > 1.9
 }
 
 test "a risk is always from 0 to 1" (results: List<(Bool, Outcome)>) {
@@ -112,4 +112,21 @@ test "flaky results make no links, and discount the ones there are" {
   before = history.risk_of(["db"])
   history.see(["ui"], :flaky, 50)
   expect history.risk_of(["db"]) < before * 0.6 and history.risk_of(["ui"]) < 0.001
+}
+
+test "a weak link to a busy tag isn't taken for noise" {
+  var history = History()
+  history.live(each(0..5), 2, 5, 0)
+  expect history.risk_of(["0"]) > 0.02 and history.risk_of(["1"]) < 0.005
+}
+
+test "a tag isn't blamed for failures that another one explains" {
+  var history = steady()
+  history.see(["db"], :failed, 5)
+  for _ in 0..20 {
+    history.see(["db", "docs"], :failed)
+    history.see(["docs"], :passed, 3)
+  }
+
+  expect history.risk_of(["docs"]) < 0.05
 }

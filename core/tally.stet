@@ -6,7 +6,7 @@ import json { Json }
 const one = 1000
 
 // Each run takes away one part in this many, so a tally reflects about that many runs.
-const memory = 100
+const memory = 300
 
 type Weight = Int where 0 <= it <= one * memory
 

@@ -1,0 +1,38 @@
+// What ties one check's failures to one tag.
+
+import ./tally { Tally }
+
+// A link is judged as if it had this many more runs, so that one failure isn't a certainty.
+const doubt = 2.0
+
+// A link only counts the failures that are this many standard deviations over what's expected.
+const deviations = 2.0
+
+pub data Link {
+  // The check's results after the tag, from the failure that made the link on. Counting the earlier
+  // passes too would take a tally for every pair of a check and a tag.
+  with_tag: Tally,
+
+  // Its stray results without the tag. If the tag's own failures were part of what's expected, a
+  // weak link to a busy tag would look like noise for good.
+  without_tag: Tally,
+}
+
+// How often the check fails after the tag, beyond what its failures elsewhere explain.
+pub fn Link.strength(self) -> F64 {
+  expected = @with_tag.runs() * @without_tag.rate()
+  excess = @with_tag.failures() - expected - deviations * expected.sqrt()
+  max(excess, 0.0) / (@with_tag.runs() + doubt)
+}
+
+// Whether a failure is much better explained by the strongest link among the change's tags.
+pub fn Link.is_bystander(self, strongest: F64) -> Bool {
+  @with_tag.runs() > 0.0 and @strength() < strongest / 2.0
+}
+
+// Drops the links with the fewest failures, and the oldest of those first.
+pub fn drop_weakest(edit links: Map<Text, Link>, count: Size) {
+  ranked = links.entry_list().sorted_by(link => link.value.with_tag.failures())
+  weakest = Set.of(ranked[..count].map(link => link.key))
+  links.retain((tag, _) => not weakest.has(tag))
+}

@@ -1,0 +1,107 @@
+// Runs a planner beside a plain log of what happened, with many plans waiting for results at once.
+
+import worthwhile { Check, MissRate, Outcome, Plan, Planner, Settings }
+
+type Small = Int where 0 <= it <= 3
+type Name = a | b | c | d
+type Offer { minutes: Small, is_required: Bool }
+
+type Step =
+  | plan(Name, Bool)
+  | record(Small, [Outcome?; 4])  // Picks one of the latest plans, which may be recorded already.
+  | forget(Name)
+  | reload
+
+type Log {
+  plans: List<Plan> = [],
+  recorded: Set<Int> = Set(),
+  results: List<(Text, Int)> = [],
+  misses: List<Bool> = [],
+}
+
+fn Log.expect_sound(self, plan: Plan, suite: [Check], max_skips: Int) {
+  var spent = 0s
+  for entry in plan.entries {
+    if entry.decision is not :skipped | :audited { spent += entry.duration }
+  }
+
+  for at, check in suite {
+    decision = plan.entries[at].decision
+    ran_lately =
+      @results.any(((name, number)) => name == check.name and number >= @plans.size + 1 - max_skips)
+    is_optional = ran_lately and not check.is_required
+    expect is_optional == (decision is :chosen | :skipped | :audited)
+    expect plan.to_run().has(check.name) or (is_optional and not plan.is_full)
+    if decision is :chosen { expect spent <= plan.budget }
+    if decision is :skipped | :audited { expect spent + check.duration > plan.budget }
+  }
+}
+
+fn Log.note(edit self, plan: Plan, results: Map<Text, Outcome>) {
+  @recorded.add(plan.number)
+  for name, _ in results { @results.push((name, plan.number)) }
+  failures = plan.entries.filter(entry => results.get(entry.name) == :failed)
+  if plan.is_full and results.size == plan.entries.size and not failures.is_empty() {
+    @misses.push(failures.all(entry => entry.decision is :audited))
+  }
+}
+
+test "the rules hold however plans and results interleave" (
+  offers: [Offer; 4],
+  max_skips: Small,
+  steps: List<Step>,
+) {
+  settings = Settings {
+    min_budget: 1m,
+    max_budget: 4m,
+    max_skips,
+    full_run_every: 3,
+    miss_window: 2,
+  }
+
+  suite = List.filled_by(4, at => Check {
+    name: Name.all[at].name,
+    duration: offers[at].minutes * 1m,
+    is_required: offers[at].is_required,
+  })
+
+  var planner = Planner(settings), log = Log {}
+  for step in steps {
+    budget = planner.budget()
+    measured = log.misses.size
+    match step {
+      :plan(tag, full) => {
+        plan = planner.plan([tag.name], suite, full)
+        log.expect_sound(plan, suite, max_skips)
+        log.plans.push(plan)
+      }
+      :record(age, outcomes) => if log.plans.get(log.plans.size - 1 - age) is some(plan) {
+        var results = Map<Text, Outcome>()
+        for at, outcome in outcomes {
+          if outcome is some(known) { results[suite[at].name] = known }
+        }
+
+        if log.recorded.has(plan.number) {
+          expect planner.record(plan, results) fails :plan_not_open(_)
+        } else {
+          expect planner.record(plan, results).passed
+            == results.filter((_, outcome) => outcome is :passed).keys()
+          log.note(plan, results)
+        }
+      }
+      :forget(gone) => {
+        planner.retain(name => name != gone.name)
+        log.results.retain(((name, _)) => name != gone.name)
+      }
+      :reload => planner = Planner.load(settings, planner.save())
+    }
+
+    window = log.misses.last_items(2)
+    expect planner.miss_rate()
+      == MissRate { missed: window.count(is_miss => is_miss), out_of: window.size }
+    expect 1m <= planner.budget() <= 4m
+    if planner.budget() != budget {
+      expect log.misses.size > measured and log.misses.last() == (planner.budget() > budget)
+    }
+  }
+}
