@@ -4,6 +4,8 @@
 
 pub module
 
+must only panic explicitly
+
 import json { Json }
 import time
 import ./core/checks
@@ -147,8 +149,8 @@ pub fn Planner.risk(self, name: Str, tags: [Text]) -> F64? {
 }
 
 // Decides what to run after a change that touches these tags. The checks may differ from one call
-// to the next, and several plans may be waiting for their results at once. Pass `full` to
-// ask for a full run besides the scheduled ones.
+// to the next, and several plans may be waiting for their results at once. Pass `full` to ask
+// for a full run besides the scheduled ones.
 pub fn Planner.plan(edit self, tags: [Text], all_checks: [Check], full: Bool = false) -> Plan
     fails Problem {
   claim fails == not are_valid(all_checks)
@@ -157,6 +159,7 @@ pub fn Planner.plan(edit self, tags: [Text], all_checks: [Check], full: Bool = f
   claim if succeeds {
     result.number == @plans_made == old @plans_made + 1
       and @open_plans.has(result.number)
+      and (every number in @open_plans { number == result.number or (old @open_plans).has(number) })
       and result.budget == @budget()
       and (old self).is_sound(result.entries, all_checks, result.is_full)
       and (result.is_full or not full)
@@ -179,6 +182,8 @@ pub fn Planner.record(edit self, plan: Plan, results: Map<Text, Outcome>) -> Rep
       or any name, _ in results { not plan.entries.any(entry => entry.name == name) })
 
   claim if fails { identical(self, old self) } else { not @open_plans.has(plan.number) }
+  claim @plans_made == old @plans_made
+    and every number in @open_plans { (old @open_plans).has(number) }
   claim if succeeds { result == report_on(plan.entries, plan.is_full, results) }
   claim if succeeds { @gauge.follows(old @gauge, result.finding, @settings) }
   claim if not plan.is_full {
@@ -187,6 +192,11 @@ pub fn Planner.record(edit self, plan: Plan, results: Map<Text, Outcome>) -> Rep
 
   claim every name: Text {
     results.has(name) or identical(@histories.get(name), (old @histories).get(name))
+  }
+
+  // A result only vouches for the plan that it came from, however late it arrives.
+  claim every name, past in @histories {
+    past.last_plan <= max(plan.number, (old @histories).get(name)?.last_plan else 0)
   }
 
   if not @open_plans.has(plan.number) { fail :plan_not_open(plan.number) }
@@ -209,7 +219,8 @@ pub fn Planner.record(edit self, plan: Plan, results: Map<Text, Outcome>) -> Rep
 // Forgets each check whose name isn't kept, such as one that was deleted or rewritten. If it's
 // passed in again, it's new.
 pub fn Planner.retain(edit self, keep: fn(Str) -> Bool) {
-  claim identical(@gauge, old @gauge)
+  claim identical(self, Planner { ..old self, histories: @histories })
+  claim every name, past in @histories { identical(some(past), (old @histories).get(name)) }
 
   @histories.retain((name, _) => keep(name))
 }
@@ -230,7 +241,7 @@ fn validate(all_checks: [Check]) fails Problem {
 }
 
 fn Planner.decide(self, tags: Set<Text>, all_checks: [Check], is_full: Bool) -> List<Entry> {
-  require every check in all_checks { check.duration >= 0s }
+  proved require every check in all_checks { check.duration >= 0s }
   claim @is_sound(result, all_checks, is_full)
 
   left_out: Decision = if is_full { :audited } else { :skipped }

@@ -28,13 +28,12 @@ pub fn time_left(entries: [Entry], budget: Duration) -> i128 {
 
 // Goes through the positions in order, and chooses each check that was left out and still fits.
 pub fn fill(edit entries: List<Entry>, budget: Duration, order: [Int]) {
-  require every at in order { 0 <= at < entries.size }
-  require every entry in entries { entry.duration >= 0s }
+  proved require every entry in entries { entry.duration >= 0s }
 
   claim only_chose(old entries, entries)
   claim entries == old entries or time_taken(entries) <= budget.micros()
   claim every at in order {
-    is_settled(entries[at], budget.micros() - time_taken(entries))
+    0 <= at < entries.size and is_settled(entries[at], budget.micros() - time_taken(entries))
   }
 
   var left = time_left(entries, budget)
@@ -42,11 +41,14 @@ pub fn fill(edit entries: List<Entry>, budget: Duration, order: [Int]) {
     invariant only_chose(old entries, entries)
     invariant left == budget.micros() - time_taken(entries)
     invariant entries == old entries or left >= 0
-    invariant every done in order[..step] { is_settled(entries[done], left) }
+    invariant every done in order[..step] {
+      0 <= done < entries.size and is_settled(entries[done], left)
+    }
 
-    cost = entries[at].duration.micros()
-    if entries[at].decision.is_left_out and cost <= left {
-      entries[at].decision = :chosen
+    edit entry = entries.get(at) else panic("an order only has the entries' positions")
+    cost = entry.duration.micros()
+    if entry.decision.is_left_out and cost <= left {
+      entry.decision = :chosen
       left -= cost
     }
   }

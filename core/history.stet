@@ -94,7 +94,7 @@ pub fn History.learn(edit self, plan: Size, tags: Set<Text>, outcome: Outcome, m
     }
   }
 
-  if @links.size > max_links { drop_weakest(edit @links, @links.size - max_links) }
+  drop_weakest(edit @links, max_links)
   if strongest > 0.0 { @note_linked_run(is_failure) } else { @note_unlinked_run(tags, is_failure) }
 }
 

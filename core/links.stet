@@ -30,9 +30,10 @@ pub fn Link.is_bystander(self, strongest: F64) -> Bool {
   @with_tag.runs() > 0.0 and @strength() < strongest / 2.0
 }
 
-// Drops the links with the fewest failures, and the oldest of those first.
-pub fn drop_weakest(edit links: Map<Text, Link>, count: Size) {
+// Keeps at most `room` links, by dropping those with the fewest failures, oldest first.
+pub fn drop_weakest(edit links: Map<Text, Link>, room: Size) {
+  if links.size <= room { return }
   ranked = links.entry_list().sorted_by(link => link.value.with_tag.failures())
-  weakest = Set.of(ranked[..count].map(link => link.key))
+  weakest = Set.of(ranked[..ranked.size - room].map(link => link.key))
   links.retain((tag, _) => not weakest.has(tag))
 }

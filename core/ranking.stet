@@ -69,28 +69,27 @@ fn Proposal.cover_failures_of(edit self, candidate: Candidate) {
   }
 }
 
-// A candidate's index, and its worth per microsecond when that was last worked out.
-type Bid { index: Size, density: F64 }
+// A candidate, and its worth per microsecond when that was last worked out.
+type Bid { candidate: Candidate, density: F64 }
 
-fn Proposal.bid(self, candidates: [Candidate], index: Size) -> Bid {
-  candidate = candidates[index]
-  Bid { index, density: @worth_of(candidate) / F64(candidate.micros + 1) }
+fn Proposal.density_of(self, candidate: Candidate) -> F64 {
+  @worth_of(candidate) / (F64(candidate.micros) + 1.0)
 }
 
 fn outbids(a: Bid, b: Bid) -> Bool {
-  a.density > b.density or (a.density == b.density and a.index < b.index)
+  a.density > b.density or (a.density == b.density and a.candidate.at < b.candidate.at)
 }
 
 // Keeps adding the candidate that's worth most for its time. Adding one can only lower the worth of
 // the others, so just the leading bid has to be brought up to date.
 fn extended(start: Proposal, candidates: [Candidate]) -> Proposal {
   var proposal = copy start
-  var bids =
-    Heap.of(List.filled_by(candidates.size, index => start.bid(candidates, index)), outbids)
+  opening = candidates.map(candidate => Bid { candidate, density: start.density_of(candidate) })
+  var bids = Heap.of(opening, outbids)
   while bids.pop(outbids) is some(leader) {
-    candidate = candidates[leader.index]
+    candidate = leader.candidate
     if not proposal.would_take(candidate) { continue }
-    fresh = proposal.bid(candidates, leader.index)
+    fresh = Bid { candidate, density: proposal.density_of(candidate) }
     if fresh.density < leader.density { bids.push(fresh, outbids) } else { proposal.add(candidate) }
   }
 

@@ -1,0 +1,42 @@
+// Laws about several calls, worded as the harm that a user must never meet. Nothing imports this.
+
+import ./worthwhile { Check, Outcome, Plan, Planner }
+
+// Whatever the planner has learned, it never calls a change clean without a required check's
+// result.
+pub fn plan_and_record(
+  edit planner: Planner,
+  tags: [Text],
+  checks: [Check],
+  results: Map<Text, Outcome>,
+) -> Bool {
+  claim if succeeds and result {
+    every check in checks {
+      if check.is_required {
+        results.get(check.name) == :passed or results.get(check.name) == :flaky
+      }
+    }
+  }
+
+  plan = planner.plan(tags, checks)
+  planner.record(plan, results).verdict is :all_passed | :passed_with_skips
+}
+
+// Delivering a plan's results again never gets them counted again.
+pub fn record_twice(edit planner: Planner, plan: Plan, results: Map<Text, Outcome>) {
+  claim fails
+
+  _ = planner.record(plan, results)
+  _ = planner.record(plan, results)
+}
+
+// The budget is never cut unless one of the checks that it picked has caught a failure.
+pub fn record_without_a_catch(edit planner: Planner, plan: Plan, results: Map<Text, Outcome>) {
+  require every entry in plan.entries {
+    entry.decision is :audited or results.get(entry.name) != :failed
+  }
+
+  claim planner.budget() >= (old planner).budget()
+
+  _ = planner.record(plan, results)
+}
