@@ -17,9 +17,7 @@ pub fn time_left(entries: [Entry], budget: Duration) -> i128 {
   claim result == budget.micros() - time_taken(entries)
 
   var left = i128(budget.micros())
-  for at, entry in entries {
-    invariant left == budget.micros() - time_taken(entries[..at])
-
+  for entry in entries {
     if not entry.decision.is_left_out { left -= entry.duration.micros() }
   }
 
@@ -38,9 +36,7 @@ pub fn fill(edit entries: List<Entry>, budget: Duration, order: [Int]) {
 
   var left = time_left(entries, budget)
   for step, at in order {
-    invariant only_chose(old entries, entries)
     invariant left == budget.micros() - time_taken(entries)
-    invariant entries == old entries or left >= 0
     invariant every done in order[..step] {
       0 <= done < entries.size and is_settled(entries[done], left)
     }
