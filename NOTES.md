@@ -12,3 +12,19 @@
 4. Only a full run with every result in changes the miss rate or the budget.
 5. The budget stays within my bounds, never rises without a miss, and never falls on one.
 6. No result counts twice, and a call that is refused changes nothing.
+
+## Other rules
+- Every plan since a check's latest result counts as a skip of it, even a plan that wasn't offered the check, or that never got its result. So an overdue check stays in every plan until a result comes.
+- A result for a check that the plan skipped is accepted and learned from. That doesn't make the plan a full run.
+- A flaky result counts as a pass in the verdict, and is neither a miss nor a catch.
+- A `failed` result always counts toward the miss rate, however erratic its check looks.
+- A scheduled full run falls at a different place in each block of `full_run_every` plans, so two may be up to twice that far apart. One that's cut short isn't repeated, and one that the caller asks for doesn't replace it.
+- A full run in which nothing fails moves neither the miss rate nor the budget.
+- The budget rises by a quarter of the distance between its bounds, and falls by a sixteenth.
+- Loading with other settings brings the budget within the new bounds, and cuts the miss rate's window to the new size.
+- Durations add up as if checks ran one at a time. `to_run` keeps the order that the checks were given in.
+- Old results fade over about 300 runs of the check, and not with time. A link to a tag that isn't touched doesn't fade.
+- A check that keeps failing after nearly every change is treated as erratic. Failing last time doesn't by itself put a check in the next plan.
+- A plan that's never recorded stays open, at the cost of one number. Recording it with no results closes it.
+- A plan is known only by its number, so it has to go back to the planner that made it.
+- A forgotten check stops being new as soon as any open plan brings a result for it.

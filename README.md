@@ -1,3 +1,88 @@
 # worthwhile
 
-A package that picks the checks worth running after a change. SPEC.md says what it's for.
+A Stet package for when running every check after every change is too slow. It learns which checks tend to fail after which kinds of change, fills a time budget with them, and measures what it misses by occasional full runs. It runs nothing and reads no files: you pass in tags, durations and results.
+
+Add it with `stet add DIR local/worthwhile`, where DIR is this folder.
+
+```stet
+import local/worthwhile { Check, Outcome, Planner, Settings }
+
+// Your own runner goes here.
+fn run(name: Str) -> Outcome { if name == "queries" { :failed } else { :passed } }
+
+fn main() {
+  checks = [
+    Check { name: "build", duration: 1m, is_required: true },
+    Check { name: "queries", duration: 4m },
+    Check { name: "screens", duration: 9m },
+  ]
+
+  settings = Settings { min_budget: 5m, max_budget: 10m }
+  var planner = Planner(settings)
+
+  // A tag is any text: a folder, a table, an author, a kind of file.
+  plan = planner.plan(["src/db", "schema"], checks)
+  results = Map.of(plan.to_run(), name => (name, run(name)))
+  report = planner.record(plan, results)
+  Console.print("{report.verdict.name}: {report.failed.join(", ")}")  // failed: queries
+
+  // Keep this text until the next change.
+  saved = planner.save()
+  planner = Planner.load(settings, saved)
+}
+```
+
+demo/main.stet puts 4,000 changes to a made-up codebase through a planner. Build it with `stet build demo/main.stet -o tmp/demo`, and run `tmp/demo`. It starts out missing 40% of the broken changes, and ends missing 7%, in under a quarter of the time that all the checks take.
+
+## Calls
+
+| Call | What it does |
+|-|-|
+| `planner.plan(tags, checks)` | Decides what to run. Add `full: true` to ask for a full run. It refuses two checks with one name, or a negative duration. |
+| `plan.to_run()`, `plan.duration()` | The names to run, and their total time. `plan.entries` gives each check's reason: `required`, `new`, `overdue`, `chosen`, `audited` (only there because it's a full run) or `skipped`. |
+| `planner.record(plan, results)` | Learns from the results, and returns a report. Leave out any check that didn't run. It refuses a plan that's already recorded, or a name that isn't in it. |
+| `report.verdict` | `all_passed`, `passed_with_skips`, `incomplete` or `failed`. The report also lists the checks that are `passed`, `failed`, `flaky`, `skipped` and `unreported`. |
+| `report.finding` | For a full run, `caught`, `missed` or `nothing_failed`. Otherwise `not_measured`. |
+| `planner.miss_rate()`, `planner.budget()` | The measured misses, and the next plan's budget. |
+| `planner.risk(name, tags)` | How likely it thinks such a change is to break that check. |
+| `planner.retain(keep)` | Forgets the checks whose names `keep` rejects. |
+| `planner.save()`, `Planner.load(settings, text)` | To and from JSON. `plan.save()` and `Plan.load(text)` do the same for a plan. |
+
+An outcome is `passed`, `failed`, or `flaky` for a check that failed and then passed on a retry. Report `flaky` if you can, since a random failure that's reported as `failed` may count as a miss or a catch.
+
+Several plans may wait for results at once, and be recorded in any order. Both `plan` and `record` change the planner, so jobs that share a saved one should each load, call and save under a lock.
+
+| Setting | Default | Meaning |
+|-|-|-|
+| `min_budget`, `max_budget` | | The budget's bounds. It starts at the upper one. |
+| `max_skips` | 30 | The most plans in a row that may leave a check out. |
+| `full_run_every` | 20 | One plan in this many is a full run. With `none`, only those that you ask for are. |
+| `target_miss_percent` | 5 | The miss rate that the budget is steered toward. |
+| `miss_window` | 40 | The miss rate is over this many of the latest full runs that had a failure. |
+| `max_links` | 100 | The most tags that a check stays linked to. A change with more tags than this adds no links. |
+
+## How it chooses
+
+1. Required, new and overdue checks go in, even if they overrun the budget.
+2. The time that's left goes to the checks with the most risk per second. Risk is how much more often a check fails after one of the change's tags than otherwise. Failures that no tag foretells count for a tenth, flaky results lower it, and so do past failures shared with a check that's already in.
+3. Any time after that goes to the checks that have waited longest.
+
+A full run makes the same choice, and then runs the rest too. It's a miss if only the rest fail. A miss raises the budget if the miss rate is over its target, and a catch lowers it if it isn't.
+
+A link is only learned by seeing the check fail, so coarse tags are learned sooner than fine ones. With 100,000 checks, a plan took 0.1 s and a record 0.4 s at worst. A link takes about 100 bytes when saved.
+
+## What's proved
+
+- A plan always includes each required check, each one with no result yet, and each one with no result from the last `max_skips` plans. A full run includes every check.
+- If any optional check is chosen, the mandatory and chosen checks together fit the budget. No check is left out that would still have fit.
+- A check is only reported as passed if you said that it passed. The verdict is `all_passed` exactly when every check passed, at once or on a retry, and it's never either kind of pass unless every required check did.
+- Making a plan, or recording one, changes nothing that has been learned about a check that has no result.
+- Planning and recording move the miss rate and the budget only for a full run with every result in, and by the rule above. The budget stays within its bounds.
+- A plan can't be recorded twice, and a refused `plan` or `record` changes nothing.
+
+## What's only tested
+
+- That the choices are good: learning links, both discounts, the ranking, and steering the true miss rate toward its target. These are heuristics, tested on examples and on the made-up codebase, and not on a real one.
+- That full runs come as often as you set, the size of the budget's steps, and that a saved planner or plan reads back the same.
+
+Checked at run time: `Settings` whose bounds are negative or out of order panic, as would a ranking that named a check that isn't in the plan.
