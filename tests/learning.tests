@@ -1,5 +1,5 @@
-import worthwhile { Check, Planner, Settings }
-import ./helpers { minute_checks, results_of }
+import worthwhile { Check, Decision, Planner, Settings }
+import ./helpers { decisions, minute_checks, results_of }
 
 // A planner that has seen every check pass many times.
 fn settled_planner(suite: [Check], budget: Duration) -> Planner {
@@ -63,4 +63,111 @@ test "checks that always fail together leave room for one that fails by itself" 
   }
 
   expect planner.plan(["db"], suite).to_run() == ["twin 1", "loner"]
+}
+
+// After "db", the twins fail together twice as often as the loner fails by itself.
+fn teach_twins(edit planner: Planner, suite: [Check]) {
+  for _ in 0..8 {
+    for _ in 0..2 { teach(edit planner, ["db"], suite, ["twin 1", "twin 2"]) }
+    teach(edit planner, ["db"], suite, ["loner"])
+    for _ in 0..3 { teach(edit planner, ["ui"], suite, []) }
+  }
+}
+
+test "a required check stands in for those that fail with it" {
+  var suite = minute_checks(["twin 1", "twin 2", "loner"])
+  suite[0].is_required = true
+  var planner = settled_planner(suite, 2m)
+  teach_twins(edit planner, suite)
+  left_out: Decision = each(:skipped, :audited)
+  expect decisions(planner.plan(["db"], suite, full: left_out is :audited))
+    == [:required, left_out, :chosen]
+}
+
+test "an overdue check stands in for those that fail with it" {
+  // The first twin is the slower, so the ranking wouldn't have started with it.
+  var suite = minute_checks(["twin 1", "twin 2", "loner"])
+  suite[0].duration = 2m
+  var planner = settled_planner(suite, 3m)
+  teach_twins(edit planner, suite)
+  for _ in 0..30 { teach(edit planner, [], suite[1..], []) }
+  expect decisions(planner.plan(["db"], suite)) == [:overdue, :skipped, :chosen]
+}
+
+test "a check that's too long for the time that's left stands in for no other" {
+  // The first twin would fit the whole budget, and would then push the second behind the loner.
+  suite = [
+    Check { name: "twin 1", duration: 61s },
+    Check { name: "twin 2", duration: 1m },
+    Check { name: "loner", duration: 1m },
+  ]
+
+  var planner = settled_planner(suite, 10m)
+  for _ in 0..4 { teach(edit planner, ["db"], suite, ["twin 1"]) }
+  teach_twins(edit planner, suite)
+  build = Check { name: "build", duration: 9m, is_required: each(false, true) }
+  expect planner.plan(["db"], [build] + suite).to_run() == ["build", "twin 2"]
+}
+
+test "the ranking is for the budget of the moment, and not its upper bound" {
+  suite = [Check { name: "quick", duration: 1s }, Check { name: "slow", duration: 1m }]
+  var planner = Planner(Settings { min_budget: 1m, max_budget: 2m, full_run_every: none })
+  for _ in 0..100 { teach(edit planner, [], suite, []) }
+  teach(edit planner, ["db"], suite, ["quick"])
+  for _ in 0..20 { teach(edit planner, ["db"], suite, ["slow"]) }
+
+  // With room for both, the quick one would go first, and then leave none for the riskier.
+  expect planner.budget() == 1m and planner.plan(["db"], suite).to_run() == ["slow"]
+}
+
+test "the time goes to the most risk per second" {
+  suite = [
+    Check { name: "slow", duration: 1h },
+    Check { name: "quick 1", duration: 30m },
+    Check { name: "quick 2", duration: 30m },
+  ]
+
+  var planner = settled_planner(suite, 1h)
+  for _ in 0..10 {
+    for broken in ["quick 1", "quick 2", "slow", "quick 1", "slow", "quick 2", "slow"] {
+      teach(edit planner, ["db"], suite, [broken])
+      teach(edit planner, ["ui"], suite, [])
+    }
+  }
+
+  expect planner.plan(["db"], suite).to_run() == ["quick 1", "quick 2"]
+}
+
+test "any of a change's tags brings in the checks that it's linked to" {
+  suite = minute_checks(["idle", "queries"])
+  var planner = settled_planner(suite, 1m)
+  teach(edit planner, ["docs", "db"], suite, ["queries"])
+  for _ in 0..20 { teach(edit planner, ["docs"], suite, []) }
+  expect planner.risk("queries", ["docs", "db"]) == planner.risk("queries", ["db"])
+  expect planner.plan(["unheard of", "db"], suite).to_run() == ["queries"]
+}
+
+fn is_linked(planner: Planner, tag: Text) -> Bool {
+  planner.risk("queries", [tag]) != planner.risk("queries", [])
+}
+
+test "max_links sets the widest change that adds links, and how many are kept" {
+  (settings, most) = each(
+    (Settings { min_budget: 0s, max_budget: 0s, max_links: 2 }, 2),
+    (Settings { min_budget: 0s, max_budget: 0s }, 100),
+    (Settings { min_budget: 0s, max_budget: 0s, max_links: 150 }, 150),
+  )
+
+  suite = minute_checks(["queries"])
+  tags = List.filled_by(most + 1, at => "file {at}")
+  var planner = Planner(settings)
+  for _ in 0..100 { teach(edit planner, [], suite, []) }
+  teach(edit planner, tags, suite, ["queries"])
+  expect not tags.any(tag => is_linked(planner, tag))
+
+  teach(edit planner, tags[..most], suite, ["queries"])
+  expect tags.filter(tag => is_linked(planner, tag)) == tags[..most]
+
+  teach(edit planner, tags[most..], suite, ["queries"])
+  expect tags.filter(tag => is_linked(planner, tag)) == tags[1..]
 }
