@@ -194,6 +194,15 @@ pub fn Planner.record(edit self, plan: Plan, results: Map<Text, Outcome>) -> Rep
     results.has(name) or identical(@histories.get(name), (old @histories).get(name))
   }
 
+  // Each result is learned from exactly once.
+  claim if succeeds {
+    every name, outcome in results {
+      before = (old @histories).get(name) else History()
+      @histories.get(name) is some(past)
+        and past.follows(before, plan.number, outcome, @settings.max_links)
+    }
+  }
+
   // A result only vouches for the plan that it came from, however late it arrives.
   claim every name, past in @histories {
     past.last_plan <= max(plan.number, (old @histories).get(name)?.last_plan else 0)
@@ -208,6 +217,12 @@ pub fn Planner.record(edit self, plan: Plan, results: Map<Text, Outcome>) -> Rep
   _ = @open_plans.swap_remove(plan.number)
   tags = Set.of(plan.tags)
   for name, outcome in results {
+    invariant every other: Text {
+      if _rest.has(other) or not results.has(other) {
+        identical(@histories.get(other), (old @histories).get(other))
+      }
+    }
+
     @histories.get_or_insert(name, History()).learn(plan.number, tags, outcome, @settings.max_links)
   }
 

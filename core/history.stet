@@ -19,7 +19,7 @@ pub type History {
   // The number of the latest plan that it has a result from.
   pub readonly last_plan: Size = 0,
 
-  // The numbers of the latest plans in which it failed.
+  // The numbers of the plans of its latest failures, in the order that they were recorded.
   pub readonly failed_in: List<Size> = [],
 
   // One for each tag that it has failed after.
@@ -70,13 +70,19 @@ fn History.has_blanket_links(self) -> Bool {
 // Plans may be recorded in any order.
 pub fn History.learn(edit self, plan: Size, tags: Set<Text>, outcome: Outcome, max_links: Size) {
   claim @last_plan == max(old @last_plan, plan)
+  claim @follows(old self, plan, outcome, max_links)
+
+  // A link only comes of failing after its tag, in a change that isn't too wide.
+  claim every tag, _ in @links {
+    (old @links).has(tag) or (outcome is :failed and tags.has(tag) and tags.size <= max_links)
+  }
 
   is_failure = outcome is :failed
   @last_plan = max(@last_plan, plan)
   @flakes.add(outcome is :flaky)
   if is_failure {
     @failed_in.push(plan)
-    if @failed_in.size > remembered_failures { _ = @failed_in.remove(0) }
+    @failed_in.remove_range(0, max(@failed_in.size - remembered_failures, 0))
   }
 
   strongest = @strongest_link(tags)
@@ -112,4 +118,20 @@ fn History.note_unlinked_run(edit self, tags: Set<Text>, is_failure: Bool) {
   for tag, edit link in @links {
     if not tags.has(tag) { link.without_tag.add(is_failure) }
   }
+}
+
+// What a result has to do to a history.
+pub spec fn History.follows(
+  self,
+  before: History,
+  plan: Size,
+  outcome: Outcome,
+  max_links: Size,
+) -> Bool {
+  opaque
+  failures = before.failed_in + [plan]
+  latest = failures[max(failures.size - 64, 0)..]
+  @last_plan == max(before.last_plan, plan)
+    and @failed_in == (if outcome is :failed { latest } else { before.failed_in })
+    and @links.size <= max_links
 }

@@ -130,3 +130,34 @@ test "a tag isn't blamed for failures that another one explains" {
 
   expect history.risk_of(["docs"]) < 0.05
 }
+
+test "the latest 64 failures are remembered, oldest first" {
+  var history = History()
+  history.see([], :failed, 64)
+  expect history.failed_in == List.filled_by(64, at => at + 1)
+  history.see([], :failed, 6)
+  expect history.failed_in == List.filled_by(64, at => at + 7)
+}
+
+test "a pass or a flaky result is no failure to remember, and makes no link" {
+  var history = History()
+  history.see(["db"], :failed)
+  history.see(["ui"], each(Outcome.passed, Outcome.flaky))
+  expect history.failed_in == [1] and history.links.keys() == ["db"]
+}
+
+test "a late failure is remembered by its own plan" {
+  var history = History()
+  history.learn(9, Set(), :passed, 3)
+  history.learn(4, Set(), :failed, 3)
+  expect history.failed_in == [4] and history.last_plan == 9
+}
+
+test "links are dropped by their failures, until the rest fit" {
+  var history = steady()
+  history.see(["db"], :failed, 2)
+  history.see(["busy", "docs"], :failed)
+  history.see(["busy"], :passed, 10)
+  history.see([], :passed, max_links: 1)
+  expect history.links.keys() == ["db"]
+}

@@ -32,8 +32,18 @@ pub fn Link.is_bystander(self, strongest: F64) -> Bool {
 
 // Keeps at most `room` links, by dropping those with the fewest failures, oldest first.
 pub fn drop_weakest(edit links: Map<Text, Link>, room: Size) {
+  claim links.size <= room
+  claim every tag, _ in links { (old links).has(tag) }
+
   if links.size <= room { return }
   ranked = links.entry_list().sorted_by(link => link.value.with_tag.failures())
   weakest = Set.of(ranked[..ranked.size - room].map(link => link.key))
   links.retain((tag, _) => not weakest.has(tag))
+
+  // Each link that's left is one of the last `room` in the ranking.
+  spec strongest = ranked[ranked.size - room..].map(link => link.key)
+  prove every tag, _ in links { ranked.any(link => link.key == tag) }
+  prove every at in 0..ranked.size - room { weakest.has(ranked[at].key) }
+  prove every tag, _ in links { strongest.has(tag) }
+  proof pigeonhole(links.entry_list(), link => link.key, strongest)
 }
