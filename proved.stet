@@ -40,3 +40,6 @@ pub fn record_without_a_catch(edit planner: Planner, plan: Plan, results: Map<Te
 
   _ = planner.record(plan, results)
 }
+
+// Loading never refuses a plan that was saved, or changes it.
+pub proof fn a_plan_reads_back(plan: Plan) { claim identical(Plan.load(plan.save()), plan) }

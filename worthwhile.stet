@@ -9,7 +9,7 @@ must only panic explicitly
 import json { Json }
 import time
 import ./core/checks
-import ./core/fill { fill, is_settled, time_left, time_taken }
+import ./core/fill { fill, fills_budget, time_left }
 import ./core/gauge { Gauge }
 import ./core/history { History }
 import ./core/ranking { Candidate, propose }
@@ -50,7 +50,7 @@ Problem is Shown {
   }
 }
 
-// What to run after one change.
+// What to run after one change. The claims hold of a plan that's loaded as well as one that's made.
 pub type Plan {
   pub readonly number: Size,
   pub readonly tags: List<Text>,
@@ -60,14 +60,67 @@ pub type Plan {
   // One for each check, in the order that they were given.
   pub readonly entries: List<Entry>,
 }
+  claim @number >= 1 and @budget >= 0s
+  claim @tags.all_distinct(tag => tag) and @entries.all_distinct(entry => entry.name)
+  claim every entry in @entries {
+    entry.duration >= 0s and entry.decision != if @is_full { :skipped } else { :audited }
+  }
 
-Plan is Json { is_saved = true }
+  claim fills_budget(@entries, @budget)
+
+// A plan as it's written. Reading a Plan itself would test its claims as they're worded, by
+// comparing every pair of names.
+type SavedPlan {
+  number: Size,
+  tags: List<Text>,
+  budget: time.Seconds,
+  is_full: Bool,
+  entries: List<Entry>,
+}
+
+SavedPlan is Json { is_saved = true }
 
 // Returns the plan as JSON, for when its results will be recorded by another process.
-pub fn Plan.save(self) -> Text { json.encode(self) }
+pub fn Plan.save(self) -> Text {
+  Plan { number, tags, budget, is_full, entries } = self
+  json.encode(SavedPlan { number, tags, budget, is_full, entries })
+}
 
+// Refuses a text that no planner could have made.
 pub fn Plan.load(saved: [u8]) -> Plan fails Problem {
-  json.decode_strict<Plan>(saved) catch e { fail :damaged("{e}") }
+  plan = json.decode_strict<SavedPlan>(saved) catch e { fail :damaged("{e}") }
+  if plan.flaw() is some(reason) { fail :damaged(reason) }
+  SavedPlan { number, tags, budget, is_full, entries } = take plan
+  Plan { number, tags, budget, is_full, entries }
+}
+
+// Why this can't be a plan, if it can't.
+fn SavedPlan.flaw(self) -> Text? {
+  if @number == 0 { return "plans are numbered from 1" }
+  if Set.of(@tags).size < @tags.size { return "it has a tag twice" }
+  if Set.of(@entries.map(entry => entry.name)).size < @entries.size {
+    return "it has two checks with one name"
+  }
+
+  if @budget < 0s or @entries.any(entry => entry.duration < 0s) { return "it has a negative time" }
+  if @is_full and @entries.any(entry => entry.decision is :skipped) {
+    return "it's a full run, but skips a check"
+  }
+
+  if not @is_full and @entries.any(entry => entry.decision is :audited) {
+    return "it audits a check, but isn't a full run"
+  }
+
+  left = time_left(@entries, @budget)
+  if left < 0 and @entries.any(entry => entry.decision is :chosen) {
+    return "its chosen checks overrun its budget"
+  }
+
+  if @entries.any(entry => entry.decision.is_left_out and entry.duration.micros() <= left) {
+    return "it leaves out a check that fits its budget"
+  }
+
+  none
 }
 
 // The names of the checks to run.
@@ -314,14 +367,13 @@ spec fn Planner.may_leave_out(self, check: Check) -> Bool {
 
 // What has to be true of the next plan's entries.
 spec fn Planner.is_sound(self, entries: [Entry], all_checks: [Check], is_full: Bool) -> Bool {
-  left = @budget().micros() - time_taken(entries)
-  entries.size == all_checks.size and every at, check in all_checks {
-    entry = entries[at]
-    entry.name == check.name
-      and entry.duration == check.duration
-      and (entry.decision is :required | :new | :overdue) == not @may_leave_out(check)
-      and (entry.decision is not :chosen or left >= 0)
-      and is_settled(entry, left)
-      and entry.decision != if is_full { :skipped } else { :audited }
-  }
+  entries.size == all_checks.size
+    and fills_budget(entries, @budget())
+    and every at, check in all_checks {
+      entry = entries[at]
+      entry.name == check.name
+        and entry.duration == check.duration
+        and (entry.decision is :required | :new | :overdue) == not @may_leave_out(check)
+        and entry.decision != if is_full { :skipped } else { :audited }
+    }
 }

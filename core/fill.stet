@@ -50,9 +50,17 @@ pub fn fill(edit entries: List<Entry>, budget: Duration, order: [Int]) {
   }
 }
 
+// No check is chosen unless the budget holds it, and none that would still fit is left out.
+pub spec fn fills_budget(entries: [Entry], budget: Duration) -> Bool {
+  left = budget.micros() - time_taken(entries)
+  every entry in entries {
+    (entry.decision is not :chosen or left >= 0) and is_settled(entry, left)
+  }
+}
+
 // The check is either within the budget or too long for the time that's left.
 pub spec fn is_settled(entry: Entry, left: Int) -> Bool {
-  not entry.decision.is_left_out or entry.duration.micros() > left
+  entry.decision is not :skipped | :audited or entry.duration.micros() > left
 }
 
 // Nothing differs, except that some checks that were left out have been chosen.

@@ -1,7 +1,7 @@
 // Puts 100,000 checks through a planner, with the changes that cost it most: wide ones that break
 // thousands of checks at once.
 
-import worthwhile { Check, Outcome, Planner, Settings }
+import worthwhile { Check, Outcome, Plan, Planner, Settings }
 
 const check_count = 100_000
 
@@ -23,6 +23,9 @@ fn main() {
     _ = planner.record(plan, results)
     slowest_record = max(slowest_record, Clock.monotonic() - ran)
   }
+
+  wide = planner.plan(List.filled_by(50_000, at => "file {at}"), suite)
+  if Plan.load(wide.save()).entries != wide.entries { panic("a plan changed when it was loaded") }
 
   saved = planner.save()
   if Planner.load(settings, saved).save() != saved { panic("it changed when it was loaded") }

@@ -52,3 +52,34 @@ test "a damaged text is refused" {
   expect Planner.load(settings, damaged) fails :damaged(_)
   expect Plan.load(saved) fails :damaged(_)
 }
+
+// A plan that chooses "a" and skips "b", as the first release saved it.
+const saved_plan = `{"number":2,"tags":["db"],"budget":120,"is_full":false,"entries":[`
+  + `{"name":"a","duration":120,"decision":"chosen"},`
+  + `{"name":"b","duration":60,"decision":"skipped"}]}`
+
+test "a plan that no planner could have made is refused" {
+  expect Plan.load(saved_plan).to_run() == ["a"]
+  (was, now, reason) = each(
+    (`"name":"b"`, `"name":"a"`, "it has two checks with one name"),
+    (`"duration":120`, `"duration":-120`, "it has a negative time"),
+    (`"budget":120`, `"budget":-120`, "it has a negative time"),
+    (`"is_full":false`, `"is_full":true`, "it's a full run, but skips a check"),
+    ("skipped", "audited", "it audits a check, but isn't a full run"),
+    ("skipped", "chosen", "its chosen checks overrun its budget"),
+    ("chosen", "skipped", "it leaves out a check that fits its budget"),
+    (`"number":2`, `"number":0`, "plans are numbered from 1"),
+    (`["db"]`, `["db","db"]`, "it has a tag twice"),
+    (`"number":2`, `"number":2,"owner":1`, "line 1: the name at column 13 isn't allowed here"),
+  )
+
+  expect Plan.load(saved_plan.replace(was, now)) fails :damaged(text) and text == reason
+}
+
+test "a plan whose durations add up to more than any Duration is loaded" {
+  longest = Duration.from_seconds(Int.max_value())
+  suite = List.filled_by(20, at => Check { name: "{at}", duration: longest })
+  var planner = Planner(settings)
+  plan = planner.plan(["db", "db"], suite)
+  expect Plan.load(plan.save()).entries == plan.entries and plan.duration() == longest
+}
