@@ -12,6 +12,7 @@
 4. Only a full run with every result in changes the miss rate or the budget.
 5. The budget stays within my bounds, never rises without a miss, and never falls on one.
 6. No result counts twice, and a call that is refused changes nothing.
+7. A planner only records a plan that it made, as it made it, and a text that no planner could have made isn't loaded as a plan.
 
 ## Other rules
 - Every plan since a check's latest result counts as a skip of it, even a plan that wasn't offered the check, or that never got its result. So an overdue check stays in every plan until a result comes.
@@ -25,6 +26,6 @@
 - Durations add up as if checks ran one at a time. `to_run` keeps the order that the checks were given in.
 - Old results fade over about 300 runs of the check, and not with time. A link to a tag that isn't touched doesn't fade.
 - A check that keeps failing after nearly every change is treated as erratic. Failing last time doesn't by itself put a check in the next plan.
-- A plan that's never recorded stays open, at the cost of one number. Recording it with no results closes it.
-- A plan is known only by its number, so it has to go back to the planner that made it.
+- A plan that's never recorded stays open, at the cost of its number and fingerprint. Recording it with no results closes it.
+- A plan is known by its number and a 64-bit fingerprint of all that it holds. So another planner's plan is only accepted if it's the same as the open one in every part. A plan that was left open in a text saved before fingerprints were kept is known by its number alone.
 - A forgotten check stops being new as soon as any open plan brings a result for it.

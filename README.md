@@ -40,7 +40,7 @@ demo/main.stet puts 4,000 changes to a made-up codebase through a planner. Build
 |-|-|
 | `planner.plan(tags, checks)` | Decides what to run. Add `full: true` to ask for a full run. It refuses two checks with one name, or a negative duration. |
 | `plan.to_run()`, `plan.duration()` | The names to run, and their total time. `plan.entries` gives each check's reason: `required`, `new`, `overdue`, `chosen`, `audited` (only there because it's a full run) or `skipped`. |
-| `planner.record(plan, results)` | Learns from the results, and returns a report. Leave out any check that didn't run. It refuses a plan that's already recorded, or a name that isn't in it. |
+| `planner.record(plan, results)` | Learns from the results, and returns a report. Leave out any check that didn't run. It refuses a plan that's already recorded, one that another planner made or that was edited, and a name that isn't in the plan. |
 | `report.verdict` | `all_passed`, `passed_with_skips`, `incomplete` or `failed`. The report also lists the checks that are `passed`, `failed`, `flaky`, `skipped` and `unreported`. |
 | `report.finding` | For a full run, `caught`, `missed` or `nothing_failed`. Otherwise `not_measured`. |
 | `planner.miss_rate()`, `planner.budget()` | The measured misses, and the next plan's budget. |

@@ -10,6 +10,7 @@ import json { Json }
 import time
 import ./core/checks
 import ./core/fill { fill, fills_budget, time_left }
+import ./core/fingerprint { Fingerprint }
 import ./core/gauge { Gauge }
 import ./core/history { History }
 import ./core/ranking { Candidate, propose }
@@ -44,7 +45,8 @@ Problem is Shown {
       :duplicate_check(name) => "two checks are named \"{name}\""
       :negative_duration(name) => "the check \"{name}\" has a negative duration"
       :unknown_check(name) => "there's a result for \"{name}\", which isn't in the plan"
-      :plan_not_open(number) => "plan {number} is already recorded, or is another planner's"
+      :plan_not_open(number) =>
+        "plan {number} is already recorded, or isn't one that this planner made"
       :damaged(reason) => "the saved text can't be read: {reason}"
     }
   }
@@ -143,6 +145,22 @@ pub fn Plan.duration(self) -> Duration {
   total
 }
 
+// Tells this plan from any other of the same number.
+fn Plan.fingerprint(self) -> Text {
+  var print = Fingerprint()
+  print.add_number(@budget.micros())
+  print.add_number(Int(@is_full))
+  print.add_number(@tags.size)
+  for tag in @tags { print.add_text(tag) }
+  for entry in @entries {
+    print.add_text(entry.name)
+    print.add_number(entry.duration.micros())
+    print.add_text(entry.decision.name)
+  }
+
+  print.hex()
+}
+
 pub type Planner {
   pub readonly settings: Settings,
   plans_made: Size = 0,
@@ -150,20 +168,31 @@ pub type Planner {
   // The numbers of the plans that haven't been recorded yet.
   open_plans: Set<Size> = Set(),
 
+  // One for each open plan, except any that was made before fingerprints were kept.
+  fingerprints: Map<Size, Text> = Map(),
+
   // A check has a history from its first result on.
   histories: Map<Text, History> = Map(),
   gauge: Gauge,
 }
   claim @settings.min_budget <= @gauge.budget <= @settings.max_budget
   claim every number in @open_plans { number <= @plans_made }
+  claim every number, _ in @fingerprints { @open_plans.has(number) }
   claim every _, past in @histories { past.last_plan <= @plans_made }
 
 pub fn Planner.new(settings: Settings) -> Planner { Planner { settings, gauge: Gauge(settings) } }
 
 // All of a planner but its settings. A result from a plan that's yet to be made would keep its
 // check from falling overdue, so such a text is refused.
-type Saved { plans_made: Size, open_plans: Set<Size>, histories: Map<Text, History>, gauge: Gauge }
+type Saved {
+  plans_made: Size,
+  open_plans: Set<Size>,
+  fingerprints: Map<Size, Text> = Map(),
+  histories: Map<Text, History>,
+  gauge: Gauge,
+}
   claim every number in @open_plans { number <= @plans_made }
+  claim every number, _ in @fingerprints { @open_plans.has(number) }
   claim every _, past in @histories { past.last_plan <= @plans_made }
 
 Saved is Json { is_saved = true }
@@ -173,6 +202,7 @@ pub fn Planner.save(self) -> Text {
   json.encode(Saved {
     plans_made: @plans_made,
     open_plans: @open_plans,
+    fingerprints: @fingerprints,
     histories: @histories,
     gauge: @gauge,
   })
@@ -181,8 +211,9 @@ pub fn Planner.save(self) -> Text {
 // Carries on from a saved planner. The settings needn't be the ones that it had.
 pub fn Planner.load(settings: Settings, saved: [u8]) -> Planner fails Problem {
   state = json.decode_strict<Saved>(saved) catch e { fail :damaged("{e}") }
-  Saved { plans_made, open_plans, histories, gauge } = take state
-  Planner { settings, plans_made, open_plans, histories, gauge: gauge.fitted_to(settings) }
+  Saved { plans_made, open_plans, fingerprints, histories, gauge } = take state
+  fitted = gauge.fitted_to(settings)
+  Planner { settings, plans_made, open_plans, fingerprints, histories, gauge: fitted }
 }
 
 // The budget that the next plan gets.
@@ -212,7 +243,8 @@ pub fn Planner.plan(edit self, tags: [Text], all_checks: [Check], full: Bool = f
   claim if succeeds {
     result.number == @plans_made == old @plans_made + 1
       and @open_plans.has(result.number)
-      and (every number in @open_plans { number == result.number or (old @open_plans).has(number) })
+      and @fingerprints.get(result.number) == result.fingerprint()
+      and @keeps_other_plans(old self, result.number)
       and result.budget == @budget()
       and (old self).is_sound(result.entries, all_checks, result.is_full)
       and (result.is_full or not full)
@@ -223,8 +255,10 @@ pub fn Planner.plan(edit self, tags: [Text], all_checks: [Check], full: Bool = f
   tag_set = Set.of(tags)
   entries = @decide(tag_set, all_checks, is_full)
   @plans_made += 1
-  @open_plans.add(@plans_made)
-  Plan { number: @plans_made, tags: tag_set.keys(), budget: @budget(), is_full, entries }
+  made = Plan { number: @plans_made, tags: tag_set.keys(), budget: @budget(), is_full, entries }
+  @open_plans.add(made.number)
+  @fingerprints[made.number] = made.fingerprint()
+  made
 }
 
 // Learns from a plan's results, which are keyed by the checks' names. Leave out any check that
@@ -232,11 +266,11 @@ pub fn Planner.plan(edit self, tags: [Text], all_checks: [Check], full: Bool = f
 pub fn Planner.record(edit self, plan: Plan, results: Map<Text, Outcome>) -> Report fails Problem {
   claim fails
     == (not (old @open_plans).has(plan.number)
+      or ((old @fingerprints).get(plan.number) is some(own) and own != plan.fingerprint())
       or any name, _ in results { not plan.entries.any(entry => entry.name == name) })
 
   claim if fails { identical(self, old self) } else { not @open_plans.has(plan.number) }
-  claim @plans_made == old @plans_made
-    and every number in @open_plans { (old @open_plans).has(number) }
+  claim @plans_made == old @plans_made and @keeps_other_plans(old self, plan.number)
   claim if succeeds { result == report_on(plan.entries, plan.is_full, results) }
   claim if succeeds { @gauge.follows(old @gauge, result.finding, @settings) }
   claim if not plan.is_full {
@@ -261,13 +295,14 @@ pub fn Planner.record(edit self, plan: Plan, results: Map<Text, Outcome>) -> Rep
     past.last_plan <= max(plan.number, (old @histories).get(name)?.last_plan else 0)
   }
 
-  if not @open_plans.has(plan.number) { fail :plan_not_open(plan.number) }
+  if not @is_waiting_for(plan) { fail :plan_not_open(plan.number) }
   names = Set.of(plan.entries.map(entry => entry.name))
   for name, _ in results {
     if not names.has(name) { fail :unknown_check(name) }
   }
 
   _ = @open_plans.swap_remove(plan.number)
+  _ = @fingerprints.swap_remove(plan.number)
   tags = Set.of(plan.tags)
   for name, outcome in results {
     invariant every other: Text {
@@ -291,6 +326,11 @@ pub fn Planner.retain(edit self, keep: fn(Str) -> Bool) {
   claim every name, past in @histories { identical(some(past), (old @histories).get(name)) }
 
   @histories.retain((name, _) => keep(name))
+}
+
+fn Planner.is_waiting_for(self, plan: Plan) -> Bool {
+  own = @fingerprints.get(plan.number) else return @open_plans.has(plan.number)
+  own == plan.fingerprint()
 }
 
 fn validate(all_checks: [Check]) fails Problem {
@@ -355,6 +395,15 @@ fn Planner.obligation(self, check: Check) -> Decision? {
 spec fn are_valid(all_checks: [Check]) -> Bool {
   every at, check in all_checks {
     check.duration >= 0s and every earlier in 0..at { all_checks[earlier].name != check.name }
+  }
+}
+
+// No plan but this one has been opened, closed or exchanged for another.
+spec fn Planner.keeps_other_plans(self, before: Planner, number: Size) -> Bool {
+  every other: Size {
+    other == number
+      or (@open_plans.has(other) == before.open_plans.has(other)
+        and @fingerprints.get(other) == before.fingerprints.get(other))
   }
 }
 

@@ -46,6 +46,8 @@ test "a damaged text is refused" {
     saved[..saved.size - 1],
     saved.replace(`"plans_made":100`, `"plans_made":3`),
     saved.replace(`"open_plans":[]`, `"open_plans":[101]`),
+    saved.replace(`"fingerprints":[]`, `"fingerprints":[[100,"0"]]`),
+    saved.replace(`"plans_made"`, `"owner":1,"plans_made"`),
     saved.replace(`"failures":0`, `"failures":99999`),
   )
 
@@ -74,6 +76,25 @@ test "a plan that no planner could have made is refused" {
   )
 
   expect Plan.load(saved_plan.replace(was, now)) fails :damaged(text) and text == reason
+}
+
+// The planner that's waiting for that plan, as the first release saved it.
+const saved_planner = `{"plans_made":2,"open_plans":[2],"histories":{"a":{"last_plan":1,`
+  + `"failed_in":[1],"links":{"db":{"with_tag":{"runs":1000,"failures":1000},`
+  + `"without_tag":{"runs":0,"failures":0}}},"strays":{"runs":1000,"failures":1000},`
+  + `"last_unlinked_plan":1,"linked_runs":0,"flakes":{"runs":1000,"failures":0}},`
+  + `"b":{"last_plan":1,"failed_in":[],"links":{},"strays":{"runs":1000,"failures":0},`
+  + `"last_unlinked_plan":1,"linked_runs":0,"flakes":{"runs":1000,"failures":0}}},`
+  + `"gauge":{"budget":120,"misses":[]}}`
+
+// If this fails, an upgrade would strand the plans that users have open.
+test "a plan that an earlier release left open is recorded once, with or without a fingerprint" {
+  fingerprints = each("", `"fingerprints":[[2,"871d025efcd6d99f"]],`)
+  var planner =
+    Planner.load(settings, saved_planner.replace(`"histories"`, fingerprints + `"histories"`))
+  plan = Plan.load(saved_plan)
+  expect planner.record(plan, results_of(plan, [])).verdict == :passed_with_skips
+  expect planner.record(plan, results_of(plan, [])) fails :plan_not_open(2)
 }
 
 test "a plan whose durations add up to more than any Duration is loaded" {
