@@ -43,3 +43,11 @@ pub fn record_without_a_catch(edit planner: Planner, plan: Plan, results: Map<Te
 
 // Loading never refuses a plan that was saved, or changes it.
 pub proof fn a_plan_reads_back(plan: Plan) { claim identical(Plan.load(plan.save()), plan) }
+
+// Saving and loading a planner loses nothing, so no rule can be got round by a restart.
+pub fn save_and_load(planner: Planner) -> Planner {
+  claim succeeds and identical(result, planner)
+
+  proof maps_go_by_entries()
+  Planner.load(planner.settings, planner.save())
+}

@@ -176,6 +176,7 @@ pub type Planner {
   gauge: Gauge,
 }
   claim @settings.min_budget <= @gauge.budget <= @settings.max_budget
+  claim @gauge.misses.size <= @settings.miss_window
   claim every number in @open_plans { number <= @plans_made }
   claim every number, _ in @fingerprints { @open_plans.has(number) }
   claim every _, past in @histories { past.last_plan <= @plans_made }

@@ -32,6 +32,8 @@ pub fn Gauge.new(settings: Settings) -> Gauge { Gauge { budget: settings.max_bud
 
 // Returns the gauge with its budget and its window brought within these settings.
 pub fn Gauge.fitted_to(self, settings: Settings) -> Gauge {
+  claim result.budget == min(max(@budget, settings.min_budget), settings.max_budget)
+  claim result.misses == @misses[max(@misses.size - settings.miss_window, 0)..]
   claim settings.allows(result.budget)
   claim if settings.allows(@budget) and @misses.size <= settings.miss_window { result == self }
 

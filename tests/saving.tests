@@ -38,6 +38,12 @@ test "new settings apply to a loaded planner" {
   expect loaded.budget() == 5m and loaded.miss_rate() == MissRate { missed: 0, out_of: 2 }
 }
 
+test "a loaded budget is brought to the nearer of its new bounds" {
+  saved = Planner(settings).save()
+  expect Planner.load(Settings { min_budget: 10s, max_budget: 20s }, saved).budget() == 20s
+  expect Planner.load(Settings { min_budget: 10s, max_budget: 1h }, saved).budget() == 2m
+}
+
 test "a damaged text is refused" {
   saved = used_planner(minute_checks(["a", "b", "c"])).save()
   damaged: Text = each(
