@@ -14,7 +14,7 @@ import ./core/fingerprint { Fingerprint }
 import ./core/gauge { Gauge }
 import ./core/history { History }
 import ./core/ranking { Candidate, propose }
-import ./core/reports { names_where, report_on }
+import ./core/reports { lists, names_where, report_on }
 import ./core/schedule { is_full_run_due }
 import ./core/settings
 
@@ -127,6 +127,7 @@ fn SavedPlan.flaw(self) -> Text? {
 
 // The names of the checks to run.
 pub fn Plan.to_run(self) -> List<Text> {
+  claim lists(result, @entries, entry => entry.decision is not :skipped)
   claim every entry in @entries { entry.decision is :skipped or result.has(entry.name) }
   claim every name in result {
     any entry in @entries { entry.name == name and entry.decision is not :skipped }
@@ -137,6 +138,10 @@ pub fn Plan.to_run(self) -> List<Text> {
 
 // How long those take, one after another.
 pub fn Plan.duration(self) -> Duration {
+  spec exact =
+    @entries.sum(entry => if entry.decision is :skipped { 0 } else { entry.duration.micros() })
+  claim result.micros() == min(exact, 1 << 60)  // No Duration is longer.
+
   var total = 0s
   for entry in @entries {
     if entry.decision.runs { total += entry.duration }
@@ -180,6 +185,7 @@ pub type Planner {
   claim every number in @open_plans { number <= @plans_made }
   claim every number, _ in @fingerprints { @open_plans.has(number) }
   claim every _, past in @histories { past.last_plan <= @plans_made }
+  claim every method { @settings == old @settings }
 
 pub fn Planner.new(settings: Settings) -> Planner { Planner { settings, gauge: Gauge(settings) } }
 
@@ -224,7 +230,11 @@ pub fn Planner.budget(self) -> Duration {
   @gauge.budget
 }
 
-pub fn Planner.miss_rate(self) -> MissRate { @gauge.miss_rate() }
+pub fn Planner.miss_rate(self) -> MissRate {
+  claim result.missed == @gauge.misses.count_of(true) and result.out_of == @gauge.misses.size
+
+  @gauge.miss_rate()
+}
 
 // Estimates, from 0 to 1, the chance that a change to these tags breaks a check, less a discount
 // for failing erratically. Returns none if the check is new.
@@ -248,7 +258,8 @@ pub fn Planner.plan(edit self, tags: [Text], all_checks: [Check], full: Bool = f
       and @keeps_other_plans(old self, result.number)
       and result.budget == @budget()
       and (old self).is_sound(result.entries, all_checks, result.is_full)
-      and (result.is_full or not full)
+      and result.is_full == (full or is_full_run_due(old @plans_made, @settings.full_run_every))
+      and every tag: Text { result.tags.has(tag) == tags.has(tag) }
   }
 
   validate(all_checks)
@@ -325,6 +336,7 @@ pub fn Planner.record(edit self, plan: Plan, results: Map<Text, Outcome>) -> Rep
 pub fn Planner.retain(edit self, keep: fn(Str) -> Bool) {
   claim identical(self, Planner { ..old self, histories: @histories })
   claim every name, past in @histories { identical(some(past), (old @histories).get(name)) }
+  claim every name, _ in old @histories { @histories.has(name) == keep(name) }
 
   @histories.retain((name, _) => keep(name))
 }
@@ -424,6 +436,8 @@ spec fn Planner.is_sound(self, entries: [Entry], all_checks: [Check], is_full: B
       entry.name == check.name
         and entry.duration == check.duration
         and (entry.decision is :required | :new | :overdue) == not @may_leave_out(check)
+        and (entry.decision is :required) == check.is_required
+        and (entry.decision is :new) == not (check.is_required or @histories.has(check.name))
         and entry.decision != if is_full { :skipped } else { :audited }
     }
 }

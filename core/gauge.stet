@@ -75,10 +75,16 @@ pub fn Gauge.observe(edit self, finding: Finding, settings: Settings) {
 pub spec fn Gauge.follows(self, before: Gauge, finding: Finding, settings: Settings) -> Bool {
   all = before.misses + [finding is :missed]
   is_over = @misses.count(is_miss => is_miss) * 100 > @misses.size * settings.target_miss_percent
+  low = settings.min_budget.micros()
+  high = settings.max_budget.micros()
+  span = high - low
+  rise = @budget.micros() - before.budget.micros()
   if finding is :not_measured | :nothing_failed { return identical(self, before) }
   @misses == all[max(all.size - settings.miss_window, 0)..]
     and (@budget > before.budget)
       == (finding is :missed and is_over and before.budget < settings.max_budget)
     and (@budget < before.budget)
       == (finding is :caught and not is_over and before.budget > settings.min_budget)
+    and (rise <= 0 or rise == min(span.ceil_div(4), high - before.budget.micros()))
+    and (rise >= 0 or -rise == min(span.ceil_div(16), before.budget.micros() - low))
 }

@@ -34,6 +34,23 @@ pub fn report_on(entries: [Entry], is_full: Bool, results: Map<Text, Outcome>) -
     results.get(entry.name) == :passed or results.get(entry.name) == :flaky
   }
 
+  claim (result.verdict is :incomplete)
+    == (result.verdict is not :failed and any entry in entries {
+      entry.decision is not :skipped and not results.has(entry.name)
+    })
+
+  // Each list has just the checks that belong in it.
+  claim lists(result.passed, entries, entry => results.get(entry.name) == :passed)
+  claim lists(result.failed, entries, entry => results.get(entry.name) == :failed)
+  claim lists(result.flaky, entries, entry => results.get(entry.name) == :flaky)
+  claim lists(result.skipped, entries, entry => {
+    entry.decision is :skipped and not results.has(entry.name)
+  })
+
+  claim lists(result.unreported, entries, entry => {
+    entry.decision is not :skipped and not results.has(entry.name)
+  })
+
   claim if result.verdict is :passed_with_skips {
     every entry in entries { results.has(entry.name) or entry.decision is :skipped }
   }
@@ -78,4 +95,9 @@ pub fn finding_of(entries: [Entry], is_full: Bool, results: Map<Text, Outcome>) 
 
 pub fn names_where(entries: [Entry], matches: pure fn(Entry) -> Bool) -> List<Text> {
   entries.filter(entry => matches(entry)).map(entry => entry.name)
+}
+
+// The names are those of the entries that belong, in the plan's order.
+pub spec fn lists(names: [Text], entries: [Entry], belongs: fn(Entry) -> Bool) -> Bool {
+  names == entries.filter(belongs).map(entry => entry.name)
 }

@@ -29,6 +29,11 @@ test "a skipped check that was run anyway is reported by its result" {
   expect report([("links", :failed)]).verdict == :failed
 }
 
+test "a failed check and a flaky one are listed apart" {
+  Report { failed, flaky, .. } = report([("build", :flaky), ("links", :failed)])
+  expect failed == ["links"] and flaky == ["build"]
+}
+
 test "each check is in exactly one list" (build: Outcome?, links: Outcome?) {
   var results = List<(Text, Outcome)>()
   if build is some(outcome) { results.push(("build", outcome)) }
