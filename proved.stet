@@ -1,6 +1,6 @@
 // Laws about several calls, worded as the harm that a user must never meet. Nothing imports this.
 
-import ./worthwhile { Check, Outcome, Plan, Planner }
+import ./worthwhile { Check, Outcome, Plan, Planner, Report }
 
 // Whatever the planner has learned, it never calls a change clean without a required check's
 // result.
@@ -20,6 +20,44 @@ pub fn plan_and_record(
 
   plan = planner.plan(tags, checks)
   planner.record(plan, results).verdict is :all_passed | :passed_with_skips
+}
+
+// A clean change is never refused or called broken, even if a later plan is recorded first.
+pub fn pass_out_of_order(
+  edit planner: Planner,
+  tags: [Text],
+  checks: [Check],
+  results: Map<Text, Outcome>,
+) -> Bool {
+  proved require checks.all_distinct(check => check.name)
+  require every check in checks { check.duration >= 0s and results.get(check.name) == :passed }
+  require every name, _ in results { checks.any(check => check.name == name) }
+
+  claim succeeds and result
+
+  first = planner.plan(tags, checks)
+  second = planner.plan(tags, checks)
+  _ = planner.record(second, Map())
+  planner.record(first, results).verdict is :all_passed
+}
+
+// A check that nobody ran is never passed, and a run that lacks it is never all_passed or measured.
+pub fn record_without(
+  edit planner: Planner,
+  plan: Plan,
+  results: Map<Text, Outcome>,
+  name: Text,
+) -> Report {
+  require plan.entries.any(entry => entry.name == name) and not results.has(name)
+
+  claim if succeeds {
+    not result.passed.has(name) and result.verdict is not :all_passed
+  }
+
+  claim planner.budget() == (old planner).budget()
+    and planner.miss_rate() == (old planner).miss_rate()
+
+  planner.record(plan, results)
 }
 
 // Delivering a plan's results again never gets them counted again.
