@@ -138,6 +138,13 @@ test "the time goes to the most risk per second" {
   expect planner.plan(["db"], suite).to_run() == ["quick 1", "quick 2"]
 }
 
+test "a new check doesn't keep those after it from being ranked" {
+  suite = minute_checks(["added", "idle", "queries"])
+  var planner = settled_planner(suite[1..], 2m)
+  teach(edit planner, ["db"], suite[1..], ["queries"])
+  expect decisions(planner.plan(["db"], suite)) == [:new, :skipped, :chosen]
+}
+
 test "any of a change's tags brings in the checks that it's linked to" {
   suite = minute_checks(["idle", "queries"])
   var planner = settled_planner(suite, 1m)
