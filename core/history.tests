@@ -161,3 +161,30 @@ test "links are dropped by their failures, until the rest fit" {
   history.see([], :passed, max_links: 1)
   expect history.links.keys() == ["db"]
 }
+
+test "failures that no tag foretells count for a tenth" {
+  var history = History()
+  history.see([], :failed, 1000)
+  expect 0.099 < history.risk_of(["db"]) < 0.1
+}
+
+// Gives the check a link, and then a failure after it in one plan of every `gap`.
+fn with_linked_runs(runs: Int, gap: Int) -> History {
+  var history = steady()
+  history.see(["db"], :failed)
+  for _ in 0..runs {
+    history.learn(history.last_plan + gap, Set.of(["db"]), :failed, 3)
+  }
+
+  history
+}
+
+test "failures after a link count as noise from the 30th change in a row that it points to" {
+  before = with_linked_runs(0, gap: 1).strays
+  expect with_linked_runs(29, gap: 1).strays == before
+  expect with_linked_runs(30, gap: 1).strays.failures() > before.failures() + 0.9
+}
+
+test "a link isn't noise just because the check is skipped after other changes" {
+  expect with_linked_runs(200, gap: 2).strays == with_linked_runs(0, gap: 2).strays
+}

@@ -1,4 +1,4 @@
-import worthwhile { Check, Outcome, Planner, Settings }
+import worthwhile { Check, Outcome, Planner, Problem, Settings }
 import ./helpers { decisions, minute_checks, results_of, run_change }
 
 fn planner_with(budget: Duration, max_skips: Size = 30) -> Planner {
@@ -77,4 +77,16 @@ test "a plan is recorded once, and only with its own checks" {
   expect planner.record(plan, Map.of_pairs([("b", Outcome.passed)])) fails :unknown_check("b")
   expect planner.record(plan, results_of(plan, [])).verdict == :all_passed
   expect planner.record(plan, results_of(plan, [])) fails :plan_not_open(1)
+}
+
+test "a refusal says what was wrong" {
+  (problem, words) = each(
+    (Problem.duplicate_check("a"), `two checks are named "a"`),
+    (Problem.negative_duration("a"), `the check "a" has a negative duration`),
+    (Problem.unknown_check("a"), `there's a result for "a", which isn't in the plan`),
+    (Problem.plan_not_open(3), "plan 3 is already recorded, or isn't one that this planner made"),
+    (Problem.damaged("it has a tag twice"), "the saved text can't be read: it has a tag twice"),
+  )
+
+  expect "{problem}" == words
 }
