@@ -323,6 +323,18 @@ pub fn Planner.record(edit self, plan: Plan, results: Map<Text, Outcome>) -> Rep
       }
     }
 
+    // Without this, the proof takes a long search.
+    invariant every done, seen in results {
+      _rest.has(done)
+        or (@histories.get(done) is some(past)
+          and past.follows(
+            (old @histories).get(done) else History(),
+            plan.number,
+            seen,
+            @settings.max_links,
+          ))
+    }
+
     @histories.get_or_insert(name, History()).learn(plan.number, tags, outcome, @settings.max_links)
   }
 

@@ -42,8 +42,5 @@ pub fn drop_weakest(edit links: Map<Text, Link>, room: Size) {
 
   // Each link that's left is one of the last `room` in the ranking.
   spec strongest = ranked[ranked.size - room..].map(link => link.key)
-  prove every tag, _ in links { ranked.any(link => link.key == tag) }
-  prove every at in 0..ranked.size - room { weakest.has(ranked[at].key) }
-  prove every tag, _ in links { strongest.has(tag) }
   proof pigeonhole(links.entry_list(), link => link.key, strongest)
 }
