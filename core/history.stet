@@ -133,5 +133,6 @@ pub spec fn History.follows(
   latest = failures[max(failures.size - 64, 0)..]
   @last_plan == max(before.last_plan, plan)
     and @failed_in == (if outcome is :failed { latest } else { before.failed_in })
+    and @flakes.follows(before.flakes, outcome is :flaky)
     and @links.size <= max_links
 }

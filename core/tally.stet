@@ -23,6 +23,8 @@ pub fn Tally.runs(self) -> F64 { F64(@run_weight) / F64(one) }
 pub fn Tally.failures(self) -> F64 { F64(@failure_weight) / F64(one) }
 
 pub fn Tally.add(edit self, is_failure: Bool) {
+  claim @follows(old self, is_failure)
+
   self = Tally {
     run_weight: faded(@run_weight) + one,
     failure_weight: faded(@failure_weight) + if is_failure { one } else { 0 },
@@ -33,3 +35,9 @@ pub fn Tally.add(edit self, is_failure: Bool) {
 pub fn Tally.rate(self) -> F64 { @failures() / (@runs() + 1.0) }
 
 fn faded(weight: Weight) -> Int { weight * (memory - 1) / memory }
+
+// The old counts have faded by one part in 300, and just one result has been added.
+pub spec fn Tally.follows(self, before: Tally, is_failure: Bool) -> Bool {
+  @run_weight == before.run_weight * 299 / 300 + 1000
+    and @failure_weight == before.failure_weight * 299 / 300 + if is_failure { 1000 } else { 0 }
+}
