@@ -46,7 +46,7 @@ demo/main.stet puts 4,000 changes to a made-up codebase through a planner. Build
 | `planner.miss_rate()`, `planner.budget()` | The measured misses, and the next plan's budget. |
 | `planner.risk(name, tags)` | How likely it thinks such a change is to break that check. |
 | `planner.retain(keep)` | Forgets the checks whose names `keep` rejects. |
-| `planner.save()`, `Planner.load(settings, text)` | To and from JSON. `plan.save()` and `Plan.load(text)` do the same for a plan. |
+| `planner.save()`, `Planner.load(settings, text)` | To and from JSON. `plan.save()` and `Plan.load(text)` do the same for a plan. `Plan.load` refuses a text that no planner could have made. |
 
 An outcome is `passed`, `failed`, or `flaky` for a check that failed and then passed on a retry. Report `flaky` if you can, since a random failure that's reported as `failed` may count as a miss or a catch.
 
@@ -73,16 +73,23 @@ A link is only learned by seeing the check fail, so coarse tags are learned soon
 
 ## What's proved
 
-- A plan always includes each required check, each one with no result yet, and each one with no result from the last `max_skips` plans. A full run includes every check.
+- A plan always includes each required check, each one with no result yet, and each one with no result from the last `max_skips` plans, and gives the right reason. A full run includes every check.
 - If any optional check is chosen, the mandatory and chosen checks together fit the budget. No check is left out that would still have fit.
-- A check is only reported as passed if you said that it passed. The verdict is `all_passed` exactly when every check passed, at once or on a retry, and it's never either kind of pass unless every required check did.
+- Every plan, whether made or loaded, keeps that rule on the budget, and has no two checks with one name and no negative duration. Only a full run audits checks, and it skips none. `to_run` and `duration` cover just the checks that aren't skipped.
+- Each of a report's lists has just the checks that belong in it, so a check is only reported as passed if you said that it passed. The verdict is `all_passed` exactly when every check passed, at once or on a retry, and it's never either kind of pass unless every required check did.
 - Making a plan, or recording one, changes nothing that has been learned about a check that has no result.
-- Planning and recording move the miss rate and the budget only for a full run with every result in, and by the rule above. The budget stays within its bounds.
-- A plan can't be recorded twice, and a refused `plan` or `record` changes nothing.
+- Each result adds one run to its check's count of runs. A `failed` result, and no other, joins the check's latest 64 failures under its own plan's number. The check is left with at most `max_links` links.
+- Planning and recording move the miss rate and the budget only for a full run with every result in, and by the rule above, in steps of the size that NOTES.md gives. The budget stays within its bounds.
+- `record` refuses exactly when the plan's number isn't open, its fingerprint isn't the one kept for that number, or a result names no check of it. So a planner can't record a plan twice. Neither `plan` nor `record` opens or closes any other plan, and if refused they change nothing.
+- A saved plan loads unchanged, and so does a saved planner with the same settings.
+
+The proofs cover calls that return, and trust Stet's libraries, such as its JSON. They're about one planner, so if you load an older saved text, the plans that were open then can be recorded again.
 
 ## What's only tested
 
-- That the choices are good: learning links, both discounts, the ranking, and steering the true miss rate toward its target. These are heuristics, tested on examples and on the made-up codebase, and not on a real one.
-- That full runs come as often as you set, the size of the budget's steps, and that a saved planner or plan reads back the same.
+- That the choices are good: how strong a link gets, both discounts, the ranking, and steering the true miss rate toward its target. The proofs hold for any ranking, and say nothing of which tags, durations and histories the planner passes on to it or to the links. These are heuristics, tested on examples, against a plain version of the ranking and on the made-up codebase, and not on a real one.
+- That another planner's plan, or an edited one, has a different fingerprint. It's a 64-bit hash, which catches mix-ups but not forgery. A plan that's the same as the open one in every part is accepted, whoever made it. A plan that was open in a text saved before fingerprints were kept is known only by its number.
+- That full runs come as often as you set, that texts saved by the first release still load, and that `retain` keeps just the checks that you choose.
+- That `Planner.load` refuses a text that's malformed or speaks of plans not yet made. It can't tell if a count or a link was edited.
 
-Checked at run time: `Settings` whose bounds are negative or out of order panic, as would a ranking that named a check that isn't in the plan.
+Checked at run time: `Settings` whose bounds are negative or out of order panic, as would a ranking that named a check that isn't in the plan, or a count of plans or runs that passed 2^56.
