@@ -12,7 +12,8 @@
 4. Only a full run with every result in changes the miss rate or the budget.
 5. The budget stays within my bounds, never rises without a miss, and never falls on one.
 6. No result counts twice, and a call that is refused changes nothing.
-7. A planner only records a plan that it made, as it made it, and a text that no planner could have made isn't loaded as a plan.
+7. A planner only records a plan that it made, as it made it.
+8. A plan that's loaded keeps rule 2, names no check twice, has no negative duration, and skips nothing if it's a full run.
 
 ## Other rules
 - Every plan since a check's latest result counts as a skip of it, even a plan that wasn't offered the check, or that never got its result. So an overdue check stays in every plan until a result comes.

@@ -88,7 +88,7 @@ pub fn Plan.save(self) -> Text {
   json.encode(SavedPlan { number, tags, budget, is_full, entries })
 }
 
-// Refuses a text that no planner could have made.
+// Refuses a text that breaks a Plan's claims. Any other edit is for `record` to catch.
 pub fn Plan.load(saved: [u8]) -> Plan fails Problem {
   plan = json.decode_strict<SavedPlan>(saved) catch e { fail :damaged("{e}") }
   if plan.flaw() is some(reason) { fail :damaged(reason) }
