@@ -59,6 +59,16 @@ test "a forgotten check is new again" {
   expect decisions(planner.plan([], suite)) == [:skipped, :new]
 }
 
+test "a rewritten check stays new, even if a plan from before then brings a result for it" {
+  var planner = planner_with(0s)
+  suite = minute_checks(["a", "b"])
+  if each(false, true) { _ = run_change(edit planner, [], suite, []) }
+  earlier = planner.plan([], suite, full: true)
+  planner.retain(name => name != "b")
+  expect planner.record(earlier, results_of(earlier, [])).passed == ["a", "b"]
+  expect decisions(planner.plan([], suite)) == [:skipped, :new]
+}
+
 test "an empty list of checks makes an empty plan" {
   var planner = planner_with(1m)
   expect planner.plan(["a"], []).to_run().is_empty()
