@@ -79,6 +79,49 @@ pub fn record_without_a_catch(edit planner: Planner, plan: Plan, results: Map<Te
   _ = planner.record(plan, results)
 }
 
+// A check that was rewritten is never left out on the word of its old version.
+pub fn forget_while_open(
+  edit planner: Planner,
+  tags: [Text],
+  checks: [Check],
+  results: Map<Text, Outcome>,
+  rewritten: Text,
+  is_offered_again: Bool,
+) -> Plan {
+  claim if succeeds {
+    every entry in result.entries {
+      entry.name != rewritten or entry.decision is :required | :new
+    }
+  }
+
+  earlier = planner.plan(tags, checks)
+  planner.retain(name => name != rewritten)
+  if is_offered_again { _ = planner.plan(tags, checks) }
+  _ = planner.record(earlier, results)
+  planner.plan(tags, checks)
+}
+
+// Forgetting one check never costs another its result.
+pub fn keep_while_open(
+  edit planner: Planner,
+  tags: [Text],
+  checks: [Check],
+  results: Map<Text, Outcome>,
+  rewritten: Text,
+) -> Plan {
+  claim if succeeds {
+    every entry in result.entries {
+      entry.name == rewritten or not results.has(entry.name) or entry.decision is not :new
+    }
+  }
+
+  earlier = planner.plan(tags, checks)
+  planner.retain(name => name != rewritten)
+  _ = planner.plan(tags, checks)
+  _ = planner.record(earlier, results)
+  planner.plan(tags, checks)
+}
+
 // Loading never refuses a plan that was saved, or changes it.
 pub proof fn a_plan_reads_back(plan: Plan) { claim identical(Plan.load(plan.save()), plan) }
 

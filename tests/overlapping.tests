@@ -17,6 +17,9 @@ type Log {
   recorded: Set<Int> = Set(),
   results: List<(Text, Int)> = [],
   misses: List<Bool> = [],
+
+  // How many plans had been made when each check was last forgotten.
+  forgotten_after: Map<Text, Int> = Map(),
 }
 
 fn Log.expect_sound(self, plan: Plan, suite: [Check], max_skips: Int) {
@@ -31,6 +34,8 @@ fn Log.expect_sound(self, plan: Plan, suite: [Check], max_skips: Int) {
       @results.any(((name, number)) => name == check.name and number >= @plans.size + 1 - max_skips)
     is_optional = ran_lately and not check.is_required
     expect is_optional == (decision is :chosen | :skipped | :audited)
+    has_run = @results.any(((name, _)) => name == check.name)
+    expect (decision is :new) == not (has_run or check.is_required)
     expect plan.to_run().has(check.name) or (is_optional and not plan.is_full)
     if decision is :chosen { expect spent <= plan.budget }
     if decision is :skipped | :audited { expect spent + check.duration > plan.budget }
@@ -39,7 +44,10 @@ fn Log.expect_sound(self, plan: Plan, suite: [Check], max_skips: Int) {
 
 fn Log.note(edit self, plan: Plan, results: Map<Text, Outcome>) {
   @recorded.add(plan.number)
-  for name, _ in results { @results.push((name, plan.number)) }
+  for name, _ in results {
+    if plan.number > (@forgotten_after.get(name) else 0) { @results.push((name, plan.number)) }
+  }
+
   failures = plan.entries.filter(entry => results.get(entry.name) == :failed)
   if plan.is_full and results.size == plan.entries.size and not failures.is_empty() {
     @misses.push(failures.all(entry => entry.decision is :audited))
@@ -92,6 +100,7 @@ test "the rules hold however plans and results interleave" (
       :forget(gone) => {
         planner.retain(name => name != gone.name)
         log.results.retain(((name, _)) => name != gone.name)
+        log.forgotten_after[gone.name] = log.plans.size
       }
       :reload => planner = Planner.load(settings, planner.save())
     }
