@@ -3,7 +3,7 @@
 ## Open questions
 - **What is a miss?** Here it's a change that broke some check while every check chosen for the budget passed. If a chosen check failed too, the change was caught. Counting each failing check instead would be at odds with discounting checks that fail together.
 - **What if the checks that are always included overrun the budget?** They all still run, and no optional check does.
-- **How long is a check new?** Until its first result is recorded.
+- **How long is a check new?** Until its first result is recorded. If it was forgotten, that has to be from a plan made since.
 
 ## Rules that must always hold
 1. A required check, a new one, or one that has been skipped too many times in a row is never left out.
@@ -29,4 +29,4 @@
 - A check that keeps failing after nearly every change is treated as erratic. Failing last time doesn't by itself put a check in the next plan.
 - A plan that's never recorded stays open, at the cost of its number and fingerprint. Recording it with no results closes it.
 - A plan is known by its number and a 64-bit fingerprint of all that it holds. So another planner's plan is only accepted if it's the same as the open one in every part. A plan that was left open in a text saved before fingerprints were kept is known by its number alone.
-- A forgotten check stops being new as soon as any open plan brings a result for it.
+- If a check is forgotten while a plan is open, that plan's result for it is reported and counts toward the miss rate, but isn't learned from. The same goes for a check that had no result yet in a text saved before each check's first plan was kept.

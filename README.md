@@ -45,7 +45,7 @@ demo/main.stet puts 4,000 changes to a made-up codebase through a planner. Build
 | `report.finding` | For a full run, `caught`, `missed` or `nothing_failed`. Otherwise `not_measured`. |
 | `planner.miss_rate()`, `planner.budget()` | The measured misses, and the next plan's budget. |
 | `planner.risk(name, tags)` | How likely it thinks such a change is to break that check. |
-| `planner.retain(keep)` | Forgets the checks whose names `keep` rejects. |
+| `planner.retain(keep)` | Forgets the checks whose names `keep` rejects, such as those that were deleted or rewritten. They're new from then on, whatever the plans that are already open bring. |
 | `planner.save()`, `Planner.load(settings, text)` | To and from JSON. `plan.save()` and `Plan.load(text)` do the same for a plan. `Plan.load` refuses a text that breaks a plan's rules, such as a full run that skips a check. |
 
 An outcome is `passed`, `failed`, or `flaky` for a check that failed and then passed on a retry. Report `flaky` if you can, since a random failure that's reported as `failed` may count as a miss or a catch.
@@ -78,7 +78,7 @@ A link is only learned by seeing the check fail, so coarse tags are learned soon
 - Every plan, whether made or loaded, keeps that rule on the budget, and has no two checks with one name and no negative duration. Only a full run audits checks, and it skips none. `to_run` and `duration` cover just the checks that aren't skipped.
 - Each of a report's lists has just the checks that belong in it, so a check is only reported as passed if you said that it passed. The verdict is `all_passed` exactly when every check passed, at once or on a retry, and it's never either kind of pass unless every required check did.
 - Making a plan, or recording one, changes nothing that has been learned about a check that has no result.
-- Each result adds just one to its check's overall count of runs. The counts for each link are only tested. A `failed` result, and no other, joins the check's latest 64 failures under its own plan's number. The check is left with at most `max_links` links.
+- Each result adds just one to its check's overall count of runs, unless the check was forgotten after the plan was made. Then it teaches nothing, and the check stays new. The counts for each link are only tested. A `failed` result, and no other, joins the check's latest 64 failures under its own plan's number. The check is left with at most `max_links` links.
 - Planning and recording move the miss rate and the budget only for a full run with every result in, and by the rule above, in steps of the size that NOTES.md gives. The budget stays within its bounds.
 - `record` refuses exactly when the plan's number isn't open, its fingerprint isn't the one kept for that number, or a result names no check of it. So a planner can't record a plan twice. Neither `plan` nor `record` opens or closes any other plan, and if refused they change nothing.
 - A saved plan loads unchanged, and so does a saved planner with the same settings.

@@ -178,6 +178,10 @@ pub type Planner {
 
   // A check has a history from its first result on.
   histories: Map<Text, History> = Map(),
+
+  // The first plan that was offered each check since it was last forgotten. A check whose history
+  // was saved before these were kept has none.
+  first_plans: Map<Text, Size> = Map(),
   gauge: Gauge,
 }
   claim @settings.min_budget <= @gauge.budget <= @settings.max_budget
@@ -185,6 +189,7 @@ pub type Planner {
   claim every number in @open_plans { number <= @plans_made }
   claim every number, _ in @fingerprints { @open_plans.has(number) }
   claim every _, past in @histories { past.last_plan <= @plans_made }
+  claim every _, number in @first_plans { number <= @plans_made }
   claim every method { @settings == old @settings }
 
 pub fn Planner.new(settings: Settings) -> Planner { Planner { settings, gauge: Gauge(settings) } }
@@ -196,11 +201,13 @@ type Saved {
   open_plans: Set<Size>,
   fingerprints: Map<Size, Text> = Map(),
   histories: Map<Text, History>,
+  first_plans: Map<Text, Size> = Map(),
   gauge: Gauge,
 }
   claim every number in @open_plans { number <= @plans_made }
   claim every number, _ in @fingerprints { @open_plans.has(number) }
   claim every _, past in @histories { past.last_plan <= @plans_made }
+  claim every _, number in @first_plans { number <= @plans_made }
 
 Saved is Json { is_saved = true }
 
@@ -211,6 +218,7 @@ pub fn Planner.save(self) -> Text {
     open_plans: @open_plans,
     fingerprints: @fingerprints,
     histories: @histories,
+    first_plans: @first_plans,
     gauge: @gauge,
   })
 }
@@ -218,9 +226,9 @@ pub fn Planner.save(self) -> Text {
 // Carries on from a saved planner. The settings needn't be the ones that it had.
 pub fn Planner.load(settings: Settings, saved: [u8]) -> Planner fails Problem {
   state = json.decode_strict<Saved>(saved) catch e { fail :damaged("{e}") }
-  Saved { plans_made, open_plans, fingerprints, histories, gauge } = take state
+  Saved { plans_made, open_plans, fingerprints, histories, first_plans, gauge } = take state
   fitted = gauge.fitted_to(settings)
-  Planner { settings, plans_made, open_plans, fingerprints, histories, gauge: fitted }
+  Planner { settings, plans_made, open_plans, fingerprints, histories, first_plans, gauge: fitted }
 }
 
 // The budget that the next plan gets.
@@ -260,6 +268,11 @@ pub fn Planner.plan(edit self, tags: [Text], all_checks: [Check], full: Bool = f
       and (old self).is_sound(result.entries, all_checks, result.is_full)
       and result.is_full == (full or is_full_run_due(old @plans_made, @settings.full_run_every))
       and every tag: Text { result.tags.has(tag) == tags.has(tag) }
+      and every check in all_checks { @learns_from(result.number, check.name) }
+  }
+
+  claim every number: Size, name: Text {
+    number > old @plans_made or @learns_from(number, name) == (old self).learns_from(number, name)
   }
 
   validate(all_checks)
@@ -270,6 +283,10 @@ pub fn Planner.plan(edit self, tags: [Text], all_checks: [Check], full: Bool = f
   made = Plan { number: @plans_made, tags: tag_set.keys(), budget: @budget(), is_full, entries }
   @open_plans.add(made.number)
   @fingerprints[made.number] = made.fingerprint()
+  for check in all_checks {
+    if not @histories.has(check.name) { _ = @first_plans.get_or_insert(check.name, made.number) }
+  }
+
   made
 }
 
@@ -290,15 +307,19 @@ pub fn Planner.record(edit self, plan: Plan, results: Map<Text, Outcome>) -> Rep
   }
 
   claim every name: Text {
-    results.has(name) or identical(@histories.get(name), (old @histories).get(name))
+    (results.has(name) and (old self).learns_from(plan.number, name))
+      or identical(@histories.get(name), (old @histories).get(name))
   }
 
-  // Each result is learned from exactly once.
+  // Each result is learned from exactly once, unless its check has since been forgotten.
+  claim identical(@first_plans, old @first_plans)
   claim if succeeds {
     every name, outcome in results {
       before = (old @histories).get(name) else History()
-      @histories.get(name) is some(past)
-        and past.follows(before, plan.number, outcome, @settings.max_links)
+      if (old self).learns_from(plan.number, name) {
+        @histories.get(name) is some(past)
+          and past.follows(before, plan.number, outcome, @settings.max_links)
+      }
     }
   }
 
@@ -318,7 +339,8 @@ pub fn Planner.record(edit self, plan: Plan, results: Map<Text, Outcome>) -> Rep
   tags = Set.of(plan.tags)
   for name, outcome in results {
     invariant every other: Text {
-      if _rest.has(other) or not results.has(other) {
+      if _rest.has(other)
+          or not (results.has(other) and (old self).learns_from(plan.number, other)) {
         identical(@histories.get(other), (old @histories).get(other))
       }
     }
@@ -326,6 +348,7 @@ pub fn Planner.record(edit self, plan: Plan, results: Map<Text, Outcome>) -> Rep
     // Without this, the proof takes a long search.
     invariant every done, seen in results {
       _rest.has(done)
+        or not (old self).learns_from(plan.number, done)
         or (@histories.get(done) is some(past)
           and past.follows(
             (old @histories).get(done) else History(),
@@ -335,6 +358,7 @@ pub fn Planner.record(edit self, plan: Plan, results: Map<Text, Outcome>) -> Rep
           ))
     }
 
+    if not @learns_from(plan.number, name) { continue }
     @histories.get_or_insert(name, History()).learn(plan.number, tags, outcome, @settings.max_links)
   }
 
@@ -344,13 +368,23 @@ pub fn Planner.record(edit self, plan: Plan, results: Map<Text, Outcome>) -> Rep
 }
 
 // Forgets each check whose name isn't kept, such as one that was deleted or rewritten. If it's
-// passed in again, it's new.
+// passed in again, it's new, and plans that were made before now teach nothing about it.
 pub fn Planner.retain(edit self, keep: fn(Str) -> Bool) {
-  claim identical(self, Planner { ..old self, histories: @histories })
+  claim identical(self, Planner { ..old self, histories: @histories, first_plans: @first_plans })
   claim every name, past in @histories { identical(some(past), (old @histories).get(name)) }
   claim every name, _ in old @histories { @histories.has(name) == keep(name) }
+  claim every name: Text {
+    @first_plans.get(name) == if keep(name) { (old @first_plans).get(name) } else { none }
+  }
 
   @histories.retain((name, _) => keep(name))
+  @first_plans.retain((name, _) => keep(name))
+}
+
+// Whether the check that this plan was offered is the one that now has the name.
+fn Planner.learns_from(self, plan: Size, name: Str) -> Bool {
+  first = @first_plans.get(name) else return @histories.has(name)
+  first <= plan
 }
 
 fn Planner.is_waiting_for(self, plan: Plan) -> Bool {

@@ -69,6 +69,16 @@ test "a rewritten check stays new, even if a plan from before then brings a resu
   expect decisions(planner.plan([], suite)) == [:skipped, :new]
 }
 
+test "a late failure of a check's old version isn't held against the new one" {
+  var planner = planner_with(0s)
+  suite = minute_checks(["a"])
+  earlier = planner.plan(["db"], suite)
+  planner.retain(_ => false)
+  _ = run_change(edit planner, [], suite, [])
+  expect planner.record(earlier, results_of(earlier, ["a"])).verdict == :failed
+  expect planner.risk("a", ["db"]) == 0.0
+}
+
 test "an empty list of checks makes an empty plan" {
   var planner = planner_with(1m)
   expect planner.plan(["a"], []).to_run().is_empty()

@@ -1,4 +1,4 @@
-import worthwhile { Check, MissRate, Plan, Planner, Settings }
+import worthwhile { Check, MissRate, Outcome, Plan, Planner, Settings }
 import ./helpers { minute_checks, results_of, run_change }
 
 const settings = Settings { min_budget: 1m, max_budget: 2m, full_run_every: 2 }
@@ -53,6 +53,7 @@ test "a damaged text is refused" {
     saved.replace(`"plans_made":100`, `"plans_made":3`),
     saved.replace(`"open_plans":[]`, `"open_plans":[101]`),
     saved.replace(`"fingerprints":[]`, `"fingerprints":[[100,"0"]]`),
+    saved.replace(`"first_plans":{"a":1`, `"first_plans":{"a":101`),
     saved.replace(`"plans_made"`, `"owner":1,"plans_made"`),
     saved.replace(`"failures":0`, `"failures":99999`),
   )
@@ -101,6 +102,14 @@ test "a plan that an earlier release left open is recorded once, with or without
   plan = Plan.load(saved_plan)
   expect planner.record(plan, results_of(plan, [])).verdict == :passed_with_skips
   expect planner.record(plan, results_of(plan, [])) fails :plan_not_open(2)
+}
+
+test "a check that an earlier release knew goes on being learned about, until it's forgotten" {
+  var planner = Planner.load(settings, saved_planner)
+  plan = Plan.load(saved_plan)
+  planner.retain(name => name == "b")
+  _ = planner.record(plan, Map.of_pairs([("a", Outcome.failed), ("b", Outcome.failed)]))
+  expect planner.risk("a", ["db"]) is none and planner.risk("b", ["db"]) == 1.0 / 3.0
 }
 
 test "a plan whose durations add up to more than any Duration is loaded" {
