@@ -94,6 +94,18 @@ const saved_planner = `{"plans_made":2,"open_plans":[2],"histories":{"a":{"last_
   + `"last_unlinked_plan":1,"linked_runs":0,"flakes":{"runs":1000,"failures":0}}},`
   + `"gauge":{"budget":120,"misses":[]}}`
 
+test "a text that speaks of a plan that was never made is refused" {
+  (was, now) = each(
+    (`"failed_in":[1]`, `"failed_in":[3]`),
+    (`"last_unlinked_plan":1`, `"last_unlinked_plan":3`),
+    (`"last_plan":1`, `"last_plan":0`),
+    (`"histories":{`, `"histories":{"never run":{},`),
+    (`"open_plans":[2]`, `"open_plans":[0,2]`),
+  )
+
+  expect Planner.load(settings, saved_planner.replace(was, now)) fails :damaged(_)
+}
+
 // If this fails, an upgrade would strand the plans that users have open.
 test "a plan that an earlier release left open is recorded once, with or without a fingerprint" {
   fingerprints = each("", `"fingerprints":[[2,"871d025efcd6d99f"]],`)
