@@ -186,9 +186,9 @@ pub type Planner {
 }
   claim @settings.min_budget <= @gauge.budget <= @settings.max_budget
   claim @gauge.misses.size <= @settings.miss_window
-  claim every number in @open_plans { number <= @plans_made }
+  claim every number in @open_plans { 1 <= number <= @plans_made }
   claim every number, _ in @fingerprints { @open_plans.has(number) }
-  claim every _, past in @histories { past.last_plan <= @plans_made }
+  claim every _, past in @histories { past.is_from_plans(@plans_made) }
   claim every _, number in @first_plans { number <= @plans_made }
   claim every method { @settings == old @settings }
 

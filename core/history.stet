@@ -40,6 +40,13 @@ pub History is Json
 
 pub fn History.new() -> History { History {} }
 
+// Whether it has a result, and all that it remembers is from the plans up to this one.
+pub fn History.is_from_plans(self, latest: Size) -> Bool {
+  1 <= @last_plan <= latest
+    and @last_unlinked_plan <= @last_plan
+    and @failed_in.all(plan => plan <= @last_plan)
+}
+
 // Estimates, from 0 to 1, the chance that a change to these tags breaks the check, less a discount
 // for failing erratically.
 pub fn History.risk(self, tags: Set<Text>) -> F64 {
@@ -71,6 +78,9 @@ fn History.has_blanket_links(self) -> Bool {
 pub fn History.learn(edit self, plan: Size, tags: Set<Text>, outcome: Outcome, max_links: Size) {
   claim @last_plan == max(old @last_plan, plan)
   claim @follows(old self, plan, outcome, max_links)
+  claim if plan >= 1 and (old self == History() or (old self).is_from_plans(old @last_plan)) {
+    @is_from_plans(@last_plan)
+  }
 
   // A link only comes of failing after its tag, in a change that isn't too wide.
   claim every tag, _ in @links {
