@@ -195,7 +195,8 @@ pub type Planner {
 pub fn Planner.new(settings: Settings) -> Planner { Planner { settings, gauge: Gauge(settings) } }
 
 // All of a planner but its settings. A result from a plan that's yet to be made would keep its
-// check from falling overdue, so such a text is refused.
+// check from falling overdue, and a history with no result would keep it from being new, so such a
+// text is refused.
 type Saved {
   plans_made: Size,
   open_plans: Set<Size>,
@@ -204,9 +205,9 @@ type Saved {
   first_plans: Map<Text, Size> = Map(),
   gauge: Gauge,
 }
-  claim every number in @open_plans { number <= @plans_made }
+  claim every number in @open_plans { 1 <= number <= @plans_made }
   claim every number, _ in @fingerprints { @open_plans.has(number) }
-  claim every _, past in @histories { past.last_plan <= @plans_made }
+  claim every _, past in @histories { past.is_from_plans(@plans_made) }
   claim every _, number in @first_plans { number <= @plans_made }
 
 Saved is Json { is_saved = true }
