@@ -178,3 +178,17 @@ test "max_links sets the widest change that adds links, and how many are kept" {
   teach(edit planner, tags[most..], suite, ["queries"])
   expect tags.filter(tag => is_linked(planner, tag)) == tags[1..]
 }
+
+test "a wide change that fails twice doesn't stop the check from learning for good" {
+  suite = minute_checks(["idle", "queries"])
+  var planner = settled_planner(suite, 1m)
+  files = List.filled_by(100, at => "file {at}")
+  for _ in 0..2 { teach(edit planner, files, suite, ["queries"]) }
+  for _ in 0..10 {
+    teach(edit planner, ["db"], suite, ["queries"])
+    for _ in 0..4 { teach(edit planner, ["ui"], suite, []) }
+  }
+
+  expect planner.risk("queries", ["db"]) is some(risk) and risk > 0.5
+  expect planner.plan(["db"], suite).to_run() == ["queries"]
+}
