@@ -162,6 +162,39 @@ test "links are dropped by their failures, until the rest fit" {
   expect history.links.keys() == ["db"]
 }
 
+type Tag = a | b | c | d | e | f | g | h
+type Room = Int where 1 <= it <= 5
+type Repeats = Int where 1 <= it <= 4
+
+test "whatever came before, the latest tags to fail are linked, and so are those that fail most" (
+  room: Room,
+  changes: List<(Set<Tag>, Outcome, Repeats)>,
+) {
+  var history = History(), latest = List<Text>()
+  for (touched, outcome, repeats) in changes {
+    tags: List<Text> = touched.map(tag => tag.name)
+    for _ in 0..repeats {
+      before = copy history.links
+      history.see(tags, outcome, max_links: room)
+      if outcome is :failed and tags.size <= room {
+        latest = latest.filter(tag => not tags.has(tag)) + tags
+      }
+
+      recent = latest.last_items(room.ceil_div(2))
+      expect history.links.size == min(latest.size, room)
+      expect recent.all(tag => history.links.has(tag))
+
+      // An older link is only kept in place of another if it has failed at least as often.
+      for tag, lost in before {
+        if history.links.has(tag) or tags.has(tag) { continue }
+        expect history.links.all((kept, link) => {
+          recent.has(kept) or link.with_tag.failures() >= lost.with_tag.failures()
+        })
+      }
+    }
+  }
+}
+
 test "failures that no tag foretells count for a tenth" {
   var history = History()
   history.see([], :failed, 1000)
