@@ -22,7 +22,7 @@ pub type History {
   // The numbers of the plans of its latest failures, in the order that they were recorded.
   pub readonly failed_in: List<Size> = [],
 
-  // One for each tag that it has failed after.
+  // One for each tag that it has failed after, with the latest last.
   links: Map<Text, Link> = Map(),
 
   // Its results after changes that no link pointed to at the time. Their rate is its noise.
@@ -98,11 +98,7 @@ pub fn History.learn(edit self, plan: Size, tags: Set<Text>, outcome: Outcome, m
   strongest = @strongest_link(tags)
 
   // A very wide change says little about any one tag, and would push out the links that do.
-  if is_failure and tags.size <= max_links {
-    for tag in tags {
-      _ = @links.get_or_insert(tag, Link { with_tag: Tally(), without_tag: @strays })
-    }
-  }
+  if is_failure and tags.size <= max_links { @link_to(tags) }
 
   for tag, edit link in @links {
     if tags.has(tag) and not (is_failure and link.is_bystander(strongest)) {
@@ -110,8 +106,20 @@ pub fn History.learn(edit self, plan: Size, tags: Set<Text>, outcome: Outcome, m
     }
   }
 
-  drop_weakest(edit @links, max_links)
+  // A new link has the fewest failures, so it needs room of its own in which to prove itself.
+  drop_weakest(edit @links, max_links, spared: if is_failure { max_links.ceil_div(2) } else { 0 })
   if strongest > 0.0 { @note_linked_run(is_failure) } else { @note_unlinked_run(tags, is_failure) }
+}
+
+// Makes these tags' links the latest, and starts any that are missing.
+fn History.link_to(edit self, tags: Set<Text>) {
+  claim every tag, _ in @links { (old @links).has(tag) or tags.has(tag) }
+
+  known = @links.filter((tag, _) => tags.has(tag))
+  @links.retain((tag, _) => not tags.has(tag))
+  for tag in tags {
+    @links[tag] = known.get(tag) else Link { with_tag: Tally(), without_tag: @strays }
+  }
 }
 
 fn History.note_linked_run(edit self, is_failure: Bool) {

@@ -30,17 +30,21 @@ pub fn Link.is_bystander(self, strongest: F64) -> Bool {
   @with_tag.runs() > 0.0 and @strength() < strongest / 2.0
 }
 
-// Keeps at most `room` links, by dropping those with the fewest failures, oldest first.
-pub fn drop_weakest(edit links: Map<Text, Link>, room: Size) {
+// Keeps at most `room` links, by dropping those with the fewest failures, oldest first. The latest
+// `spared` are kept however few they have.
+pub fn drop_weakest(edit links: Map<Text, Link>, room: Size, spared: Size) {
+  require spared <= room
+
   claim links.size <= room
   claim every tag, _ in links { (old links).has(tag) }
 
   if links.size <= room { return }
-  ranked = links.entry_list().sorted_by(link => link.value.with_tag.failures())
-  weakest = Set.of(ranked[..ranked.size - room].map(link => link.key))
+  all = links.entry_list()
+  ranked = all[..all.size - spared].sorted_by(link => link.value.with_tag.failures())
+  weakest = Set.of(ranked[..all.size - room].map(link => link.key))
   links.retain((tag, _) => not weakest.has(tag))
 
-  // Each link that's left is one of the last `room` in the ranking.
-  spec strongest = ranked[ranked.size - room..].map(link => link.key)
-  proof pigeonhole(links.entry_list(), link => link.key, strongest)
+  // Each link that's left is further on in the ranking, or is spared.
+  spec kept = (ranked[all.size - room..] + all[all.size - spared..]).map(link => link.key)
+  proof pigeonhole(links.entry_list(), link => link.key, kept)
 }
