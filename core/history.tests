@@ -131,6 +131,24 @@ test "a tag isn't blamed for failures that another one explains" {
   expect history.risk_of(["docs"]) < 0.05
 }
 
+test "a file that has failed once doesn't take its folder's failures away from it" {
+  var history = steady()
+  for _ in 0..10 {
+    history.see(["db"], :failed)
+    history.see(["db"], :passed, 9)
+    history.see(["ui"], :passed, 10)
+  }
+
+  before = history.risk_of(["db"])
+  for at in 0..30 {
+    history.see(["db", "db/{at}"], :failed, 2, max_links: 100)
+    history.see(["db"], :passed, 18, max_links: 100)
+    history.see(["ui"], :passed, 20, max_links: 100)
+  }
+
+  expect before > 0.09 and history.risk_of(["db"]) > before * 0.8
+}
+
 test "the latest 64 failures are remembered, oldest first" {
   var history = History()
   history.see([], :failed, 64)
