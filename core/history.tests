@@ -149,6 +149,21 @@ test "a file that has failed once doesn't take its folder's failures away from i
   expect before > 0.09 and history.risk_of(["db"]) > before * 0.8
 }
 
+test "a folder's link is about as strong whether or not its files are tagged too" {
+  var rng = random.new(each(0..3)), coarse = History(), fine = History()
+  percent = each(5, 10, 30)
+  (touched, files) = each((1, 30), (3, 200), (10, 200))
+  for _ in 0..3000 {
+    folder = if rng.below(3) == 0 { "db" } else { "ui" }
+    outcome: Outcome = if folder == "db" and rng.below(100) < percent { :failed } else { :passed }
+    paths = List.filled_by(touched, _ => "{folder}/{rng.below(files)}")
+    coarse.see([folder], outcome, max_links: 100)
+    fine.see(paths + [folder], outcome, max_links: 100)
+  }
+
+  expect fine.risk_of(["db"]) > coarse.risk_of(["db"]) * 0.75
+}
+
 test "the latest 64 failures are remembered, oldest first" {
   var history = History()
   history.see([], :failed, 64)
