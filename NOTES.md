@@ -26,6 +26,7 @@
 - Loading with other settings brings the budget within the new bounds, and cuts the miss rate's window to the new size.
 - Durations add up as if checks ran one at a time. `to_run` keeps the order that the checks were given in.
 - Old results fade over about 300 runs of the check, and not with time. A link to a tag that isn't touched doesn't fade.
+- A failure doesn't strengthen a tag's link if another of the change's tags has a link that's over twice as strong, by more than luck would explain.
 - When a check has `max_links` links, half of them, rounded up, are kept for the tags that it failed after most recently, and the rest for those with the most failures. So a change with more tags than that half may only link its last ones.
 - A check that keeps failing after nearly every change is treated as erratic. Failing last time doesn't by itself put a check in the next plan.
 - A plan that's never recorded stays open, at the cost of its number and fingerprint. Recording it with no results closes it.

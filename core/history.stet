@@ -2,7 +2,7 @@
 
 import json { Json }
 import ./checks { Outcome }
-import ./links { Link, drop_weakest }
+import ./links { Link, drop_weakest, surest_strength }
 import ./tally { Tally }
 
 // How much a failure that no tag foretold is worth. It's not nothing, since some are real.
@@ -95,20 +95,21 @@ pub fn History.learn(edit self, plan: Size, tags: Set<Text>, outcome: Outcome, m
     @failed_in.remove_range(0, max(@failed_in.size - remembered_failures, 0))
   }
 
-  strongest = @strongest_link(tags)
+  is_linked = @strongest_link(tags) > 0.0
+  surest = surest_strength(@links, tags)
 
   // A very wide change says little about any one tag, and would push out the links that do.
   if is_failure and tags.size <= max_links { @link_to(tags) }
 
   for tag, edit link in @links {
-    if tags.has(tag) and not (is_failure and link.is_bystander(strongest)) {
+    if tags.has(tag) and not (is_failure and link.is_bystander(surest)) {
       link.with_tag.add(is_failure)
     }
   }
 
   // A new link has the fewest failures, so it needs room of its own in which to prove itself.
   drop_weakest(edit @links, max_links, spared: if is_failure { max_links.ceil_div(2) } else { 0 })
-  if strongest > 0.0 { @note_linked_run(is_failure) } else { @note_unlinked_run(tags, is_failure) }
+  if is_linked { @note_linked_run(is_failure) } else { @note_unlinked_run(tags, is_failure) }
 }
 
 // Makes these tags' links the latest, and starts any that are missing.

@@ -8,6 +8,10 @@ const doubt = 2.0
 // A link only counts the failures that are this many standard deviations over what's expected.
 const deviations = 2.0
 
+// The more links there are, the further luck takes the best of them. This times the logarithm of
+// their count is about one standard deviation for 10 links, and two for 100.
+const luck = 0.4
+
 pub data Link {
   // The check's results after the tag, from the failure that made the link on. Counting the earlier
   // passes too would take a tally for every pair of a check and a tag.
@@ -25,9 +29,23 @@ pub fn Link.strength(self) -> F64 {
   max(excess, 0.0) / (@with_tag.runs() + doubt)
 }
 
-// Whether a failure is much better explained by the strongest link among the change's tags.
-pub fn Link.is_bystander(self, strongest: F64) -> Bool {
-  @with_tag.runs() > 0.0 and @strength() < strongest / 2.0
+// The highest strength among the links to these tags, once what luck could have added is taken off.
+// Of a folder's many files, some are bound to be there for a failure or two, and that's no reason
+// to doubt the folder.
+pub fn surest_strength(links: Map<Text, Link>, tags: Set<Text>) -> F64 {
+  var surest = 0.0
+  for tag, link in links {
+    if not tags.has(tag) { continue }
+    deviation = link.with_tag.failures().sqrt() / (link.with_tag.runs() + doubt)
+    surest = max(surest, link.strength() - deviation * luck * F64(links.size).ln())
+  }
+
+  surest
+}
+
+// Whether a failure is much better explained by the surest link among the change's tags.
+pub fn Link.is_bystander(self, surest: F64) -> Bool {
+  @with_tag.runs() > 0.0 and @strength() < surest / 2.0
 }
 
 // Keeps at most `room` links, by dropping those with the fewest failures, oldest first. The latest
