@@ -50,6 +50,22 @@ test "a check that fails erratically loses to one that fails less often, for a r
   expect planner.plan(["db"], suite).to_run() == ["queries"]
 }
 
+test "an erratic check is discounted even if every change has a tag in common" {
+  suite = minute_checks(["erratic", "queries", "screens"])
+  var planner = settled_planner(suite, 1m)
+  for change in 0..3000 {
+    is_db = change % 2 == 0
+    var broken = List<Text>()
+    if change % 7 < 2 { broken.push("erratic") }
+    if is_db and change % 11 < 8 { broken.push("queries") }
+    if not is_db and change % 13 < 2 { broken.push("screens") }
+    plan = planner.plan(["src", if is_db { "db" } else { "ui" }], suite, full: change % 19 == 0)
+    _ = planner.record(plan, results_of(plan, broken))
+  }
+
+  expect planner.plan(["src", "ui"], suite).to_run() == ["screens"]
+}
+
 test "checks that always fail together leave room for one that fails by itself" {
   suite = minute_checks(["twin 1", "twin 2", "twin 3", "loner"])
   var planner = settled_planner(suite, 2m)
