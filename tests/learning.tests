@@ -1,4 +1,5 @@
-import worthwhile { Check, Decision, Planner, Settings }
+import random
+import worthwhile { Check, Count, Decision, Outcome, Planner, Settings }
 import ./helpers { decisions, minute_checks, results_of }
 
 // A planner that has seen every check pass many times.
@@ -64,6 +65,42 @@ test "an erratic check is discounted even if every change has a tag in common" {
   }
 
   expect planner.plan(["src", "ui"], suite).to_run() == ["screens"]
+}
+
+// Makes changes that have the tag "src" and one of five others. The check fails at one percentage
+// after "0", and at another after the rest. Outside full runs, it has a result for each "0", and
+// for one other change in `gap`.
+fn live(edit planner: Planner, seed: Int, gap: Int, after_zero: Int, after_others: Int) {
+  var rng = random.new(seed)
+  for _ in 0..2000 {
+    tag = rng.below(5)
+    plan = planner.plan(["src", "{tag}"], minute_checks(["a"]))
+    is_broken = rng.below(100) < if tag == 0 { after_zero } else { after_others }
+    has_result = plan.is_full or tag == 0 or rng.below(gap) == 0
+    var results = Map<Text, Outcome>()
+    if has_result {
+      results["a"] = if is_broken { :failed } else { :passed }
+    }
+
+    _ = planner.record(plan, results)
+  }
+}
+
+test "noise is told from a link, however often the check runs now or used to" {
+  seed = each(0..3)
+  (full_run_every, gap): (Count?, Int) =
+    each((some(20), 1), (some(20), 2), (some(20), 8), (none, 1))
+  var erratic = Planner(Settings { min_budget: 1m, max_budget: 1m, full_run_every })
+  if each(false, true) {
+    teach(edit erratic, ["src"], minute_checks(["a"]), ["a"])
+    live(edit erratic, seed, 20, 0, 0)
+  }
+
+  var linked = copy erratic
+  live(edit erratic, seed, gap, 30, 30)
+  live(edit linked, seed, gap, 30, 0)
+  expect erratic.risk("a", ["src", "0"]) is some(risk) and risk < 0.1
+  expect linked.risk("a", ["src", "0"]) is some(real) and real > 0.15
 }
 
 test "checks that always fail together leave room for one that fails by itself" {
