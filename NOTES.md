@@ -28,7 +28,7 @@
 - Old results fade over about 300 runs of the check, and not with time. A link to a tag that isn't touched doesn't fade.
 - A failure doesn't strengthen a tag's link if another of the change's tags has a link that's over twice as strong, by more than luck would explain.
 - When a check has `max_links` links, half of them, rounded up, are kept for the tags that it failed after most recently, and the rest for those with the most failures. So a change with more tags than that half may only link its last ones.
-- A check that keeps failing after nearly every change is treated as erratic. Failing last time doesn't by itself put a check in the next plan.
+- A check that keeps failing after nearly every change is treated as erratic. If its links point to every change, as they do when all changes share a tag, that takes 30 runs, and either a run in three plans out of four or eight full runs. Failing last time doesn't by itself put a check in the next plan.
 - A plan that's never recorded stays open, at the cost of its number and fingerprint. Recording it with no results closes it.
 - A plan is known by its number and a 64-bit fingerprint of all that it holds. So another planner's plan is only accepted if it's the same as the open one in every part. A plan that was left open in a text saved before fingerprints were kept is known by its number alone.
 - If a check is forgotten while a plan is open, that plan's result for it is reported and counts toward the miss rate, but isn't learned from. The same goes for a check that had no result yet in a text saved before each check's first plan was kept.

@@ -360,7 +360,8 @@ pub fn Planner.record(edit self, plan: Plan, results: Map<Text, Outcome>) -> Rep
     }
 
     if not @learns_from(plan.number, name) { continue }
-    @histories.get_or_insert(name, History()).learn(plan.number, tags, outcome, @settings.max_links)
+    edit history = @histories.get_or_insert(name, History())
+    history.learn(plan.number, tags, outcome, @settings.max_links, plan.is_full)
   }
 
   report = report_on(plan.entries, plan.is_full, results)

@@ -11,6 +11,9 @@ const stray_credit = 0.1
 // It takes this many linked runs in a row to decide that a check's links point to everything.
 const blanket_runs = 30
 
+// If the check is skipped too often for those to tell, it also takes this many full runs in a row.
+const blanket_full_runs = 8
+
 // A check that stands in for others fails far more often than they get to, so it has to remember
 // many more failures than they're judged by.
 const remembered_failures = 64
@@ -28,22 +31,25 @@ pub type History {
   // Its results after changes that no link pointed to at the time. Their rate is its noise.
   strays: Tally = Tally(),
 
-  // The latest plan with such a change, and how many results it has had since.
-  last_unlinked_plan: Size = 0,
+  // A stretch in which a link pointed to each of its runs: the plan before it, and how many runs.
+  stretch_start: Size = 0,
   linked_runs: Size = 0,
+
+  // How many of its runs since its last unlinked one were in full runs.
+  linked_full_runs: Size = 0,
 
   // Its results, with the flaky ones as the failures. The other tallies don't count those.
   flakes: Tally = Tally(),
 }
 
-pub History is Json
+pub History is Json { stretch_start as "last_unlinked_plan" }
 
 pub fn History.new() -> History { History {} }
 
 // Whether it has a result, and all that it remembers is from the plans up to this one.
 pub fn History.is_from_plans(self, latest: Size) -> Bool {
   1 <= @last_plan <= latest
-    and @last_unlinked_plan <= @last_plan
+    and @stretch_start <= @last_plan
     and @failed_in.all(plan => plan <= @last_plan)
 }
 
@@ -68,14 +74,33 @@ fn History.strongest_link(self, tags: Set<Text>) -> F64 {
   strongest
 }
 
+// The least strength among the links to these tags that have any.
+fn History.weakest_link(self, tags: Set<Text>) -> F64 {
+  var weakest = 1.0
+  for tag, link in @links {
+    if tags.has(tag) and link.strength() > 0.0 { weakest = min(weakest, link.strength()) }
+  }
+
+  weakest
+}
+
 // Whether the links have lately pointed to at least three changes in four. Such links foretell
-// nothing, and a check that has turned erratic could hide behind them.
+// nothing, and a check that has turned erratic could hide behind them. Full runs show this even if
+// the check is often skipped, since they don't depend on its links.
 fn History.has_blanket_links(self) -> Bool {
-  @linked_runs >= blanket_runs and @linked_runs * 4 >= (@last_plan - @last_unlinked_plan) * 3
+  runs_in_most_plans = @linked_runs * 4 >= (@last_plan - @stretch_start) * 3
+  @linked_runs >= blanket_runs and (runs_in_most_plans or @linked_full_runs >= blanket_full_runs)
 }
 
 // Plans may be recorded in any order.
-pub fn History.learn(edit self, plan: Size, tags: Set<Text>, outcome: Outcome, max_links: Size) {
+pub fn History.learn(
+  edit self,
+  plan: Size,
+  tags: Set<Text>,
+  outcome: Outcome,
+  max_links: Size,
+  is_full: Bool = false,
+) {
   claim @last_plan == max(old @last_plan, plan)
   claim @follows(old self, plan, outcome, max_links)
   claim if plan >= 1 and (old self == History() or (old self).is_from_plans(old @last_plan)) {
@@ -109,7 +134,11 @@ pub fn History.learn(edit self, plan: Size, tags: Set<Text>, outcome: Outcome, m
 
   // A new link has the fewest failures, so it needs room of its own in which to prove itself.
   drop_weakest(edit @links, max_links, spared: if is_failure { max_links.ceil_div(2) } else { 0 })
-  if is_linked { @note_linked_run(is_failure) } else { @note_unlinked_run(tags, is_failure) }
+  if is_linked {
+    @note_linked_run(tags, is_failure, is_full)
+  } else {
+    @note_unlinked_run(tags, is_failure)
+  }
 }
 
 // Makes these tags' links the latest, and starts any that are missing.
@@ -123,20 +152,36 @@ fn History.link_to(edit self, tags: Set<Text>) {
   }
 }
 
-fn History.note_linked_run(edit self, is_failure: Bool) {
+fn History.note_linked_run(edit self, tags: Set<Text>, is_failure: Bool, is_full: Bool) {
   @linked_runs += 1
-  if not @has_blanket_links() { return }
-  @strays.add(is_failure)
-  for _, edit link in @links { link.without_tag.add(is_failure) }
+  if is_full { @linked_full_runs += 1 }
+  if @has_blanket_links() {
+    @strays.add(is_failure)
+
+    // Of the change's own tags, only the weakest link is doubted. A stronger one may be real, and
+    // be the very reason that the check was run.
+    weakest = @weakest_link(tags)
+    for tag, edit link in @links {
+      if not tags.has(tag) or link.strength() <= weakest { link.without_tag.add(is_failure) }
+    }
+  } else if @linked_runs >= blanket_runs {
+    // Otherwise the plans that skipped it long ago would count against every later run.
+    @start_stretch()
+  }
 }
 
 fn History.note_unlinked_run(edit self, tags: Set<Text>, is_failure: Bool) {
-  @linked_runs = 0
-  @last_unlinked_plan = @last_plan
+  @start_stretch()
+  @linked_full_runs = 0
   @strays.add(is_failure)
   for tag, edit link in @links {
     if not tags.has(tag) { link.without_tag.add(is_failure) }
   }
+}
+
+fn History.start_stretch(edit self) {
+  @stretch_start = @last_plan
+  @linked_runs = 0
 }
 
 // What a result has to do to a history.

@@ -254,3 +254,19 @@ test "failures after a link count as noise from the 30th change in a row that it
 test "a link isn't noise just because the check is skipped after other changes" {
   expect with_linked_runs(200, gap: 2).strays == with_linked_runs(0, gap: 2).strays
 }
+
+test "for a check that's often skipped, it takes eight full runs in a row that a link points to" {
+  var history = with_linked_runs(0, gap: 2)
+  for _ in 0..7 {
+    history.learn(history.last_plan + 2, Set.of(["db"]), :failed, 3, is_full: true)
+  }
+
+  history.see(["ui"], :passed)
+  before = history.strays
+  full_runs = each(7, 8)
+  for run in 0..30 {
+    history.learn(history.last_plan + 2, Set.of(["db"]), :failed, 3, is_full: run < full_runs)
+  }
+
+  expect (history.strays == before) == (full_runs == 7)
+}

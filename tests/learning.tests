@@ -1,6 +1,6 @@
 import random
 import worthwhile { Check, Count, Decision, Outcome, Planner, Settings }
-import ./helpers { decisions, minute_checks, results_of }
+import ./helpers { decisions, minute_checks, results_of, run_change }
 
 // A planner that has seen every check pass many times.
 fn settled_planner(suite: [Check], budget: Duration) -> Planner {
@@ -70,9 +70,9 @@ test "an erratic check is discounted even if every change has a tag in common" {
 // Makes changes that have the tag "src" and one of five others. The check fails at one percentage
 // after "0", and at another after the rest. Outside full runs, it has a result for each "0", and
 // for one other change in `gap`.
-fn live(edit planner: Planner, seed: Int, gap: Int, after_zero: Int, after_others: Int) {
-  var rng = random.new(seed)
-  for _ in 0..2000 {
+fn live(edit planner: Planner, seed: Int, runs: Int, gap: Int, after_zero: Int, after_others: Int) {
+  var rng = random.new(seed), left = runs
+  while left > 0 {
     tag = rng.below(5)
     plan = planner.plan(["src", "{tag}"], minute_checks(["a"]))
     is_broken = rng.below(100) < if tag == 0 { after_zero } else { after_others }
@@ -83,6 +83,7 @@ fn live(edit planner: Planner, seed: Int, gap: Int, after_zero: Int, after_other
     }
 
     _ = planner.record(plan, results)
+    left -= results.size
   }
 }
 
@@ -93,14 +94,25 @@ test "noise is told from a link, however often the check runs now or used to" {
   var erratic = Planner(Settings { min_budget: 1m, max_budget: 1m, full_run_every })
   if each(false, true) {
     teach(edit erratic, ["src"], minute_checks(["a"]), ["a"])
-    live(edit erratic, seed, 20, 0, 0)
+    live(edit erratic, seed, runs: 500, gap: 20, after_zero: 0, after_others: 0)
   }
 
   var linked = copy erratic
-  live(edit erratic, seed, gap, 30, 30)
-  live(edit linked, seed, gap, 30, 0)
+  live(edit erratic, seed, runs: 2000, gap: gap, after_zero: 30, after_others: 30)
+  live(edit linked, seed, runs: 2000, gap: gap, after_zero: 30, after_others: 0)
   expect erratic.risk("a", ["src", "0"]) is some(risk) and risk < 0.1
   expect linked.risk("a", ["src", "0"]) is some(real) and real > 0.15
+}
+
+test "a link isn't doubted for the runs that it brought about itself" {
+  suite = minute_checks(["queries"])
+  var planner = settled_planner(suite, 1m)
+  for _ in 0..200 {
+    _ = run_change(edit planner, ["db"], suite, ["queries"])
+    _ = run_change(edit planner, ["ui"], [], [])
+  }
+
+  expect planner.risk("queries", ["db"]) is some(risk) and risk > 0.9
 }
 
 test "checks that always fail together leave room for one that fails by itself" {
