@@ -1,3 +1,4 @@
+import random
 import worthwhile { Check, Finding, MissRate, Outcome, Planner, Settings }
 import ./helpers { decisions, results_of, run_change }
 
@@ -108,4 +109,23 @@ test "a miss within the target leaves the budget alone, and drops out of the win
   expect planner.miss_rate() == MissRate { missed: 1, out_of: 40 }
   _ = full_run(edit planner, ["build"])
   expect planner.miss_rate() == MissRate { missed: 0, out_of: 40 }
+}
+
+// Otherwise the miss rate would be of some other choice than the one that users rely on.
+test "a full run chooses just what an ordinary plan would have" {
+  var rng = random.new(each(0..20))
+  settings = Settings { min_budget: 2m, max_budget: 9m, max_skips: 6, full_run_every: 10 }
+  checks = List.filled_by(10, at => Check { name: "{at}", duration: 1m * rng.below(4) })
+  var planner = Planner(settings)
+  for _ in 0..100 {
+    tags = List.filled_by(rng.below(6), _ => "{rng.below(10)}")
+    var never_full = Planner.load(Settings { ..settings, full_run_every: none }, planner.save())
+    plan = planner.plan(tags, checks, full: rng.below(10) == 0)
+    expect decisions(never_full.plan(tags, checks))
+      == decisions(plan).map(decision => if decision is :audited { :skipped } else { decision })
+
+    // A check is broken by the tag of its own name, and some plans are left open.
+    broken = tags.filter(_ => rng.below(3) == 0)
+    if rng.below(5) > 0 { _ = planner.record(plan, results_of(plan, broken)) }
+  }
 }
