@@ -4,9 +4,12 @@
 - **What is a miss?** Here it's a change that broke some check while every check chosen for the budget passed. If a chosen check failed too, the change was caught. Counting each failing check instead would be at odds with discounting checks that fail together.
 - **What if the checks that are always included overrun the budget?** They all still run, and no optional check does.
 - **How long is a check new?** Until its first result is recorded. If it was forgotten, that has to be from a plan made since.
+- **Should an erratic check's failures count toward the miss rate?** Here they do if they're reported as `failed`. In a trial, one required check that failed half the time made the measured rate 5% while the true one was 21%, and took the budget to its lower bound. Leaving out checks that look erratic would mend that, but would also hide real failures that no tag foretells.
+- **Should a full run that lacks a result be measured?** Here it isn't. So if one check never reports, or the runner stops at the first failure, there's little or no miss rate and the budget seldom moves. Counting such runs would favor catches.
+- **Is a run in which every check was skipped a pass?** Its verdict is `passed_with_skips`, with nothing in `passed`. It could have a verdict of its own.
 
 ## Rules that must always hold
-1. A required check, a new one, or one that has been skipped too many times in a row is never left out.
+1. A required check, a new or forgotten one, or one that has been skipped too many times in a row is never left out.
 2. Optional checks only use the time that those leave over.
 3. A check that didn't run never counts as a pass, in a report or in what is learned.
 4. Only a full run with every result in changes the miss rate or the budget.
@@ -23,12 +26,12 @@
 - A scheduled full run falls at a different place in each block of `full_run_every` plans, so two may be up to twice that far apart. One that's cut short isn't repeated, and one that the caller asks for doesn't replace it.
 - A full run in which nothing fails moves neither the miss rate nor the budget.
 - The budget rises by a quarter of the distance between its bounds, and falls by a sixteenth.
-- Loading with other settings brings the budget within the new bounds, and cuts the miss rate's window to the new size.
+- Loading with other settings brings the budget within the new bounds, and cuts the miss rate's window to the new size. A check keeps any links over the new `max_links` until its next result.
 - Durations add up as if checks ran one at a time. `to_run` keeps the order that the checks were given in.
 - Old results fade over about 300 runs of the check, and not with time. A link to a tag that isn't touched doesn't fade.
 - A failure doesn't strengthen a tag's link if another of the change's tags has a link that's over twice as strong, by more than luck would explain.
 - When a check has `max_links` links, half of them, rounded up, are kept for the tags that it failed after most recently, and the rest for those with the most failures. So a change with more tags than that half may only link its last ones.
-- A check that keeps failing after nearly every change is treated as erratic. If its links point to every change, as they do when all changes share a tag, that takes 30 runs, and either a run in three plans out of four or eight full runs. Failing last time doesn't by itself put a check in the next plan.
+- A check that keeps failing after nearly every change is treated as erratic. If its links point to every change, as they do when all changes share a tag, that takes 30 runs, and either a run in three plans out of four or eight full runs. So with no full runs, one that's often skipped may not be. Failing last time doesn't by itself put a check in the next plan.
 - A plan that's never recorded stays open, at the cost of its number and fingerprint. Recording it with no results closes it.
 - A plan is known by its number and a 64-bit fingerprint of all that it holds. So another planner's plan is only accepted if it's the same as the open one in every part. A plan that was left open in a text saved before fingerprints were kept is known by its number alone.
 - If a check is forgotten while a plan is open, that plan's result for it is reported and counts toward the miss rate, but isn't learned from. The same goes for a check that had no result yet in a text saved before each check's first plan was kept.

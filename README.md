@@ -48,7 +48,7 @@ demo/main.stet puts 4,000 changes to a made-up codebase through a planner. Build
 | `planner.retain(keep)` | Forgets the checks whose names `keep` rejects, such as those that were deleted or rewritten. They're new from then on, whatever the plans that are already open bring. |
 | `planner.save()`, `Planner.load(settings, text)` | To and from JSON. `plan.save()` and `Plan.load(text)` do the same for a plan. `Plan.load` refuses a text that breaks a plan's rules, such as a full run that skips a check. |
 
-An outcome is `passed`, `failed`, or `flaky` for a check that failed and then passed on a retry. Report `flaky` if you can, since a random failure that's reported as `failed` may count as a miss or a catch.
+An outcome is `passed`, `failed`, or `flaky` for a check that failed and then passed on a retry. Report `flaky` if you can, since a random failure that's reported as `failed` may count as a miss or a catch. False catches hide real misses, and can take the budget down to its lower bound.
 
 Several plans may wait for results at once, and be recorded in any order. Both `plan` and `record` change the planner, so jobs that share a saved one should each load, call and save under a lock.
 
@@ -69,7 +69,9 @@ Several plans may wait for results at once, and be recorded in any order. Both `
 
 A full run makes the same choice, and then runs the rest too. It's a miss if only the rest fail. A miss raises the budget if the miss rate is over its target, and a catch lowers it if it isn't.
 
-A link is only learned by seeing the check fail, so coarse tags are learned sooner than fine ones. With 100,000 checks, a plan took 0.1 s and a record 0.4 s at worst. A link takes about 100 bytes when saved.
+A link is only learned by seeing the check fail, so prefer coarse tags, such as folders. Adding fine ones can do harm, since each file that's there for a failure looks guilty until it has been seen again. On a made-up codebase with a fixed budget, tagging files as well as modules raised the misses from 6% to 19%.
+
+A link takes about 100 bytes when saved. With 100,000 checks, of which a tenth had 100 links, a plan took 0.1 s and a record 0.2 s. When all of them had 100 links, as one wide change that breaks everything can cause, those took 0.4 s and 2 s, and the saved text was 1 GB. A lower `max_links` bounds that.
 
 ## What's proved
 
@@ -78,9 +80,11 @@ A link is only learned by seeing the check fail, so coarse tags are learned soon
 - Every plan, whether made or loaded, keeps that rule on the budget, and has no two checks with one name and no negative duration. Only a full run audits checks, and it skips none. `to_run` and `duration` cover just the checks that aren't skipped.
 - Each of a report's lists has just the checks that belong in it, so a check is only reported as passed if you said that it passed. The verdict is `all_passed` exactly when every check passed, at once or on a retry, and it's never either kind of pass unless every required check did.
 - Making a plan, or recording one, changes nothing that has been learned about a check that has no result.
-- Each result adds just one to its check's overall count of runs, unless the check was forgotten after the plan was made. Then it teaches nothing, and the check stays new. The counts for each link are only tested. A `failed` result, and no other, joins the check's latest 64 failures under its own plan's number. The check is left with at most `max_links` links.
+- A result teaches nothing about a check that was forgotten after its plan was made, so the check stays new. Planning and recording never make any other result go unlearned, though an older saved text can, as NOTES.md says.
+- Each result that's learned from adds just one to its check's overall count of runs. The counts for each link are only tested. A `failed` result, and no other, joins the check's latest 64 failures under its own plan's number. The check is left with at most `max_links` links.
 - Planning and recording move the miss rate and the budget only for a full run with every result in, and by the rule above, in steps of the size that NOTES.md gives. The budget stays within its bounds.
 - `record` refuses exactly when the plan's number isn't open, its fingerprint isn't the one kept for that number, or a result names no check of it. So a planner can't record a plan twice. Neither `plan` nor `record` opens or closes any other plan, and if refused they change nothing.
+- No planner, whether made or loaded, has a history with no result in it, or a result from a plan that it hasn't yet made.
 - A saved plan loads unchanged, and so does a saved planner with the same settings.
 
 The proofs cover calls that return, and trust Stet's libraries, such as its JSON. They're about one planner, so if you load an older saved text, the plans that were open then can be recorded again.
@@ -88,8 +92,9 @@ The proofs cover calls that return, and trust Stet's libraries, such as its JSON
 ## What's only tested
 
 - That the choices are good: how strong a link gets, both discounts, the ranking, and steering the true miss rate toward its target. The proofs hold for any ranking, and say nothing of which tags, durations and histories the planner passes on to it or to the links. These are heuristics, tested on examples, against a plain version of the ranking and on the made-up codebase, and not on a real one.
+- That a full run chooses just what an ordinary plan would have, which the miss rate rests on.
 - That another planner's plan, or an edited one, has a different fingerprint. It's a 64-bit hash, which catches mix-ups but not forgery. A plan that's the same as the open one in every part is accepted, whoever made it. A plan that was open in a text saved before fingerprints were kept is known only by its number.
-- That full runs come as often as you set, that texts saved by the first release still load, and that `retain` keeps just the checks that you choose.
-- That `Planner.load` refuses a text that's malformed or speaks of plans not yet made. It can't tell if a count or a link was edited.
+- That full runs come as often as you set, that texts saved by the first release still load, and that `retain` keeps just the checks that you choose. That's only proved for forgetting one check by its name.
+- That `Planner.load` refuses a text that's malformed. It can't tell if a count or a link was edited.
 
 Checked at run time: `Settings` whose bounds are negative or out of order panic, as would a ranking that named a check that isn't in the plan, or a count of plans or runs that passed 2^56.

@@ -1,5 +1,5 @@
-// Puts 100,000 checks through a planner, with the changes that cost it most: wide ones that break
-// thousands of checks at once.
+// Puts 100,000 checks through a planner, with costly changes: wide ones that break thousands of
+// checks at once.
 
 import worthwhile { Check, Outcome, Plan, Planner, Settings }
 
