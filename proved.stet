@@ -79,6 +79,27 @@ pub fn record_without_a_catch(edit planner: Planner, plan: Plan, results: Map<Te
   _ = planner.record(plan, results)
 }
 
+// A check that fails in one full run after another can cut the budget three times at most.
+pub fn fail_a_fourth_time(
+  edit planner: Planner,
+  tags: [Text],
+  checks: [Check],
+  results: Map<Text, Outcome>,
+  broken: Text,
+) -> Bool {
+  require results.get(broken) == :failed
+  require every name, outcome in results { name == broken or outcome is not :failed }
+
+  claim if succeeds { result }
+
+  _ = planner.record(planner.plan(tags, checks, full: true), results)
+  _ = planner.record(planner.plan(tags, checks, full: true), results)
+  _ = planner.record(planner.plan(tags, checks, full: true), results)
+  budget = planner.budget()
+  report = planner.record(planner.plan(tags, checks, full: true), results)
+  report.verdict is :failed and report.finding is not :caught and planner.budget() >= budget
+}
+
 // A check that was rewritten is never left out on the word of its old version.
 pub fn forget_while_open(
   edit planner: Planner,

@@ -1,5 +1,7 @@
 // Runs a planner beside a plain log of what happened, with many plans waiting for results at once.
 
+import arrays
+import random
 import worthwhile { Check, MissRate, Outcome, Plan, Planner, Settings }
 
 type Small = Int where 0 <= it <= 3
@@ -17,6 +19,9 @@ type Log {
   recorded: Set<Int> = Set(),
   results: List<(Text, Int)> = [],
   misses: List<Bool> = [],
+
+  // Each result that was learned from a full run, in the order of recording.
+  full_results: List<(Text, Outcome)> = [],
 
   // How many plans had been made when each check was last forgotten.
   forgotten_after: Map<Text, Int> = Map(),
@@ -42,15 +47,26 @@ fn Log.expect_sound(self, plan: Plan, suite: [Check], max_skips: Int) {
   }
 }
 
+fn Log.is_suspect(self, check: Str) -> Bool {
+  own = @full_results.filter(((name, _)) => name == check)
+  own.last_items(20).count(((_, outcome)) => outcome is :failed) >= 3
+}
+
 fn Log.note(edit self, plan: Plan, results: Map<Text, Outcome>) {
-  @recorded.add(plan.number)
-  for name, _ in results {
-    if plan.number > (@forgotten_after.get(name) else 0) { @results.push((name, plan.number)) }
+  failures = plan.entries.filter(entry => results.get(entry.name) == :failed)
+  if plan.is_full and results.size == plan.entries.size {
+    if failures.any(entry => entry.decision is not :audited and not @is_suspect(entry.name)) {
+      @misses.push(false)
+    } else if failures.any(entry => entry.decision is :audited) {
+      @misses.push(true)
+    }
   }
 
-  failures = plan.entries.filter(entry => results.get(entry.name) == :failed)
-  if plan.is_full and results.size == plan.entries.size and not failures.is_empty() {
-    @misses.push(failures.all(entry => entry.decision is :audited))
+  @recorded.add(plan.number)
+  for name, outcome in results {
+    if plan.number <= (@forgotten_after.get(name) else 0) { continue }
+    @results.push((name, plan.number))
+    if plan.is_full { @full_results.push((name, outcome)) }
   }
 }
 
@@ -59,6 +75,36 @@ test "the rules hold however plans and results interleave" (
   max_skips: Small,
   steps: List<Step>,
 ) {
+  expect_rules_hold(offers, max_skips, steps)
+}
+
+// Generated lists are too short for a check to become suspect and then be cleared.
+test "the rules hold over a long history" (offers: [Offer; 4], max_skips: Small, seed: Int) {
+  var rng = random.new(seed)
+  expect_rules_hold(offers, max_skips, List.filled_by(300, _ => draw_step(edit rng)))
+}
+
+fn draw_step(edit rng: random.Rng) -> Step {
+  name = Name.all[rng.below(4)]
+  match rng.below(50) {
+    0 => :forget(name)
+    1 => :reload
+    2..=20 => :plan(name, rng.below(3) > 0)
+    else => :record(rng.below(4), arrays.map([0; 4], _ => draw_outcome(edit rng)))
+  }
+}
+
+// Failures come about as often as it takes to be suspect.
+fn draw_outcome(edit rng: random.Rng) -> Outcome? {
+  match rng.below(20) {
+    0 => none
+    1..=3 => :failed
+    4..=5 => :flaky
+    else => :passed
+  }
+}
+
+fn expect_rules_hold(offers: [Offer; 4], max_skips: Small, steps: [Step]) {
   settings = Settings {
     min_budget: 1m,
     max_budget: 4m,
@@ -100,6 +146,7 @@ test "the rules hold however plans and results interleave" (
       :forget(gone) => {
         planner.retain(name => name != gone.name)
         log.results.retain(((name, _)) => name != gone.name)
+        log.full_results.retain(((name, _)) => name != gone.name)
         log.forgotten_after[gone.name] = log.plans.size
       }
       :reload => planner = Planner.load(settings, planner.save())
