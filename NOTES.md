@@ -4,7 +4,6 @@
 - **What is a miss?** Here it's a change that broke some check while every check chosen for the budget passed. If a chosen check failed too, the change was caught. Counting each failing check instead would be at odds with discounting checks that fail together.
 - **What if the checks that are always included overrun the budget?** They all still run, and no optional check does.
 - **How long is a check new?** Until its first result is recorded. If it was forgotten, that has to be from a plan made since.
-- **Should an erratic check's failures count toward the miss rate?** Here they do if they're reported as `failed`. In a trial, one required check that failed half the time made the measured rate 5% while the true one was 21%, and took the budget to its lower bound. Leaving out checks that look erratic would mend that, but would also hide real failures that no tag foretells.
 - **Should a full run that lacks a result be measured?** Here it isn't. So if one check never reports, or the runner stops at the first failure, there's little or no miss rate and the budget seldom moves. Counting such runs would favor catches.
 - **Is a run in which every check was skipped a pass?** Its verdict is `passed_with_skips`, with nothing in `passed`. It could have a verdict of its own.
 
@@ -17,12 +16,14 @@
 6. No result counts twice, and a call that is refused changes nothing.
 7. A planner only records a plan that it made, as it made it.
 8. A plan that's loaded keeps rule 2, names no check twice, has no negative duration, and skips nothing if it's a full run.
+9. A suspect check's failure never counts as a catch, so it never lowers the budget by itself.
+10. Setting a failure aside never hides a miss, and never turns a failed verdict into anything else.
 
 ## Other rules
 - Every plan since a check's latest result counts as a skip of it, even a plan that wasn't offered the check, or that never got its result. So an overdue check stays in every plan until a result comes.
 - A result for a check that the plan skipped is accepted and learned from. That doesn't make the plan a full run.
 - A flaky result counts as a pass in the verdict, and is neither a miss nor a catch.
-- A `failed` result always counts toward the miss rate, however erratic its check looks.
+- Whether a check is suspect is decided by its name, when a run is recorded. So if it's forgotten while a plan is open, that plan's failure of it can be a catch, unless the new version has become suspect by then.
 - A scheduled full run falls at a different place in each block of `full_run_every` plans, so two may be up to twice that far apart. One that's cut short isn't repeated, and one that the caller asks for doesn't replace it.
 - A full run in which nothing fails moves neither the miss rate nor the budget.
 - The budget rises by a quarter of the distance between its bounds, and falls by a sixteenth.
@@ -32,6 +33,7 @@
 - A failure doesn't strengthen a tag's link if another of the change's tags has a link that's over twice as strong, by more than luck would explain.
 - When a check has `max_links` links, half of them, rounded up, are kept for the tags that it failed after most recently, and the rest for those with the most failures. So a change with more tags than that half may only link its last ones.
 - A check that keeps failing after nearly every change is treated as erratic. If its links point to every change, as they do when all changes share a tag, that takes 30 runs, and either a run in three plans out of four or eight full runs. So with no full runs, one that's often skipped may not be. Failing last time doesn't by itself put a check in the next plan.
+- No check is suspect in a text that was saved before suspects were kept, whatever its past failures.
 - A plan that's never recorded stays open, at the cost of its number and fingerprint. Recording it with no results closes it.
 - A plan is known by its number and a 64-bit fingerprint of all that it holds. So another planner's plan is only accepted if it's the same as the open one in every part. A plan that was left open in a text saved before fingerprints were kept is known by its number alone.
-- If a check is forgotten while a plan is open, that plan's result for it is reported and counts toward the miss rate, but isn't learned from. The same goes for a check that had no result yet in a text saved before each check's first plan was kept.
+- If a check is forgotten while a plan is open, that plan's result for it is reported and counts toward the miss rate, but isn't learned from, and does nothing to make the check suspect or to clear it. The same goes for a check that had no result yet in a text saved before each check's first plan was kept.

@@ -42,13 +42,14 @@ demo/main.stet puts 4,000 changes to a made-up codebase through a planner. Build
 | `plan.to_run()`, `plan.duration()` | The names to run, and their total time. `plan.entries` gives each check's reason: `required`, `new`, `overdue`, `chosen`, `audited` (only there because it's a full run) or `skipped`. |
 | `planner.record(plan, results)` | Learns from the results, and returns a report. Leave out any check that didn't run. It refuses a plan that's already recorded, one that another planner made or that was edited, and a name that isn't in the plan. |
 | `report.verdict` | `all_passed`, `passed_with_skips`, `incomplete` or `failed`. The report also lists the checks that are `passed`, `failed`, `flaky`, `skipped` and `unreported`. |
-| `report.finding` | For a full run, `caught`, `missed` or `nothing_failed`. Otherwise `not_measured`. |
+| `report.finding` | For a full run, `caught`, `missed`, `inconclusive` or `nothing_failed`. Otherwise `not_measured`. |
+| `report.set_aside` | The [suspect checks](#suspect-checks) within the budget that failed in a measured full run, in the plan's order. They're in `failed` too. |
 | `planner.miss_rate()`, `planner.budget()` | The measured misses, and the next plan's budget. |
 | `planner.risk(name, tags)` | How likely it thinks such a change is to break that check. |
 | `planner.retain(keep)` | Forgets the checks whose names `keep` rejects, such as those that were deleted or rewritten. They're new from then on, whatever the plans that are already open bring. |
 | `planner.save()`, `Planner.load(settings, text)` | To and from JSON. `plan.save()` and `Plan.load(text)` do the same for a plan. `Plan.load` refuses a text that breaks a plan's rules, such as a full run that skips a check. |
 
-An outcome is `passed`, `failed`, or `flaky` for a check that failed and then passed on a retry. Report `flaky` if you can, since a random failure that's reported as `failed` may count as a miss or a catch. False catches hide real misses, and can take the budget down to its lower bound.
+An outcome is `passed`, `failed`, or `flaky` for a check that failed and then passed on a retry. Report `flaky` if you can, since a random failure that's reported as `failed` may count as a miss or a catch.
 
 Several plans may wait for results at once, and be recorded in any order. Both `plan` and `record` change the planner, so jobs that share a saved one should each load, call and save under a lock.
 
@@ -58,7 +59,7 @@ Several plans may wait for results at once, and be recorded in any order. Both `
 | `max_skips` | 30 | The most plans in a row that may leave a check out. |
 | `full_run_every` | 20 | One plan in this many is a full run. With `none`, only those that you ask for are. |
 | `target_miss_percent` | 5 | The miss rate that the budget is steered toward. |
-| `miss_window` | 40 | The miss rate is over this many of the latest full runs that had a failure. |
+| `miss_window` | 40 | The miss rate is over this many of the latest full runs that were `caught` or `missed`. |
 | `max_links` | 100 | The most tags that a check stays linked to. A change with more tags than this adds no links. |
 
 ## How it chooses
@@ -67,11 +68,23 @@ Several plans may wait for results at once, and be recorded in any order. Both `
 2. The time that's left goes to the checks with the most risk per second. Risk is how much more often a check fails after one of the change's tags than otherwise. Failures that no tag foretells count for a tenth, flaky results lower it, and so do past failures shared with a check that's already in.
 3. Any time after that goes to the checks that have waited longest.
 
-A full run makes the same choice, and then runs the rest too. It's a miss if only the rest fail. A miss raises the budget if the miss rate is over its target, and a catch lowers it if it isn't.
+A full run makes the same choice, and then runs the rest too. It's `caught` if a check within the budget fails and isn't suspect. Otherwise it's `missed` if one of the rest fails. A miss raises the budget if the miss rate is over its target, and a catch lowers it if it isn't.
 
 A link is only learned by seeing the check fail, so prefer coarse tags, such as folders. Adding fine ones can do harm, since each file that's there for a failure looks guilty until it has been seen again. On a made-up codebase with a fixed budget, tagging files as well as modules raised the misses from 6% to 19%.
 
 A link takes about 100 bytes when saved. With 100,000 checks, of which a tenth had 100 links, a plan took 0.1 s and a record 0.2 s. When all of them had 100 links, as one wide change that breaks everything can cause, those took 0.4 s and 2 s, and the saved text was 1 GB. A lower `max_links` bounds that.
+
+## Suspect checks
+
+A check that keeps failing would make every full run a catch, and hide the misses. So a check is *suspect* if at least 3 of its latest 20 results from full runs are `failed`, and a suspect check's failure makes no catch. That goes by the order of recording, and leaves out the run that's being recorded. Full runs that were cut short count, and `flaky` is a result but no failure. Forgetting a check clears its count.
+
+If only suspect checks within the budget fail, the finding is `inconclusive`, which moves neither the miss rate nor the budget. The verdict is still `failed`, and the results are still learned from.
+
+Results alone can't tell whether a failure is real, so the rule has limits:
+
+- Rarer random failures can still count as catches, as do a bad check's first three. They hide real misses, and can take the budget down to its lower bound.
+- A sound check that's often broken loses its catches, so the miss rate reads high and more checks run.
+- An audited check's random failures still count as misses, even if it's suspect.
 
 ## What's proved
 
@@ -83,6 +96,7 @@ A link takes about 100 bytes when saved. With 100,000 checks, of which a tenth h
 - A result teaches nothing about a check that was forgotten after its plan was made, so the check stays new. Planning and recording never make any other result go unlearned, though an older saved text can, as NOTES.md says.
 - Each result that's learned from adds just one to its check's overall count of runs. The counts for each link are only tested. A `failed` result, and no other, joins the check's latest 64 failures under its own plan's number. The check is left with at most `max_links` links.
 - Planning and recording move the miss rate and the budget only for a full run with every result in, and by the rule above, in steps of the size that NOTES.md gives. The budget stays within its bounds.
+- A check is suspect exactly by the rule above, and only a result that's learned from a full run changes its count. A measured full run is `caught`, `missed` or `inconclusive` exactly as described. So a failure that's set aside never makes a catch, lowers the budget or hides an audited check's failure, and the verdict is `failed` whenever any check failed. A check that fails alone in four full runs in a row gets no catch in the fourth, whatever came before.
 - `record` refuses exactly when the plan's number isn't open, its fingerprint isn't the one kept for that number, or a result names no check of it. So a planner can't record a plan twice. Neither `plan` nor `record` opens or closes any other plan, and if refused they change nothing.
 - No planner, whether made or loaded, has a history with no result in it, or a result from a plan that it hasn't yet made.
 - A saved plan loads unchanged, and so does a saved planner with the same settings.
@@ -94,7 +108,7 @@ The proofs cover calls that return, and trust Stet's libraries, such as its JSON
 - That the choices are good: how strong a link gets, both discounts, the ranking, and steering the true miss rate toward its target. The proofs hold for any ranking, and say nothing of which tags, durations and histories the planner passes on to it or to the links. These are heuristics, tested on examples, against a plain version of the ranking and on the made-up codebase, and not on a real one.
 - That a full run chooses just what an ordinary plan would have, which the miss rate rests on.
 - That another planner's plan, or an edited one, has a different fingerprint. It's a 64-bit hash, which catches mix-ups but not forgery. A plan that's the same as the open one in every part is accepted, whoever made it. A plan that was open in a text saved before fingerprints were kept is known only by its number.
-- That full runs come as often as you set, that texts saved by the first release still load, and that `retain` keeps just the checks that you choose. That's only proved for forgetting one check by its name.
+- That full runs come as often as you set, that texts saved by the first release still load, with no check suspect, and that `retain` keeps just the checks that you choose. That's only proved for forgetting one check by its name.
 - That `Planner.load` refuses a text that's malformed. It can't tell if a count or a link was edited.
 
 Checked at run time: `Settings` whose bounds are negative or out of order panic, as would a ranking that named a check that isn't in the plan, or a count of plans or runs that passed 2^56.

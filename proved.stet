@@ -1,5 +1,6 @@
 // Laws about several calls, worded as the harm that a user must never meet. Nothing imports this.
 
+import ./core/suspects { are_suspect, three_failures_suffice, with_result }
 import ./worthwhile { Check, Outcome, Plan, Planner, Report }
 
 // Whatever the planner has learned, it never calls a change clean without a required check's
@@ -92,12 +93,66 @@ pub fn fail_a_fourth_time(
 
   claim if succeeds { result }
 
-  _ = planner.record(planner.plan(tags, checks, full: true), results)
-  _ = planner.record(planner.plan(tags, checks, full: true), results)
-  _ = planner.record(planner.plan(tags, checks, full: true), results)
+  proof three_failures_suffice()
+  _ = fail_in_full_run(edit planner, tags, checks, results, broken)
+  _ = fail_in_full_run(edit planner, tags, checks, results, broken)
+  _ = fail_in_full_run(edit planner, tags, checks, results, broken)
   budget = planner.budget()
-  report = planner.record(planner.plan(tags, checks, full: true), results)
+  report = fail_in_full_run(edit planner, tags, checks, results, broken)
   report.verdict is :failed and report.finding is not :caught and planner.budget() >= budget
+}
+
+fn fail_in_full_run(
+  edit planner: Planner,
+  tags: [Text],
+  checks: [Check],
+  results: Map<Text, Outcome>,
+  broken: Text,
+) -> Report {
+  require results.get(broken) == :failed
+  require every name, outcome in results { name == broken or outcome is not :failed }
+
+  spec before = (old planner).full_results(broken)
+  claim if succeeds { planner.full_results(broken) == with_result(before, true) }
+  claim if succeeds and are_suspect(before) {
+    result.verdict is :failed
+      and result.finding is not :caught
+      and planner.budget() >= (old planner).budget()
+  }
+
+  plan = planner.plan(tags, checks, full: true)
+  prove planner.full_results(broken) == before
+  report = planner.record(plan, results)
+  prove plan.entries.any(entry => entry.name == broken)
+  prove checks.any(check => check.name == broken)
+  report
+}
+
+// Setting failures aside never hides a miss or a failure, and never cuts the budget.
+pub fn record_only_suspects(
+  edit planner: Planner,
+  plan: Plan,
+  results: Map<Text, Outcome>,
+) -> Report {
+  require plan.is_full and every entry in plan.entries { results.has(entry.name) }
+
+  claim if succeeds {
+    every name in result.set_aside { result.failed.has(name) and result.verdict is :failed }
+  }
+
+  claim if succeeds and every entry in plan.entries {
+    entry.decision is :audited
+      or results.get(entry.name) != :failed
+      or result.set_aside.has(entry.name)
+  } {
+    result.finding is not :caught
+      and planner.budget() >= (old planner).budget()
+      and (result.finding is :missed) == any entry in plan.entries {
+        entry.decision is :audited and results.get(entry.name) == :failed
+      }
+  }
+
+  planner.record(plan, results)
 }
 
 // A check that was rewritten is never left out on the word of its old version.

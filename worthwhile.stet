@@ -17,6 +17,7 @@ import ./core/ranking { Candidate, propose }
 import ./core/reports { lists, names_where, report_on }
 import ./core/schedule { is_full_run_due }
 import ./core/settings
+import ./core/suspects { FullResults, are_suspect, with_result }
 
 pub type Count = settings.Count
 
@@ -301,7 +302,15 @@ pub fn Planner.record(edit self, plan: Plan, results: Map<Text, Outcome>) -> Rep
 
   claim if fails { identical(self, old self) } else { not @open_plans.has(plan.number) }
   claim @plans_made == old @plans_made and @keeps_other_plans(old self, plan.number)
-  claim if succeeds { result == report_on(plan.entries, plan.is_full, results) }
+  claim if succeeds {
+    result == report_on(
+      plan.entries,
+      plan.is_full,
+      results,
+      name => are_suspect((old self).full_results(name)),
+    )
+  }
+
   claim if succeeds { @gauge.follows(old @gauge, result.finding, @settings) }
   claim if not plan.is_full {
     @budget() == (old self).budget() and @miss_rate() == (old self).miss_rate()
@@ -319,9 +328,21 @@ pub fn Planner.record(edit self, plan: Plan, results: Map<Text, Outcome>) -> Rep
       before = (old @histories).get(name) else History()
       if (old self).learns_from(plan.number, name) {
         @histories.get(name) is some(past)
-          and past.follows(before, plan.number, outcome, @settings.max_links)
+          and past.follows(before, plan.number, outcome, @settings.max_links, plan.is_full)
       }
     }
+  }
+
+  // Only a result that's learned from a full run counts toward suspicion, or against it.
+  claim every name: Text {
+    before = (old self).full_results(name)
+    counts = succeeds and plan.is_full and (old self).learns_from(plan.number, name)
+    @full_results(name)
+      == if counts and results.get(name) is some(outcome) {
+        with_result(before, outcome is :failed)
+      } else {
+        before
+      }
   }
 
   // A result only vouches for the plan that it came from, however late it arrives.
@@ -335,6 +356,8 @@ pub fn Planner.record(edit self, plan: Plan, results: Map<Text, Outcome>) -> Rep
     if not names.has(name) { fail :unknown_check(name) }
   }
 
+  // This comes before the learning, since a run isn't judged by the suspects that it makes.
+  report = report_on(plan.entries, plan.is_full, results, name => are_suspect(@full_results(name)))
   _ = @open_plans.swap_remove(plan.number)
   _ = @fingerprints.swap_remove(plan.number)
   tags = Set.of(plan.tags)
@@ -356,6 +379,7 @@ pub fn Planner.record(edit self, plan: Plan, results: Map<Text, Outcome>) -> Rep
             plan.number,
             seen,
             @settings.max_links,
+            plan.is_full,
           ))
     }
 
@@ -364,7 +388,6 @@ pub fn Planner.record(edit self, plan: Plan, results: Map<Text, Outcome>) -> Rep
     history.learn(plan.number, tags, outcome, @settings.max_links, plan.is_full)
   }
 
-  report = report_on(plan.entries, plan.is_full, results)
   @gauge.observe(report.finding, @settings)
   report
 }
@@ -387,6 +410,10 @@ pub fn Planner.retain(edit self, keep: fn(Str) -> Bool) {
 fn Planner.learns_from(self, plan: Size, name: Str) -> Bool {
   first = @first_plans.get(name) else return @histories.has(name)
   first <= plan
+}
+
+internal fn Planner.full_results(self, name: Str) -> FullResults {
+  @histories.get(name)?.full_results else 0
 }
 
 fn Planner.is_waiting_for(self, plan: Plan) -> Bool {

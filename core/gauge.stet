@@ -10,10 +10,10 @@ import ./settings { Settings }
 const steps_up = 4
 const steps_down = 16
 
-// Of the latest full runs in which some check failed, how many the budget would have missed.
+// Of the latest full runs that were caught or missed, how many were missed.
 pub data MissRate { missed: Size, out_of: Size }
 
-// Returns none until a full run has had a failure.
+// Returns none until a full run has been caught or missed.
 pub fn MissRate.fraction(self) -> F64? {
   if @out_of == 0 { none } else { F64(@missed) / F64(@out_of) }
 }
@@ -21,7 +21,8 @@ pub fn MissRate.fraction(self) -> F64? {
 pub type Gauge {
   pub readonly budget: time.Seconds,
 
-  // For each of the latest full runs that had a failure, whether it was missed. Oldest first.
+  // For each of the latest full runs that were caught or missed, whether it was missed. Oldest
+  // first.
   pub readonly misses: List<Bool> = [],
 }
 
@@ -57,7 +58,7 @@ pub fn Gauge.observe(edit self, finding: Finding, settings: Settings) {
   claim settings.allows(@budget)
   claim @follows(old self, finding, settings)
 
-  if finding is :not_measured | :nothing_failed { return }
+  if finding is not :caught | :missed { return }
   @misses.push(finding is :missed)
   @misses.remove_range(0, max(@misses.size - settings.miss_window, 0))
 
@@ -79,7 +80,7 @@ pub spec fn Gauge.follows(self, before: Gauge, finding: Finding, settings: Setti
   high = settings.max_budget.micros()
   span = high - low
   rise = @budget.micros() - before.budget.micros()
-  if finding is :not_measured | :nothing_failed { return identical(self, before) }
+  if finding is :not_measured | :nothing_failed | :inconclusive { return identical(self, before) }
   @misses == all[max(all.size - settings.miss_window, 0)..]
     and (@budget > before.budget)
       == (finding is :missed and is_over and before.budget < settings.max_budget)

@@ -3,6 +3,7 @@
 import json { Json }
 import ./checks { Outcome }
 import ./links { Link, drop_weakest, surest_strength }
+import ./suspects { FullResults, with_result }
 import ./tally { Tally }
 
 // How much a failure that no tag foretold is worth. It's not nothing, since some are real.
@@ -24,6 +25,9 @@ pub type History {
 
   // The numbers of the plans of its latest failures, in the order that they were recorded.
   pub readonly failed_in: List<Size> = [],
+
+  // Its latest results from full runs, in the order that they were recorded.
+  pub readonly full_results: FullResults = 0,
 
   // One for each tag that it has failed after, with the latest last.
   links: Map<Text, Link> = Map(),
@@ -102,7 +106,7 @@ pub fn History.learn(
   is_full: Bool = false,
 ) {
   claim @last_plan == max(old @last_plan, plan)
-  claim @follows(old self, plan, outcome, max_links)
+  claim @follows(old self, plan, outcome, max_links, is_full)
   claim if plan >= 1 and (old self == History() or (old self).is_from_plans(old @last_plan)) {
     @is_from_plans(@last_plan)
   }
@@ -115,6 +119,7 @@ pub fn History.learn(
   is_failure = outcome is :failed
   @last_plan = max(@last_plan, plan)
   @flakes.add(outcome is :flaky)
+  if is_full { @full_results = with_result(@full_results, is_failure) }
   if is_failure {
     @failed_in.push(plan)
     @failed_in.remove_range(0, max(@failed_in.size - remembered_failures, 0))
@@ -191,12 +196,19 @@ pub spec fn History.follows(
   plan: Size,
   outcome: Outcome,
   max_links: Size,
+  is_full: Bool,
 ) -> Bool {
   opaque
   failures = before.failed_in + [plan]
   latest = failures[max(failures.size - 64, 0)..]
   @last_plan == max(before.last_plan, plan)
     and @failed_in == (if outcome is :failed { latest } else { before.failed_in })
+    and @full_results
+      == (if is_full {
+        with_result(before.full_results, outcome is :failed)
+      } else {
+        before.full_results
+      })
     and @flakes.follows(before.flakes, outcome is :flaky)
     and @links.size <= max_links
 }

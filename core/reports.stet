@@ -12,10 +12,11 @@ pub type Verdict =
 pub type Finding =
   | not_measured  // It wasn't a full run, or some check has no result.
   | nothing_failed
-  | caught  // One of them failed.
-  | missed  // None of them failed, but an audited check did.
+  | caught        // One of them that isn't suspect failed.
+  | missed        // It wasn't caught, and an audited check failed.
+  | inconclusive  // Only suspect ones among them failed.
 
-// Each of the plan's checks is in exactly one of the lists.
+// Each of the plan's checks is in exactly one of the lists from `passed` to `unreported`.
 pub data Report {
   verdict: Verdict,
   finding: Finding,
@@ -24,10 +25,19 @@ pub data Report {
   flaky: List<Text>,
   skipped: List<Text>,
   unreported: List<Text>,
+
+  // The suspect checks within the budget that failed in a measured full run. They're in `failed`
+  // too.
+  set_aside: List<Text>,
 }
 
-pub fn report_on(entries: [Entry], is_full: Bool, results: Map<Text, Outcome>) -> Report {
-  claim result.finding == finding_of(entries, is_full, results)
+pub fn report_on(
+  entries: [Entry],
+  is_full: Bool,
+  results: Map<Text, Outcome>,
+  is_suspect: pure fn(Str) -> Bool,
+) -> Report {
+  claim result.finding == finding_of(entries, is_full, results, is_suspect)
   claim every name in result.passed { results.get(name) == :passed }
   claim (result.verdict is :failed) == entries.any(entry => results.get(entry.name) == :failed)
   claim (result.verdict is :all_passed) == every entry in entries {
@@ -51,6 +61,13 @@ pub fn report_on(entries: [Entry], is_full: Bool, results: Map<Text, Outcome>) -
     entry.decision is not :skipped and not results.has(entry.name)
   })
 
+  claim lists(result.set_aside, entries, entry => {
+    result.finding is not :not_measured
+      and entry.decision is :required | :new | :overdue | :chosen
+      and results.get(entry.name) == :failed
+      and is_suspect(entry.name)
+  })
+
   claim if result.verdict is :passed_with_skips {
     every entry in entries { results.has(entry.name) or entry.decision is :skipped }
   }
@@ -70,27 +87,48 @@ pub fn report_on(entries: [Entry], is_full: Bool, results: Map<Text, Outcome>) -
     :all_passed
   }
 
-  finding = finding_of(entries, is_full, results)
-  Report { verdict, finding, passed, failed, flaky, skipped, unreported }
+  finding = finding_of(entries, is_full, results, is_suspect)
+  set_aside = names_where(entries, entry => {
+    finding is not :not_measured
+      and not entry.decision.is_left_out
+      and results.get(entry.name) == :failed
+      and is_suspect(entry.name)
+  })
+
+  Report { verdict, finding, passed, failed, flaky, skipped, unreported, set_aside }
 }
 
 // A full run that was cut short isn't measured even if a check failed. Runs that stop at their
 // first failure would otherwise count only when they were caught.
-pub fn finding_of(entries: [Entry], is_full: Bool, results: Map<Text, Outcome>) -> Finding {
+pub fn finding_of(
+  entries: [Entry],
+  is_full: Bool,
+  results: Map<Text, Outcome>,
+  is_suspect: pure fn(Str) -> Bool,
+) -> Finding {
   claim (result is not :not_measured)
     == (is_full and every entry in entries { results.has(entry.name) })
   claim if result is not :not_measured {
     (result is :nothing_failed) == (every entry in entries { results.get(entry.name) != :failed })
-      and (result is :caught) == any entry in entries {
+      and (result is :caught) == (any entry in entries {
         entry.decision is :required | :new | :overdue | :chosen
           and results.get(entry.name) == :failed
-      }
+          and not is_suspect(entry.name)
+      })
+      and (result is :missed)
+        == (result is not :caught and any entry in entries {
+          entry.decision is :audited | :skipped and results.get(entry.name) == :failed
+        })
   }
 
   if not is_full or entries.any(entry => not results.has(entry.name)) { return :not_measured }
   failures = entries.filter(entry => results.get(entry.name) == :failed)
   if failures.is_empty() { return :nothing_failed }
-  if failures.all(entry => entry.decision.is_left_out) { :missed } else { :caught }
+  if failures.any(entry => not entry.decision.is_left_out and not is_suspect(entry.name)) {
+    return :caught
+  }
+
+  if failures.any(entry => entry.decision.is_left_out) { :missed } else { :inconclusive }
 }
 
 pub fn names_where(entries: [Entry], matches: pure fn(Entry) -> Bool) -> List<Text> {

@@ -4,7 +4,7 @@ const entries: List<Entry> = [
 ]
 
 fn report(results: List<(Text, Outcome)>) -> Report {
-  report_on(entries, false, Map.of_pairs(results))
+  report_on(entries, false, Map.of_pairs(results), _ => false)
 }
 
 test "a skipped check isn't a pass" {
@@ -16,6 +16,7 @@ test "a skipped check isn't a pass" {
     flaky: [],
     skipped: ["links"],
     unreported: [],
+    set_aside: [],
   }
 }
 

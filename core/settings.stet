@@ -17,7 +17,7 @@ pub data Settings {
   // The miss rate that the budget is steered toward.
   target_miss_percent: Percent = 5,
 
-  // The miss rate is over this many of the latest full runs in which some check failed.
+  // The miss rate is over this many of the latest full runs that were caught or missed.
   miss_window: Count = 40,
 
   // The most tags that one check stays linked to, which bounds the memory that it takes. A change

@@ -41,13 +41,16 @@ test "a required check that fails for no reason doesn't let broken changes throu
   var project = Project(modules: 8, seed: seed), rng = random.new(seed), score = Score {}
   var planner = Planner(Settings { min_budget: 30s, max_budget: 10m, target_miss_percent: 10 })
   checks = project.checks + [Check { name: "bad", duration: 1s, is_required: true }]
-  for number in 0..4000 {
+  for number in 0..8000 {
     change = project.next_change()
     plan = planner.plan(change.tags, checks)
     var results = Map.of(plan.to_run(), name => (name, run_check(name, change)))
     if rng.below(100) < percent_failing { results["bad"] = :failed }
     report = planner.record(plan, results)
-    if number >= 2000 and not change.broken.is_empty() {
+    if number < 2000 { continue }
+    if change.broken.is_empty() {
+      expect report.finding is not :caught
+    } else {
       score.broken += 1
       if report.failed.all(name => name == "bad") { score.missed += 1 }
     }

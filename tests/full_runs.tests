@@ -1,6 +1,6 @@
 import random
 import worthwhile { Check, Finding, MissRate, Outcome, Planner, Settings }
-import ./helpers { decisions, results_of, run_change }
+import ./helpers { decisions, make_catches, results_of, run_change }
 
 const suite: List<Check> = [
   Check { name: "build", duration: 1m, is_required: true },
@@ -74,7 +74,7 @@ test "catches lower the budget, and misses raise it, as far as its bounds" {
   var planner = warm_planner()
   _ = full_run(edit planner, ["build"])
   expect planner.budget() == 16m
-  for _ in 0..16 { _ = full_run(edit planner, ["build"]) }
+  make_catches(edit planner, 16)
   expect planner.budget() == 1m
 
   for budget in [5m, 9m, 13m, 17m, 17m] {
@@ -94,7 +94,7 @@ test "a full run with no failure says nothing about misses" {
 test "the budget doesn't fall while the miss rate is over its target" {
   var planner = warm_planner()
   _ = full_run(edit planner, ["slow"])
-  for _ in 0..18 { _ = full_run(edit planner, ["build"]) }
+  make_catches(edit planner, 18)
   expect planner.budget() == 17m
   _ = full_run(edit planner, ["build"])
   expect planner.miss_rate().fraction() == 0.05 and planner.budget() == 16m
@@ -102,10 +102,10 @@ test "the budget doesn't fall while the miss rate is over its target" {
 
 test "a miss within the target leaves the budget alone, and drops out of the window in time" {
   var planner = warm_planner()
-  for _ in 0..19 { _ = full_run(edit planner, ["build"]) }
+  make_catches(edit planner, 19)
   _ = full_run(edit planner, ["slow"])
   expect planner.budget() == 1m
-  for _ in 0..39 { _ = full_run(edit planner, ["build"]) }
+  make_catches(edit planner, 39)
   expect planner.miss_rate() == MissRate { missed: 1, out_of: 40 }
   _ = full_run(edit planner, ["build"])
   expect planner.miss_rate() == MissRate { missed: 0, out_of: 40 }

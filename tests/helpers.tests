@@ -17,3 +17,13 @@ pub fn run_change(edit planner: Planner, tags: [Text], suite: [Check], broken: [
   plan = planner.plan(tags, suite)
   planner.record(plan, results_of(plan, broken))
 }
+
+// Records full runs that are catches. Their one check is forgotten each time, so it's never
+// suspect.
+pub fn make_catches(edit planner: Planner, count: Int) {
+  for _ in 0..count {
+    plan = planner.plan([], minute_checks(["catcher"]), full: true)
+    expect planner.record(plan, results_of(plan, ["catcher"])).finding == :caught
+    planner.retain(name => name != "catcher")
+  }
+}

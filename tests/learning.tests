@@ -1,6 +1,6 @@
 import random
 import worthwhile { Check, Count, Decision, Outcome, Planner, Settings }
-import ./helpers { decisions, minute_checks, results_of, run_change }
+import ./helpers { decisions, make_catches, minute_checks, results_of, run_change }
 
 // A planner that has seen every check pass many times.
 fn settled_planner(suite: [Check], budget: Duration) -> Planner {
@@ -180,6 +180,7 @@ test "the ranking is for the budget of the moment, and not its upper bound" {
   for _ in 0..100 { teach(edit planner, [], suite, []) }
   teach(edit planner, ["db"], suite, ["quick"])
   for _ in 0..20 { teach(edit planner, ["db"], suite, ["slow"]) }
+  make_catches(edit planner, 16)
 
   // With room for both, the quick one would go first, and then leave none for the riskier.
   expect planner.budget() == 1m and planner.plan(["db"], suite).to_run() == ["slow"]

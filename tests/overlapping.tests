@@ -52,6 +52,13 @@ fn Log.is_suspect(self, check: Str) -> Bool {
   own.last_items(20).count(((_, outcome)) => outcome is :failed) >= 3
 }
 
+fn Log.set_aside(self, plan: Plan, results: Map<Text, Outcome>) -> List<Text> {
+  if not plan.is_full or results.size < plan.entries.size { return [] }
+  within_budget =
+    plan.entries.filter(entry => entry.decision is not :audited).map(entry => entry.name)
+  within_budget.filter(name => results[name] == :failed and @is_suspect(name))
+}
+
 fn Log.note(edit self, plan: Plan, results: Map<Text, Outcome>) {
   failures = plan.entries.filter(entry => results.get(entry.name) == :failed)
   if plan.is_full and results.size == plan.entries.size {
@@ -138,8 +145,9 @@ fn expect_rules_hold(offers: [Offer; 4], max_skips: Small, steps: [Step]) {
         if log.recorded.has(plan.number) {
           expect planner.record(plan, results) fails :plan_not_open(_)
         } else {
-          expect planner.record(plan, results).passed
-            == results.filter((_, outcome) => outcome is :passed).keys()
+          report = planner.record(plan, results)
+          expect report.passed == results.filter((_, outcome) => outcome is :passed).keys()
+          expect report.set_aside == log.set_aside(plan, results)
           log.note(plan, results)
         }
       }

@@ -1,16 +1,17 @@
-import worthwhile { Check, MissRate, Outcome, Plan, Planner, Settings }
-import ./helpers { minute_checks, results_of, run_change }
+import worthwhile { Check, Finding, MissRate, Outcome, Plan, Planner, Settings }
+import ./helpers { make_catches, minute_checks, results_of, run_change }
 
 const settings = Settings { min_budget: 1m, max_budget: 2m, full_run_every: 2 }
 
 // A planner with links, a miss rate and a budget that has moved.
 fn used_planner(suite: [Check]) -> Planner {
   var planner = Planner(settings)
-  for _ in 0..50 {
+  for _ in 0..40 {
     _ = run_change(edit planner, ["ui"], suite, [])
     _ = run_change(edit planner, ["db"], suite, ["c"])
   }
 
+  make_catches(edit planner, 20)
   planner
 }
 
@@ -55,6 +56,7 @@ test "a damaged text is refused" {
     saved.replace(`"fingerprints":[]`, `"fingerprints":[[100,"0"]]`),
     saved.replace(`"first_plans":{"a":1`, `"first_plans":{"a":101`),
     saved.replace(`"plans_made"`, `"owner":1,"plans_made"`),
+    saved.replace(`"full_results":0`, `"full_results":1048576`),
     saved.replace(`"failures":0`, `"failures":99999`),
   )
 
@@ -122,6 +124,18 @@ test "a check that an earlier release knew goes on being learned about, until it
   planner.retain(name => name == "b")
   _ = planner.record(plan, Map.of_pairs([("a", Outcome.failed), ("b", Outcome.failed)]))
   expect planner.risk("a", ["db"]) is none and planner.risk("b", ["db"]) == 1.0 / 3.0
+}
+
+test "no check is suspect in an earlier release's text, however often it has failed" {
+  text = saved_planner
+    .replace(`"plans_made":2`, `"plans_made":4`)
+    .replace(`"last_plan":1,"failed_in":[1]`, `"last_plan":4,"failed_in":[1,3,4]`)
+
+  var planner = Planner.load(settings, text)
+  for finding in [Finding.caught, :caught, :caught, :inconclusive] {
+    plan = planner.plan([], minute_checks(["a"]), full: true)
+    expect planner.record(plan, results_of(plan, ["a"])).finding == finding
+  }
 }
 
 test "a plan whose durations add up to more than any Duration is loaded" {
