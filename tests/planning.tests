@@ -110,3 +110,18 @@ test "a refusal says what was wrong" {
 
   expect "{problem}" == words
 }
+
+test "a plan that skips every check isn't a pass" {
+  var planner = planner_with(5m)
+  suite = [Check { name: "a", duration: 10m }, Check { name: "b", duration: 10m }]
+  _ = run_change(edit planner, [], suite, [])
+  report = run_change(edit planner, [], suite, [])
+  expect report.skipped == ["a", "b"] and report.passed.is_empty()
+  expect report.verdict is not :all_passed | :passed_with_skips
+}
+
+test "a plan with no checks isn't a pass" {
+  var planner = planner_with(5m)
+  plan = planner.plan([], [], full: each(false, true))
+  expect planner.record(plan, Map()).verdict is not :all_passed | :passed_with_skips
+}
