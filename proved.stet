@@ -23,6 +23,17 @@ pub fn plan_and_record(
   planner.record(plan, results).verdict is :all_passed | :passed_with_skips
 }
 
+// No change passes untested.
+pub fn record_a_pass(edit planner: Planner, plan: Plan, results: Map<Text, Outcome>) -> Bool {
+  claim if succeeds and result {
+    any entry in plan.entries {
+      results.get(entry.name) == :passed or results.get(entry.name) == :flaky
+    }
+  }
+
+  planner.record(plan, results).verdict is :all_passed | :passed_with_skips
+}
+
 // A clean change is never refused or called broken, even if a later plan is recorded first.
 pub fn pass_out_of_order(
   edit planner: Planner,
