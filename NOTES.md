@@ -5,7 +5,6 @@
 - **What if the checks that are always included overrun the budget?** They all still run, and no optional check does.
 - **How long is a check new?** Until its first result is recorded. If it was forgotten, that has to be from a plan made since.
 - **Should a full run that lacks a result be measured?** Here it isn't. So if one check never reports, or the runner stops at the first failure, there's little or no miss rate and the budget seldom moves. Counting such runs would favor catches.
-- **Is a run in which every check was skipped a pass?** Its verdict is `passed_with_skips`, with nothing in `passed`. It could have a verdict of its own.
 
 ## Rules that must always hold
 1. A required check, a new or forgotten one, or one that has been skipped too many times in a row is never left out.
@@ -18,6 +17,7 @@
 8. A plan that's loaded keeps rule 2, names no check twice, has no negative duration, and skips nothing if it's a full run.
 9. A suspect check's failure never counts as a catch, so it never lowers the budget by itself.
 10. Setting a failure aside never hides a miss, and never turns a failed verdict into anything else.
+11. No verdict is a pass of either kind unless at least one check ran and passed, at once or on a retry.
 
 ## Other rules
 - Every plan since a check's latest result counts as a skip of it, even a plan that wasn't offered the check, or that never got its result. So an overdue check stays in every plan until a result comes.
@@ -25,7 +25,7 @@
 - A flaky result counts as a pass in the verdict, and is neither a miss nor a catch.
 - Whether a check is suspect is decided by its name, when a run is recorded. So if it's forgotten while a plan is open, that plan's failure of it can be a catch, unless the new version has become suspect by then.
 - A scheduled full run falls at a different place in each block of `full_run_every` plans, so two may be up to twice that far apart. One that's cut short isn't repeated, and one that the caller asks for doesn't replace it.
-- A full run in which nothing fails moves neither the miss rate nor the budget.
+- A full run in which nothing fails moves neither the miss rate nor the budget. Its finding is `nothing_failed` even if it has no checks.
 - The budget rises by a quarter of the distance between its bounds, and falls by a sixteenth.
 - Loading with other settings brings the budget within the new bounds, and cuts the miss rate's window to the new size. A check keeps any links over the new `max_links` until its next result.
 - Durations add up as if checks ran one at a time. `to_run` keeps the order that the checks were given in.

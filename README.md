@@ -41,7 +41,7 @@ demo/main.stet puts 4,000 changes to a made-up codebase through a planner. Build
 | `planner.plan(tags, checks)` | Decides what to run. Add `full: true` to ask for a full run. It refuses two checks with one name, or a negative duration. |
 | `plan.to_run()`, `plan.duration()` | The names to run, and their total time. `plan.entries` gives each check's reason: `required`, `new`, `overdue`, `chosen`, `audited` (only there because it's a full run) or `skipped`. |
 | `planner.record(plan, results)` | Learns from the results, and returns a report. Leave out any check that didn't run. It refuses a plan that's already recorded, one that another planner made or that was edited, and a name that isn't in the plan. |
-| `report.verdict` | `all_passed`, `passed_with_skips`, `incomplete` or `failed`. The report also lists the checks that are `passed`, `failed`, `flaky`, `skipped` and `unreported`. |
+| `report.verdict` | `all_passed`, `passed_with_skips`, `incomplete`, `failed` or `nothing_ran`. The last is neither a pass nor a failure: the plan had nothing to run, and no result was recorded. The report also lists the checks that are `passed`, `failed`, `flaky`, `skipped` and `unreported`. |
 | `report.finding` | For a full run, `caught`, `missed`, `inconclusive` or `nothing_failed`. Otherwise `not_measured`. |
 | `report.set_aside` | The [suspect checks](#suspect-checks) within the budget that failed in a measured full run, in the plan's order. They're in `failed` too. |
 | `planner.miss_rate()`, `planner.budget()` | The measured misses, and the next plan's budget. |
@@ -91,7 +91,7 @@ Results alone can't tell whether a failure is real, so the rule has limits:
 - A plan always includes each required check, each one with no result yet, and each one with no result from the last `max_skips` plans, and gives the right reason. A full run includes every check.
 - If any optional check is chosen, the mandatory and chosen checks together fit the budget. No check is left out that would still have fit.
 - Every plan, whether made or loaded, keeps that rule on the budget, and has no two checks with one name and no negative duration. Only a full run audits checks, and it skips none. `to_run` and `duration` cover just the checks that aren't skipped.
-- Each of a report's lists has just the checks that belong in it, so a check is only reported as passed if you said that it passed. The verdict is `all_passed` exactly when every check passed, at once or on a retry, and it's never either kind of pass unless every required check did.
+- Each of a report's lists has just the checks that belong in it, so a check is only reported as passed if you said that it passed. The verdict is `all_passed` exactly when there are checks and every one passed, at once or on a retry. It's never either kind of pass unless at least one check did, and every required one. It's `nothing_ran` exactly when the plan had nothing to run and has no result.
 - Making a plan, or recording one, changes nothing that has been learned about a check that has no result.
 - A result teaches nothing about a check that was forgotten after its plan was made, so the check stays new. Planning and recording never make any other result go unlearned, though an older saved text can, as NOTES.md says.
 - Each result that's learned from adds just one to its check's overall count of runs. The counts for each link are only tested. A `failed` result, and no other, joins the check's latest 64 failures under its own plan's number. The check is left with at most `max_links` links.

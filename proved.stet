@@ -42,6 +42,7 @@ pub fn pass_out_of_order(
   results: Map<Text, Outcome>,
 ) -> Bool {
   proved require checks.all_distinct(check => check.name)
+  require not checks.is_empty()
   require every check in checks { check.duration >= 0s and results.get(check.name) == :passed }
   require every name, _ in results { checks.any(check => check.name == name) }
 

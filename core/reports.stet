@@ -3,10 +3,11 @@
 import ./checks { Entry, Outcome }
 
 pub type Verdict =
-  | all_passed         // Every check ran and passed, at once or on a retry.
-  | passed_with_skips  // Every check that ran passed, but the plan skipped some.
+  | all_passed         // Every check ran and passed, at once or on a retry. There's at least one.
+  | passed_with_skips  // Some checks ran and they all passed, but the plan skipped others.
   | incomplete         // None failed, but one that was to run has no result.
   | failed
+  | nothing_ran  // The plan had nothing to run, and no result. It's neither a pass nor a failure.
 
 // What a run showed about the checks that the budget picked.
 pub type Finding =
@@ -40,9 +41,13 @@ pub fn report_on(
   claim result.finding == finding_of(entries, is_full, results, is_suspect)
   claim every name in result.passed { results.get(name) == :passed }
   claim (result.verdict is :failed) == entries.any(entry => results.get(entry.name) == :failed)
-  claim (result.verdict is :all_passed) == every entry in entries {
-    results.get(entry.name) == :passed or results.get(entry.name) == :flaky
-  }
+  claim (result.verdict is :all_passed)
+    == (not entries.is_empty() and every entry in entries {
+      results.get(entry.name) == :passed or results.get(entry.name) == :flaky
+    })
+
+  claim (result.verdict is :nothing_ran)
+    == every entry in entries { entry.decision is :skipped and not results.has(entry.name) }
 
   claim (result.verdict is :incomplete)
     == (result.verdict is not :failed and any entry in entries {
@@ -81,6 +86,8 @@ pub fn report_on(
     :failed
   } else if not unreported.is_empty() {
     :incomplete
+  } else if passed.is_empty() and flaky.is_empty() {
+    :nothing_ran
   } else if not skipped.is_empty() {
     :passed_with_skips
   } else {

@@ -1,4 +1,4 @@
-import worthwhile { Check, Outcome, Planner, Problem, Settings }
+import worthwhile { Check, Outcome, Planner, Problem, Settings, Verdict }
 import ./helpers { decisions, minute_checks, results_of, run_change }
 
 fn planner_with(budget: Duration, max_skips: Size = 30) -> Planner {
@@ -117,11 +117,37 @@ test "a plan that skips every check isn't a pass" {
   _ = run_change(edit planner, [], suite, [])
   report = run_change(edit planner, [], suite, [])
   expect report.skipped == ["a", "b"] and report.passed.is_empty()
-  expect report.verdict is not :all_passed | :passed_with_skips
+  expect report.verdict == :nothing_ran
 }
 
 test "a plan with no checks isn't a pass" {
   var planner = planner_with(5m)
   plan = planner.plan([], [], full: each(false, true))
-  expect planner.record(plan, Map()).verdict is not :all_passed | :passed_with_skips
+  expect planner.record(plan, Map()).verdict == :nothing_ran
+}
+
+test "the verdict is only nothing_ran if there was nothing to run and no result" {
+  settings = Settings { min_budget: 60s, max_budget: 220s, max_skips: 1000, full_run_every: none }
+  slow = Check { name: "slow", duration: 1h }
+  suite = [
+    Check { name: "smoke", duration: 10s, is_required: true },
+    Check { name: "unit", duration: 10s, is_required: true },
+    slow,
+  ]
+
+  var planner = Planner(settings)
+  _ = run_change(edit planner, [], suite, [])
+  report = planner.record(planner.plan([], [slow]), Map())
+  expect report.verdict == :nothing_ran and report.skipped == ["slow"]
+  expect planner.record(planner.plan([], suite), Map()).verdict == :incomplete
+
+  (outcome, verdict) = each(
+    (Outcome.passed, Verdict.all_passed),
+    (Outcome.flaky, Verdict.all_passed),
+    (Outcome.failed, Verdict.failed),
+  )
+
+  plan = planner.plan([], [slow])
+  expect decisions(plan) == [:skipped]
+  expect planner.record(plan, Map.of_pairs([("slow", outcome)])).verdict == verdict
 }
