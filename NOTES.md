@@ -1,10 +1,7 @@
 # Notes
 
 ## Open questions
-- **What is a miss?** Here it's a change that broke some check while every check chosen for the budget passed. If a chosen check failed too, the change was caught. Counting each failing check instead would be at odds with discounting checks that fail together.
-- **What if the checks that are always included overrun the budget?** They all still run, and no optional check does.
-- **How long is a check new?** Until its first result is recorded. If it was forgotten, that has to be from a plan made since.
-- **Should a full run that lacks a result be measured?** Here it isn't. So if one check never reports, or the runner stops at the first failure, there's little or no miss rate and the budget seldom moves. Counting such runs would favor catches.
+None.
 
 ## Rules that must always hold
 1. A required check, a new or forgotten one, or one that has been skipped too many times in a row is never left out.
@@ -20,6 +17,10 @@
 11. No verdict is a pass of either kind unless at least one check ran and passed, at once or on a retry.
 
 ## Other rules
+- A miss is a broken change that no check within the budget caught. It's counted once, however many checks failed.
+- Mandatory checks run even if they overrun the budget, and then no optional check does.
+- A check is new until its first result that's learned from. If it was forgotten, that has to be from a plan made since.
+- A full run that lacks a result isn't measured.
 - Every plan since a check's latest result counts as a skip of it, even a plan that wasn't offered the check, or that never got its result. So an overdue check stays in every plan until a result comes.
 - A result for a check that the plan skipped is accepted and learned from. That doesn't make the plan a full run.
 - A flaky result counts as a pass in the verdict, and is neither a miss nor a catch.

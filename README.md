@@ -51,6 +51,8 @@ demo/main.stet puts 4,000 changes to a made-up codebase through a planner. Build
 
 An outcome is `passed`, `failed`, or `flaky` for a check that failed and then passed on a retry. Report `flaky` if you can, since a random failure that's reported as `failed` may count as a miss or a catch.
 
+A full run that lacks a result isn't measured. So if your runner stops at the first failure, let it finish when `plan.is_full`. Otherwise there's little or no miss rate, and the budget seldom moves.
+
 Several plans may wait for results at once, and be recorded in any order. Both `plan` and `record` change the planner, so jobs that share a saved one should each load, call and save under a lock.
 
 | Setting | Default | Meaning |
