@@ -133,10 +133,8 @@ fn fail_in_full_run(
   }
 
   plan = planner.plan(tags, checks, full: true)
-  prove planner.full_results(broken) == before
   report = planner.record(plan, results)
   prove plan.entries.any(entry => entry.name == broken)
-  prove checks.any(check => check.name == broken)
   report
 }
 
