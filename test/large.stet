@@ -32,6 +32,25 @@ fn main() {
   Console.print(
     "plan {slowest_plan}, record {slowest_record}, saved {saved.size.with_commas()} bytes"
   )
+
+  set_all_aside(suite)
+}
+
+// Every check is within the budget and keeps failing, until all of them are suspect.
+fn set_all_aside(suite: [Check]) {
+  var planner = Planner(Settings { min_budget: 100h, max_budget: 100h })
+  results = Map.of(suite, check => (check.name, Outcome.failed))
+  for _ in 0..3 {
+    _ = planner.record(planner.plan([], suite, full: true), results)
+  }
+
+  plan = planner.plan([], suite, full: true)
+  start = Clock.monotonic()
+  report = planner.record(plan, results)
+  Console.print("record with every check set aside {Clock.monotonic() - start}")
+  if report.finding is not :inconclusive or report.set_aside != plan.to_run() {
+    panic("a suspect check wasn't set aside")
+  }
 }
 
 // Every third change breaks a tenth of the checks.
