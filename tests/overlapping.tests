@@ -1,6 +1,5 @@
 // Runs a planner beside a plain log of what happened, with many plans waiting for results at once.
 
-import arrays
 import random
 import worthwhile { Check, MissRate, Outcome, Plan, Planner, Settings }
 
@@ -97,7 +96,11 @@ fn draw_step(edit rng: random.Rng) -> Step {
     0 => :forget(name)
     1 => :reload
     2..=20 => :plan(name, rng.below(3) > 0)
-    else => :record(rng.below(4), arrays.map([0; 4], _ => draw_outcome(edit rng)))
+    else => {
+      var outcomes: [Outcome?; 4] = [none; 4]
+      for edit outcome in outcomes { outcome = draw_outcome(edit rng) }
+      :record(rng.below(4), outcomes)
+    }
   }
 }
 
