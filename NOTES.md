@@ -4,23 +4,30 @@
 None.
 
 ## Rules that must always hold
-1. A required check, a new or forgotten one, or one that has been skipped too many times in a row is never left out.
-2. Optional checks only use the time that those leave over.
+1. A required check, a new or forgotten one, or one that has been skipped too many times in a row is never left out, and nor is anything that it needs.
+2. Optional checks, with all that they bring in, only use the time that those leave over.
 3. A check that didn't run never counts as a pass, in a report or in what is learned.
-4. Only a full run with every result in changes the miss rate or the budget.
+4. Only a full run in which every check has a result or is blocked changes the miss rate or the budget.
 5. The budget stays within my bounds, never rises without a miss, and never falls on one.
 6. No result counts twice, and a call that is refused changes nothing.
 7. A planner only records a plan that it made, as it made it.
-8. A plan that's loaded keeps rule 2, names no check twice, has no negative duration, and skips nothing if it's a full run.
+8. A plan that's loaded keeps rules 2 and 12, names no check twice, has no negative duration, and skips nothing if it's a full run.
 9. A suspect check's failure never counts as a catch, so it never lowers the budget by itself.
 10. Setting a failure aside never hides a miss, and never turns a failed verdict into anything else.
 11. No verdict is a pass of either kind unless at least one check ran and passed, at once or on a retry.
+12. No plan runs a check without everything that it needs, listed before it. Nothing within the budget needs an audited check.
+13. A blocked check never counts as a pass or a failure, in a report or in what's learned.
 
 ## Other rules
 - A miss is a broken change that no check within the budget caught. It's counted once, however many checks failed.
 - Mandatory checks run even if they overrun the budget, and then no optional check does.
 - A check is new until its first result that's learned from. If it was forgotten, that has to be from a plan made since.
-- A full run that lacks a result isn't measured.
+- A check that was to run and has no result is blocked if one of its direct needs failed or is blocked. A skipped check is never blocked.
+- A full run that lacks a result for a check that isn't blocked isn't measured.
+- What a required, new or overdue check needs is `needed`, unless it's one of those itself, and counts as within the budget.
+- A check's risk per second is its own risk, over its time and that of the needs that aren't in yet. The risk of those needs doesn't add to it.
+- A need that isn't among the checks is refused, and so is a cycle. Duplicate names and negative durations are reported first, and cycles last.
+- An entry shows each of its needs once, in the order that they were first named.
 - Every plan since a check's latest result counts as a skip of it, even a plan that wasn't offered the check, or that never got its result. So an overdue check stays in every plan until a result comes.
 - A result for a check that the plan skipped is accepted and learned from. That doesn't make the plan a full run.
 - A flaky result counts as a pass in the verdict, and is neither a miss nor a catch.
@@ -29,7 +36,7 @@ None.
 - A full run in which nothing fails moves neither the miss rate nor the budget. Its finding is `nothing_failed` even if it has no checks.
 - The budget rises by a quarter of the distance between its bounds, and falls by a sixteenth.
 - Loading with other settings brings the budget within the new bounds, and cuts the miss rate's window to the new size. A check keeps any links over the new `max_links` until its next result.
-- Durations add up as if checks ran one at a time. `to_run` keeps the order that the checks were given in.
+- Durations add up as if checks ran one at a time. `to_run` repeatedly takes the earliest given check whose needs are all listed already.
 - Old results fade over about 300 runs of the check, and not with time. A link to a tag that isn't touched doesn't fade.
 - A failure doesn't strengthen a tag's link if another of the change's tags has a link that's over twice as strong, by more than luck would explain.
 - When a check has `max_links` links, half of them, rounded up, are kept for the tags that it failed after most recently, and the rest for those with the most failures. So a change with more tags than that half may only link its last ones.
@@ -37,4 +44,5 @@ None.
 - No check is suspect in a text that was saved before suspects were kept, whatever its past failures.
 - A plan that's never recorded stays open, at the cost of its number and fingerprint. Recording it with no results closes it.
 - A plan is known by its number and a 64-bit fingerprint of all that it holds. So another planner's plan is only accepted if it's the same as the open one in every part. A plan that was left open in a text saved before fingerprints were kept is known by its number alone.
+- `Plan.load` doesn't ask why a check is `needed`, just as it doesn't ask why one is `required`. It's `record` that refuses such an edit.
 - If a check is forgotten while a plan is open, that plan's result for it is reported and counts toward the miss rate, but isn't learned from, and does nothing to make the check suspect or to clear it. The same goes for a check that had no result yet in a text saved before each check's first plan was kept.
