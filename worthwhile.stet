@@ -13,8 +13,9 @@ import ./core/fill { fill, fills_budget, time_left }
 import ./core/fingerprint { Fingerprint }
 import ./core/gauge { Gauge }
 import ./core/history { History }
+import ./core/needs { Needs }
 import ./core/ranking { Candidate, propose }
-import ./core/reports { lists, names_where, report_on }
+import ./core/reports { report_on }
 import ./core/schedule { is_full_run_due }
 import ./core/settings
 import ./core/suspects { FullResults, are_suspect, with_result }
@@ -36,6 +37,8 @@ pub type Verdict = reports.Verdict
 pub type Problem =
   | duplicate_check(Text)
   | negative_duration(Text)
+  | unknown_need(check: Text, need: Text)
+  | cycle(Text)  // One of the checks that are in it.
   | unknown_check(Text)
   | plan_not_open(Int)
   | damaged(Text)
@@ -45,6 +48,9 @@ Problem is Shown {
     match self {
       :duplicate_check(name) => "two checks are named \"{name}\""
       :negative_duration(name) => "the check \"{name}\" has a negative duration"
+      :unknown_need(check, need) =>
+        "the check \"{check}\" needs \"{need}\", which isn't among the checks"
+      :cycle(name) => "the check \"{name}\" needs itself, directly or through others"
       :unknown_check(name) => "there's a result for \"{name}\", which isn't in the plan"
       :plan_not_open(number) =>
         "plan {number} is already recorded, or isn't one that this planner made"
@@ -126,15 +132,15 @@ fn SavedPlan.flaw(self) -> Text? {
   none
 }
 
-// The names of the checks to run.
+// The names of the checks to run. Each is the earliest given whose needs are all listed before it.
 pub fn Plan.to_run(self) -> List<Text> {
-  claim lists(result, @entries, entry => entry.decision is not :skipped)
   claim every entry in @entries { entry.decision is :skipped or result.has(entry.name) }
   claim every name in result {
     any entry in @entries { entry.name == name and entry.decision is not :skipped }
   }
 
-  names_where(@entries, entry => entry.decision.runs)
+  order = Needs.of_plan(@entries).order
+  order.filter(at => @entries[at].decision.runs).map(at => @entries[at].name)
 }
 
 // How long those take, one after another.
@@ -436,16 +442,25 @@ fn validate(all_checks: [Check]) fails Problem {
   }
 }
 
-fn Planner.decide(self, tags: Set<Text>, all_checks: [Check], is_full: Bool) -> List<Entry> {
+fn Planner.decide(self, tags: Set<Text>, all_checks: [Check], is_full: Bool) -> List<Entry>
+    fails Problem {
   proved require every check in all_checks { check.duration >= 0s }
-  claim @is_sound(result, all_checks, is_full)
+  claim if succeeds { @is_sound(result, all_checks, is_full) }
 
   left_out: Decision = if is_full { :audited } else { :skipped }
   var entries = all_checks.map(check => Entry {
     name: check.name,
     duration: check.duration,
     decision: @obligation(check) else left_out,
+    needs: if check.needs.size > 1 { Set.of(check.needs).keys() } else { check.needs },
   })
+
+  _ = Needs(entries) catch e {
+    match e {
+      :unknown(check, need) => fail :unknown_need(check, need)
+      :cycle(name) => fail :cycle(name)
+    }
+  }
 
   order = @preferences(entries, tags)
   fill(edit entries, @budget(), order)

@@ -103,6 +103,8 @@ test "a refusal says what was wrong" {
   (problem, words) = each(
     (Problem.duplicate_check("a"), `two checks are named "a"`),
     (Problem.negative_duration("a"), `the check "a" has a negative duration`),
+    (Problem.unknown_need("a", "b"), `the check "a" needs "b", which isn't among the checks`),
+    (Problem.cycle("a"), `the check "a" needs itself, directly or through others`),
     (Problem.unknown_check("a"), `there's a result for "a", which isn't in the plan`),
     (Problem.plan_not_open(3), "plan 3 is already recorded, or isn't one that this planner made"),
     (Problem.damaged("it has a tag twice"), "the saved text can't be read: it has a tag twice"),
