@@ -455,13 +455,14 @@ fn Planner.decide(self, tags: Set<Text>, all_checks: [Check], is_full: Bool) -> 
     needs: if check.needs.size > 1 { Set.of(check.needs).keys() } else { check.needs },
   })
 
-  _ = Needs(entries) catch e {
+  needs = Needs(entries) catch e {
     match e {
       :unknown(check, need) => fail :unknown_need(check, need)
       :cycle(name) => fail :cycle(name)
     }
   }
 
+  needs.mark_needed(edit entries)
   order = @preferences(entries, tags)
   fill(edit entries, @budget(), order)
   entries

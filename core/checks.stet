@@ -7,12 +7,14 @@ import time
 // other checks that must pass before it can run.
 pub data Check { name: Text, duration: Duration, is_required: Bool = false, needs: List<Text> = [] }
 
-// What a plan does with a check, and why. A check that the budget leaves out is skipped, unless the
-// plan is a full run, which audits it to see what skipping it would have missed.
+// What a plan does with a check, and why. A needed one is only mandatory because another mandatory
+// check needs it. A check that the budget leaves out is skipped, unless the plan is a full run,
+// which audits it to see what skipping it would have missed.
 pub table Decision | runs: Bool | is_left_out: Bool {
   required         | true       | false
   new              | true       | false
   overdue          | true       | false
+  needed           | true       | false
   chosen           | true       | false
   audited          | true       | true
   skipped          | false      | true

@@ -27,6 +27,16 @@ pub fn Needs.of_plan(entries: [Entry]) -> Needs {
   }
 }
 
+// Makes all that the mandatory checks need mandatory too.
+pub fn Needs.mark_needed(self, edit entries: List<Entry>) {
+  for at in reverse @order {
+    if entries[at].decision.is_left_out { continue }
+    for need in @direct[at] {
+      if entries[need].decision.is_left_out { entries[need].decision = :needed }
+    }
+  }
+}
+
 fn look_up(entries: [Entry]) -> List<List<Int>> fails Tangle {
   if entries.all(entry => entry.needs.is_empty()) { return List.filled(entries.size, []) }
 

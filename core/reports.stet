@@ -68,7 +68,7 @@ pub fn report_on(
 
   claim lists(result.set_aside, entries, entry => {
     result.finding is not :not_measured
-      and entry.decision is :required | :new | :overdue | :chosen
+      and entry.decision is :required | :new | :overdue | :needed | :chosen
       and results.get(entry.name) == :failed
       and is_suspect(entry.name)
   })
@@ -118,7 +118,7 @@ pub fn finding_of(
   claim if result is not :not_measured {
     (result is :nothing_failed) == (every entry in entries { results.get(entry.name) != :failed })
       and (result is :caught) == (any entry in entries {
-        entry.decision is :required | :new | :overdue | :chosen
+        entry.decision is :required | :new | :overdue | :needed | :chosen
           and results.get(entry.name) == :failed
           and not is_suspect(entry.name)
       })

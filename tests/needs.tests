@@ -1,7 +1,7 @@
 // A check may need others to pass before it can run.
 
-import worthwhile { Check, Planner, Settings }
-import ./helpers { decisions }
+import worthwhile { Check, Finding, Planner, Settings }
+import ./helpers { decisions, results_of, run_change }
 
 const suite: List<Check> = [
   Check { name: "e2e", duration: 60s, needs: ["deploy"] },
@@ -14,6 +14,14 @@ const suite: List<Check> = [
 fn settings_with(budget: Duration) -> Settings {
   Settings { min_budget: budget, max_budget: budget, max_skips: 1000, full_run_every: none }
 }
+
+fn warm_planner(budget: Duration = 80s) -> Planner {
+  var planner = Planner(settings_with(budget))
+  _ = run_change(edit planner, [], suite, [])
+  planner
+}
+
+fn with_e2e_required() -> List<Check> { [Check { ..suite[0], is_required: true }] + suite[1..] }
 
 fn suite_where(name: Str, needs: List<Text>) -> List<Check> {
   suite.map(check => if check.name == name { Check { ..check, needs } } else { check })
@@ -42,4 +50,39 @@ test "the check that's named is in the cycle, and not just held up by it" {
   var planner = Planner(settings_with(80s))
   expect planner.plan([], suite_where("build", ["lint", "unit"])) fails :cycle(name)
     and name is "build" | "unit"
+}
+
+test "all that a required check needs is mandatory, even over the budget" {
+  var planner = warm_planner()
+  plan = planner.plan([], with_e2e_required())
+  expect plan.to_run() == ["lint", "build", "deploy", "e2e"] and plan.duration() == 220s
+  expect decisions(plan) == [:required, :required, :needed, :skipped, :needed]
+}
+
+test "a need that's mandatory anyway keeps its own reason" {
+  var planner = warm_planner()
+  planner.retain(name => name != "build")
+  expect decisions(planner.plan([], with_e2e_required()))
+    == [:required, :required, :needed, :skipped, :new]
+}
+
+test "all that a new check needs is mandatory" {
+  var planner = warm_planner()
+  planner.retain(name => name != "e2e")
+  expect decisions(planner.plan([], suite)) == [:new, :required, :needed, :skipped, :needed]
+}
+
+test "all that an overdue check needs is mandatory" {
+  var planner = Planner(Settings { ..settings_with(0s), max_skips: 1 })
+  _ = run_change(edit planner, [], suite, [])
+  _ = run_change(edit planner, [], with_e2e_required(), [])
+  expect decisions(planner.plan([], suite)) == [:skipped, :required, :skipped, :overdue, :needed]
+}
+
+test "a needed check's failure is a catch, until it's suspect" {
+  var planner = warm_planner()
+  for finding in [Finding.caught, :caught, :caught, :inconclusive] {
+    plan = planner.plan([], with_e2e_required(), full: true)
+    expect planner.record(plan, results_of(plan, ["build"])).finding == finding
+  }
 }
