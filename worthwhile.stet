@@ -17,6 +17,7 @@ import ./core/needs { Needs }
 import ./core/ranking { Candidate, propose }
 import ./core/reports { report_on }
 import ./core/schedule { is_full_run_due }
+import ./core/selection { Selection }
 import ./core/settings
 import ./core/suspects { FullResults, are_suspect, with_result }
 
@@ -463,16 +464,15 @@ fn Planner.decide(self, tags: Set<Text>, all_checks: [Check], is_full: Bool) -> 
   }
 
   needs.mark_needed(edit entries)
-  order = @preferences(entries, tags)
-  fill(edit entries, @budget(), order)
+  order = @preferences(entries, needs, tags)
+  fill(edit entries, needs, @budget(), order)
   entries
 }
 
 // Returns the order in which checks are offered the time that's left. First come those that are
 // worth it for this change. Then come all of them, longest wait first, so that few fall overdue.
-fn Planner.preferences(self, entries: [Entry], tags: Set<Text>) -> List<Int> {
-  claim every at in 0..entries.size { result.has(at) }
-
+// Each comes just after the needs that it brings in, and is left out unless they all fit.
+fn Planner.preferences(self, entries: [Entry], needs: Needs, tags: Set<Text>) -> List<Int> {
   var mandatory = List<Candidate>(), optional = List<Candidate>()
   for at, entry in entries {
     past = @histories.get(entry.name) else continue
@@ -484,7 +484,10 @@ fn Planner.preferences(self, entries: [Entry], tags: Set<Text>) -> List<Int> {
   last_plans = entries.map(entry => @histories.get(entry.name)?.last_plan else 0)
   var by_wait = List.filled_by(entries.size, at => at)
   by_wait.sort_by_int(at => last_plans[at])
-  propose(mandatory, optional, time_left(entries, @budget())) + by_wait
+  left = time_left(entries, @budget())
+  var selection = Selection(entries, needs, left)
+  for at in propose(mandatory, optional, left) + by_wait { selection.bring(at) }
+  selection.positions
 }
 
 // Why the next plan has to include the check, if it does.

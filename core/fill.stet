@@ -2,6 +2,7 @@
 // order, and this decides what runs.
 
 import ./checks { Entry }
+import ./needs { Needs }
 
 // The microseconds that the mandatory and chosen checks take together.
 pub spec fn time_taken(entries: [Entry]) -> Int {
@@ -24,43 +25,52 @@ pub fn time_left(entries: [Entry], budget: Duration) -> i128 {
   left
 }
 
-// Goes through the positions in order, and chooses each check that was left out and still fits.
-pub fn fill(edit entries: List<Entry>, budget: Duration, order: [Int]) {
+// Goes through the positions in order, and then through every check. Chooses each that was left
+// out, still fits, and has all its needs in.
+pub fn fill(edit entries: List<Entry>, needs: Needs, budget: Duration, order: [Int]) {
   proved require every entry in entries { entry.duration >= 0s }
 
   claim only_chose(old entries, entries)
   claim entries == old entries or time_taken(entries) <= budget.micros()
-  claim every at in order {
-    0 <= at < entries.size and is_settled(entries[at], budget.micros() - time_taken(entries))
+  claim every entry in entries {
+    is_settled(entries, entry, budget.micros() - time_taken(entries))
   }
 
   var left = time_left(entries, budget)
-  for step, at in order {
-    invariant left == budget.micros() - time_taken(entries)
-    invariant every done in order[..step] {
-      0 <= done < entries.size and is_settled(entries[done], left)
-    }
+  for at in order { offer(edit entries, needs, at, edit left) }
+  for at in needs.order { offer(edit entries, needs, at, edit left) }
+}
 
-    edit entry = entries.get(at) else panic("an order only has the entries' positions")
-    cost = entry.duration.micros()
-    if entry.decision.is_left_out and cost <= left {
-      entry.decision = :chosen
-      left -= cost
-    }
+fn offer(edit entries: List<Entry>, needs: Needs, at: Int, edit left: i128) {
+  if not 0 <= at < entries.size { panic("an order only has the entries' positions") }
+  if can_choose(entries, needs, at, left) {
+    left -= entries[at].duration.micros()
+    entries[at].decision = :chosen
   }
+}
+
+pub fn can_choose(entries: [Entry], needs: Needs, at: Int, left: i128) -> Bool {
+  entries[at].decision.is_left_out
+    and entries[at].duration.micros() <= left
+    and needs.direct[at].all(need => not entries[need].decision.is_left_out)
 }
 
 // No check is chosen unless the budget holds it, and none that would still fit is left out.
 pub spec fn fills_budget(entries: [Entry], budget: Duration) -> Bool {
   left = budget.micros() - time_taken(entries)
   every entry in entries {
-    (entry.decision is not :chosen or left >= 0) and is_settled(entry, left)
+    (entry.decision is not :chosen or left >= 0) and is_settled(entries, entry, left)
   }
 }
 
-// The check is either within the budget or too long for the time that's left.
-pub spec fn is_settled(entry: Entry, left: Int) -> Bool {
-  entry.decision is not :skipped | :audited or entry.duration.micros() > left
+// The check is within the budget, or is too long for the time that's left, or needs one that's left
+// out. If a check would fit with all that it needs, then the first of them isn't settled.
+pub spec fn is_settled(entries: [Entry], entry: Entry, left: Int) -> Bool {
+  entry.decision is not :skipped | :audited
+    or entry.duration.micros() > left
+    or any other in entries {
+      entry.needs.has(other.name) and other.decision is :skipped | :audited
+    }
 }
 
 // Nothing differs, except that some checks that were left out have been chosen.

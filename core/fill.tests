@@ -1,8 +1,13 @@
 import ./checks { Decision }
 
 fn filled(checks: [(Duration, Decision)], budget: Duration, order: [Int]) -> List<Decision> {
-  var entries = checks.map(((duration, decision)) => Entry { name: "", duration, decision })
-  fill(edit entries, budget, order)
+  var entries = List.filled_by(checks.size, at => Entry {
+    name: "{at}",
+    duration: checks[at].0,
+    decision: checks[at].1,
+  })
+
+  fill(edit entries, Needs.of_plan(entries), budget, order)
   entries.map(entry => entry.decision)
 }
 
@@ -23,4 +28,15 @@ test "the longest durations add up without overflow" {
   longest = Duration.from_seconds(Int.max_value())
   entries = List.filled(20, Entry { name: "", duration: longest, decision: :required })
   expect time_left(entries, longest) == i128(longest.micros()) * -19
+}
+
+test "a check waits for its needs, whatever order is proposed" {
+  (budget, decision) = each((5s, Decision.skipped), (6s, Decision.chosen))
+  var entries: List<Entry> = [
+    Entry { name: "unit", duration: 1s, decision: :skipped, needs: ["build"] },
+    Entry { name: "build", duration: 5s, decision: :skipped },
+  ]
+
+  fill(edit entries, Needs.of_plan(entries), budget, [0])
+  expect entries.map(entry => entry.decision) == [decision, :chosen]
 }

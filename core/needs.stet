@@ -27,6 +27,8 @@ pub fn Needs.of_plan(entries: [Entry]) -> Needs {
   }
 }
 
+pub fn Needs.of(self, at: Int) -> [Int] { @direct.get(at) else panic("it's a check's position") }
+
 // Makes all that the mandatory checks need mandatory too.
 pub fn Needs.mark_needed(self, edit entries: List<Entry>) {
   for at in reverse @order {

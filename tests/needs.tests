@@ -86,3 +86,31 @@ test "a needed check's failure is a catch, until it's suspect" {
     expect planner.record(plan, results_of(plan, ["build"])).finding == finding
   }
 }
+
+test "an optional check is only chosen with all that it needs" {
+  (budget, names, duration) = each(
+    (80s, "lint build unit", 80s),
+    (79s, "lint build", 60s),
+    (59s, "lint", 10s),
+    (220s, "lint build deploy e2e", 220s),
+    (240s, "lint build deploy e2e unit", 240s),
+  )
+
+  var planner = warm_planner(budget)
+  plan = planner.plan([], suite)
+  expect plan.to_run().join(" ") == names and plan.duration() == duration
+  expect plan.entries.all(entry => entry.name == "lint" or entry.decision is :chosen | :skipped)
+}
+
+test "a full run makes the ordinary choice first" {
+  var planner = warm_planner()
+  plan = planner.plan([], suite, full: true)
+  expect decisions(plan) == [:audited, :required, :audited, :chosen, :chosen]
+  expect plan.to_run() == ["lint", "build", "deploy", "e2e", "unit"]
+}
+
+test "needs may differ from one plan to the next" {
+  var planner = warm_planner(59s)
+  expect planner.plan([], suite_where("unit", [])).to_run() == ["lint", "unit"]
+  expect planner.plan([], suite).to_run() == ["lint"]
+}

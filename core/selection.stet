@@ -1,0 +1,107 @@
+// Tries out a choice of optional checks, each with all that it needs. It's only used to propose an
+// order, so a plan's rules don't rest on it.
+
+import ./checks { Entry }
+import ./needs { Needs }
+
+pub type Selection {
+  // The positions of the checks that have been brought in, each after its needs.
+  pub readonly positions: List<Int> = [],
+  needs: read Needs,
+  nodes: List<Node>,
+
+  // The microseconds that the mandatory checks leave over, and those that have been spent since.
+  room: i128,
+  spent: i128 = 0,
+  walks: Size = 0,
+}
+
+type Node {
+  micros: Int,
+  is_in: Bool,
+
+  // At least this much would have been spent in all, once the check was in. Bringing in others
+  // can't lower that, so it stays true, and a long chain that doesn't fit is only walked once.
+  floor: i128 = 0,
+
+  // The latest walk that reached it.
+  walk: Size = 0,
+}
+
+// Starts with just the mandatory checks in.
+pub fn Selection.new(entries: [Entry], needs: read Needs, room: i128) -> Selection {
+  nodes = entries.map(entry => Node {
+    micros: entry.duration.micros(),
+    is_in: not entry.decision.is_left_out,
+  })
+
+  Selection { needs, nodes, room }
+}
+
+fn Selection.node(self, at: Int) -> edit Node {
+  @nodes.get(at) else panic("it's a check's position")
+}
+
+// The least time that the check is known to bring in, with its own. It's exact just after a walk
+// from that check alone, if it fits.
+pub fn Selection.cost_of(self, at: Int) -> i128 {
+  node = @node(at)
+  max(node.floor - @spent, node.micros)
+}
+
+// Whether the check is still out, and isn't known to be too long for the time that's left.
+pub fn Selection.may_take(self, at: Int) -> Bool {
+  not @node(at).is_in and @cost_of(at) <= @room - @spent
+}
+
+// Brings in the check and all that it needs, if they fit.
+pub fn Selection.bring(edit self, at: Int) {
+  if not @may_take(at) { return }
+  if @needs.of(at).is_empty() { return @add(at) }
+  found = @walk([at])
+  if not @may_take(at) { return }
+  for other in found { @add(other) }
+}
+
+fn Selection.add(edit self, at: Int) {
+  @node(at).is_in = true
+  @spent += @node(at).micros
+  @positions.push(at)
+}
+
+// A visit is left after all that it needs, and knows how much time had been found when it began.
+type Visit = enter(Int) | leave(at: Int, found_before: i128)
+
+// Returns these checks and what they'd bring in, needs first, and raises their floors. It doesn't
+// go past a check that can't fit.
+pub fn Selection.walk(edit self, starts: [Int]) -> List<Int> {
+  @walks += 1
+  var found = List<Int>(), time_found = i128(0), visits = starts.map(at => Visit.enter(at))
+  while visits.pop() is some(visit) {
+    match visit {
+      :enter(at) => {
+        if @node(at).is_in or @node(at).walk == @walks { continue }
+        @node(at).walk = @walks
+        @raise_floor(at, 0)
+        if not @may_take(at) { continue }
+        visits.push(:leave(at, time_found))
+        for need in @needs.of(at) { visits.push(:enter(need)) }
+      }
+      :leave(at, found_before) => {
+        @raise_floor(at, time_found - found_before)
+        time_found += @node(at).micros
+        found.push(at)
+      }
+    }
+  }
+
+  found
+}
+
+// A check comes on top of each one of its needs, and of this much time that it's known to need.
+fn Selection.raise_floor(edit self, at: Int, time_needed: i128) {
+  var below = @spent + time_needed
+  for need in @needs.of(at) { below = max(below, @node(need).floor) }
+  edit node = @node(at)
+  node.floor = max(node.floor, below + node.micros)
+}
