@@ -9,11 +9,11 @@ must only panic explicitly
 import json { Json }
 import time
 import ./core/checks
-import ./core/fill { fill, fills_budget, time_left }
+import ./core/fill { can_choose, fill, fills_budget, time_left }
 import ./core/fingerprint { Fingerprint }
 import ./core/gauge { Gauge }
 import ./core/history { History }
-import ./core/needs { Needs }
+import ./core/needs { Needs, Tangle }
 import ./core/ranking { Candidate, propose }
 import ./core/reports { report_on }
 import ./core/schedule { is_full_run_due }
@@ -57,6 +57,13 @@ Problem is Shown {
         "plan {number} is already recorded, or isn't one that this planner made"
       :damaged(reason) => "the saved text can't be read: {reason}"
     }
+  }
+}
+
+fn problem_of(tangle: Tangle) -> Problem {
+  match tangle {
+    :unknown(check, need) => :unknown_need(check, need)
+    :cycle(name) => :cycle(name)
   }
 }
 
@@ -126,8 +133,17 @@ fn SavedPlan.flaw(self) -> Text? {
     return "its chosen checks overrun its budget"
   }
 
-  if @entries.any(entry => entry.decision.is_left_out and entry.duration.micros() <= left) {
-    return "it leaves out a check that fits its budget"
+  needs = Needs(@entries) catch e { return "{problem_of(e)}" }
+  if not needs.are_met_in(@entries) {
+    return if @is_full {
+      "a check within its budget needs an audited one"
+    } else {
+      "it runs a check, but skips one that it needs"
+    }
+  }
+
+  for at in 0..@entries.size {
+    if can_choose(@entries, needs, at, left) { return "it leaves out a check that fits its budget" }
   }
 
   none
@@ -169,6 +185,11 @@ fn Plan.fingerprint(self) -> Text {
     print.add_text(entry.name)
     print.add_number(entry.duration.micros())
     print.add_text(entry.decision.name)
+
+    // A check with no needs adds nothing, so that older plans keep their fingerprints. The count is
+    // negative, so that it can't be taken for the size of the next check's name.
+    if not entry.needs.is_empty() { print.add_number(-entry.needs.size) }
+    for need in entry.needs { print.add_text(need) }
   }
 
   print.hex()
@@ -456,13 +477,7 @@ fn Planner.decide(self, tags: Set<Text>, all_checks: [Check], is_full: Bool) -> 
     needs: if check.needs.size > 1 { Set.of(check.needs).keys() } else { check.needs },
   })
 
-  needs = Needs(entries) catch e {
-    match e {
-      :unknown(check, need) => fail :unknown_need(check, need)
-      :cycle(name) => fail :cycle(name)
-    }
-  }
-
+  needs = Needs(entries) catch e { fail problem_of(e) }
   needs.mark_needed(edit entries)
   order = @preferences(entries, needs, tags)
   fill(edit entries, needs, @budget(), order)

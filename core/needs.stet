@@ -29,6 +29,13 @@ pub fn Needs.of_plan(entries: [Entry]) -> Needs {
 
 pub fn Needs.of(self, at: Int) -> [Int] { @direct.get(at) else panic("it's a check's position") }
 
+// Whether each check within the budget has its needs within it too.
+pub fn Needs.are_met_in(self, entries: [Entry]) -> Bool {
+  every at, entry in entries {
+    entry.decision.is_left_out or @direct[at].all(need => not entries[need].decision.is_left_out)
+  }
+}
+
 // Makes all that the mandatory checks need mandatory too.
 pub fn Needs.mark_needed(self, edit entries: List<Entry>) {
   for at in reverse @order {

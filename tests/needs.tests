@@ -1,6 +1,6 @@
 // A check may need others to pass before it can run.
 
-import worthwhile { Check, Finding, Planner, Settings }
+import worthwhile { Check, Finding, Plan, Planner, Settings }
 import ./helpers { decisions, results_of, run_change }
 
 const suite: List<Check> = [
@@ -113,4 +113,62 @@ test "needs may differ from one plan to the next" {
   var planner = warm_planner(59s)
   expect planner.plan([], suite_where("unit", [])).to_run() == ["lint", "unit"]
   expect planner.plan([], suite).to_run() == ["lint"]
+}
+
+test "a saved plan keeps its needs and its order" {
+  var planner = warm_planner()
+  plan = planner.plan([], with_e2e_required())
+  loaded = Plan.load(plan.save())
+  expect loaded.entries == plan.entries and loaded.to_run() == ["lint", "build", "deploy", "e2e"]
+  expect planner.record(loaded, results_of(loaded, [])).verdict == :passed_with_skips
+}
+
+test "a plan that leaves out a quick check for want of its need is loaded" {
+  var planner = warm_planner(59s)
+  expect Plan.load(planner.plan([], suite, full: each(false, true)).save()).budget == 59s
+}
+
+test "a plan whose needs can't be met is refused" {
+  build = `"duration":50,"decision":"needed"`
+  (full, now, reason) = each(
+    (false, build.replace("needed", "skipped"), "it runs a check, but skips one that it needs"),
+    (true, build.replace("needed", "audited"), "a check within its budget needs an audited one"),
+    (
+      false,
+      build + `,"needs":["cc"]`,
+      `the check "build" needs "cc", which isn't among the checks`,
+    ),
+    (
+      true,
+      build + `,"needs":["build"]`,
+      `the check "build" needs itself, directly or through others`,
+    ),
+  )
+
+  var planner = warm_planner()
+  saved = planner.plan([], with_e2e_required(), full).save()
+  expect Plan.load(saved.replace(build, now)) fails :damaged(text) and text == reason
+}
+
+test "a plan whose needs were edited can't be recorded" {
+  var planner = warm_planner()
+  saved = planner.plan([], with_e2e_required()).save()
+  now = each("", `,"needs":["lint"]`, `,"needs":["build","lint"]`, `,"needs":["build","build"]`)
+  edited = Plan.load(saved.replace(`"skipped","needs":["build"]`, `"skipped"` + now))
+  expect planner.record(edited, results_of(edited, [])) fails :plan_not_open(2)
+}
+
+// A planner and its open plan, as the last release without needs saved them.
+const older_planner = `{"plans_made":1,"open_plans":[1],"fingerprints":[[1,"9266efe680c82931"]],`
+  + `"histories":{},"first_plans":{"lint":1,"build":1},"gauge":{"budget":80,"misses":[]}}`
+
+const older_plan = `{"number":1,"tags":[],"budget":80,"is_full":false,"entries":[`
+  + `{"name":"lint","duration":10,"decision":"required"},`
+  + `{"name":"build","duration":50,"decision":"new"}]}`
+
+test "a plan from before there were needs is recorded, and is saved as it was" {
+  var planner = Planner.load(settings_with(80s), older_planner)
+  plan = Plan.load(older_plan)
+  expect plan.save() == older_plan
+  expect planner.record(plan, results_of(plan, [])).verdict == :all_passed
 }
