@@ -491,17 +491,16 @@ fn Planner.preferences(self, entries: [Entry], needs: Needs, tags: Set<Text>) ->
   var mandatory = List<Candidate>(), optional = List<Candidate>()
   for at, entry in entries {
     past = @histories.get(entry.name) else continue
-    micros = entry.duration.micros()
-    candidate = Candidate { at, micros, risk: past.risk(tags), failed_in: past.failed_in }
+    candidate = Candidate { at, risk: past.risk(tags), failed_in: past.failed_in }
     if entry.decision.is_left_out { optional.push(candidate) } else { mandatory.push(candidate) }
   }
 
   last_plans = entries.map(entry => @histories.get(entry.name)?.last_plan else 0)
   var by_wait = List.filled_by(entries.size, at => at)
   by_wait.sort_by_int(at => last_plans[at])
-  left = time_left(entries, @budget())
-  var selection = Selection(entries, needs, left)
-  for at in propose(mandatory, optional, left) + by_wait { selection.bring(at) }
+  var selection =
+    propose(mandatory, optional, Selection(entries, needs, time_left(entries, @budget())))
+  for at in by_wait { _ = selection.bring(at) }
   selection.positions
 }
 

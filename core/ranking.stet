@@ -1,5 +1,7 @@
 // Proposes which optional checks to run. It's a heuristic, and a plan's rules don't rest on it.
 
+import ./selection { Selection }
+
 // A check that's worth less than this waits its turn with those that have never failed. Otherwise
 // faint links would take all the time, and the other checks would all fall overdue together.
 const least_worth = 0.005
@@ -9,32 +11,46 @@ const judged_failures = 8
 
 // `at` is the check's position in the plan, and `failed_in` has the numbers of the latest plans in
 // which it failed.
-pub data Candidate { at: Size, micros: Int, risk: F64, failed_in: [Size] }
+pub data Candidate { at: Size, risk: F64, failed_in: [Size] }
 
 type Proposal {
-  positions: List<Int> = [],
+  selection: Selection,
   worth: F64 = 0.0,
-  left: i128,
 
   // For each past plan, the highest risk among the included checks that failed in it.
   cover: Map<Size, F64> = Map(),
 }
 
-// Returns the positions of the optional checks that are most worth the microseconds that are left.
-pub fn propose(mandatory: [Candidate], optional: [Candidate], left: i128) -> List<Int> {
-  var start = Proposal { left }
+// Brings in the optional checks that are most worth the time that's left, with what they need.
+// `optional` has each check that's still out, in the plan's order.
+pub fn propose(
+  mandatory: [Candidate],
+  optional: [Candidate],
+  take selection: Selection,
+) -> Selection {
+  var start = Proposal { selection }
   for candidate in mandatory { start.cover_failures_of(candidate) }
   candidates = optional.filter(candidate => start.would_take(candidate))
-  plain = extended(start, candidates)
+  if candidates.is_empty() { return take start.selection }
+  plain = extended(start, candidates, optional)
 
   // Going by worth per second, a few quick checks can shut out a long one that's worth far more.
-  // So this also tries starting from the best check that was left out.
-  taken = Set.of(plain.positions)
-  rest = candidates.filter(candidate => not taken.has(candidate.at))
-  best = rest.max_by(candidate => plain.worth_of(candidate)) else return plain.positions
-  start.add(best)
-  other = extended(start, candidates.filter(candidate => candidate.at != best.at))
-  if other.worth > plain.worth { other.positions } else { plain.positions }
+  // So this also tries starting from the best check that was left out, of those that fit.
+  rest = candidates.filter(candidate => not plain.selection.has(candidate.at))
+  var bids =
+    Heap.of(rest.map(candidate => Bid { candidate, amount: plain.worth_of(candidate) }), outbids)
+  while start.selection.positions.is_empty() {
+    best = bids.pop(outbids) else return take plain.selection
+    _ = start.add(best.candidate, optional)
+  }
+
+  other = extended(start, candidates, optional)
+  if other.worth > plain.worth { take other.selection } else { take plain.selection }
+}
+
+fn candidate_at(optional: [Candidate], at: Int) -> Candidate {
+  index = optional.partition_point(candidate => candidate.at < at)
+  optional.get(index) else panic("each check that's out is optional")
 }
 
 // A check's risk, less the share of its failures that the included checks would have shown anyway.
@@ -52,14 +68,19 @@ fn Proposal.worth_of(self, candidate: Candidate) -> F64 {
 }
 
 fn Proposal.would_take(self, candidate: Candidate) -> Bool {
-  candidate.micros <= @left and @worth_of(candidate) >= least_worth
+  @selection.may_take(candidate.at) and @worth_of(candidate) >= least_worth
 }
 
-fn Proposal.add(edit self, candidate: Candidate) {
-  @positions.push(candidate.at)
-  @worth += @worth_of(candidate)
-  @left -= candidate.micros
-  @cover_failures_of(candidate)
+// Adds the check and all that it needs, if they fit, and returns their positions.
+fn Proposal.add(edit self, candidate: Candidate, optional: [Candidate]) -> List<Int> {
+  brought = @selection.bring(candidate.at)
+  for at in brought {
+    added = candidate_at(optional, at)
+    @worth += @worth_of(added)
+    @cover_failures_of(added)
+  }
+
+  brought
 }
 
 fn Proposal.cover_failures_of(edit self, candidate: Candidate) {
@@ -69,28 +90,42 @@ fn Proposal.cover_failures_of(edit self, candidate: Candidate) {
   }
 }
 
-// A candidate, and its worth per microsecond when that was last worked out.
-type Bid { candidate: Candidate, density: F64 }
+// A candidate, and what it's ranked by, as of when that was last worked out.
+type Bid { candidate: Candidate, amount: F64 }
 
-fn Proposal.density_of(self, candidate: Candidate) -> F64 {
-  @worth_of(candidate) / (F64(candidate.micros) + 1.0)
+// Its worth per microsecond, counting the time of what it would bring in.
+fn Proposal.bid_of(self, take candidate: Candidate) -> Bid {
+  from candidate
+
+  Bid { candidate, amount: @worth_of(candidate) / (F64(@selection.cost_of(candidate.at)) + 1.0) }
 }
 
 fn outbids(a: Bid, b: Bid) -> Bool {
-  a.density > b.density or (a.density == b.density and a.candidate.at < b.candidate.at)
+  a.amount > b.amount or (a.amount == b.amount and a.candidate.at < b.candidate.at)
 }
 
-// Keeps adding the candidate that's worth most for its time. Adding one can only lower the worth of
-// the others, so just the leading bid has to be brought up to date.
-fn extended(start: Proposal, candidates: [Candidate]) -> Proposal {
-  var proposal = copy start
-  opening = candidates.map(candidate => Bid { candidate, density: start.density_of(candidate) })
-  var bids = Heap.of(opening, outbids)
+// Keeps adding the candidate that's worth most for its time. Those whose needs that brings in get
+// cheaper, and bid again. The others can only lose worth, so just the leading bid has to be brought
+// up to date.
+fn extended(take start: Proposal, candidates: [Candidate], optional: [Candidate]) -> Proposal {
+  var proposal = start
+  proposal.selection.weigh(candidates.map(candidate => candidate.at))
+  var bids = Heap.of(candidates.map(candidate => proposal.bid_of(candidate)), outbids)
   while bids.pop(outbids) is some(leader) {
     candidate = leader.candidate
     if not proposal.would_take(candidate) { continue }
-    fresh = Bid { candidate, density: proposal.density_of(candidate) }
-    if fresh.density < leader.density { bids.push(fresh, outbids) } else { proposal.add(candidate) }
+    proposal.selection.weigh([candidate.at])
+    fresh = proposal.bid_of(candidate)
+    if fresh.amount < leader.amount {
+      bids.push(fresh, outbids)
+      continue
+    }
+
+    brought = proposal.add(candidate, optional)
+    for at in proposal.selection.made_cheaper_by(brought) {
+      cheaper = candidate_at(optional, at)
+      if proposal.would_take(cheaper) { bids.push(proposal.bid_of(cheaper), outbids) }
+    }
   }
 
   proposal

@@ -4,16 +4,26 @@
 import ./checks { Entry }
 import ./needs { Needs }
 
+// Keeping every cost exact along a chain would take a step for each pair of its checks. So after
+// this many steps, and this many more for each need, the ranking makes do with older costs. Whether
+// a check fits is always exact.
+const base_steps = 1_000_000
+const steps_per_need = 10
+
 pub type Selection {
   // The positions of the checks that have been brought in, each after its needs.
   pub readonly positions: List<Int> = [],
   needs: read Needs,
   nodes: List<Node>,
 
+  // For each check that's needed, those that need it directly.
+  dependents: Frozen<Map<Int, List<Int>>>,
+
   // The microseconds that the mandatory checks leave over, and those that have been spent since.
   room: i128,
   spent: i128 = 0,
   walks: Size = 0,
+  steps_left: i128,
 }
 
 type Node {
@@ -35,15 +45,24 @@ pub fn Selection.new(entries: [Entry], needs: read Needs, room: i128) -> Selecti
     is_in: not entry.decision.is_left_out,
   })
 
-  Selection { needs, nodes, room }
+  var dependents = Map<Int, List<Int>>(), steps_left = i128(base_steps)
+  for at, direct in needs.direct {
+    for need in direct {
+      dependents.get_or_insert(need, []).push(at)
+      steps_left += steps_per_need
+    }
+  }
+
+  Selection { needs, nodes, dependents: Frozen.of(dependents), room, steps_left }
 }
 
 fn Selection.node(self, at: Int) -> edit Node {
   @nodes.get(at) else panic("it's a check's position")
 }
 
-// The least time that the check is known to bring in, with its own. It's exact just after a walk
-// from that check alone, if it fits.
+pub fn Selection.has(self, at: Int) -> Bool { @node(at).is_in }
+
+// The least time that the check is known to bring in, with its own.
 pub fn Selection.cost_of(self, at: Int) -> i128 {
   node = @node(at)
   max(node.floor - @spent, node.micros)
@@ -54,19 +73,41 @@ pub fn Selection.may_take(self, at: Int) -> Bool {
   not @node(at).is_in and @cost_of(at) <= @room - @spent
 }
 
-// Brings in the check and all that it needs, if they fit.
-pub fn Selection.bring(edit self, at: Int) {
-  if not @may_take(at) { return }
-  if @needs.of(at).is_empty() { return @add(at) }
+// Brings in the check and all that it needs, if they fit, and returns their positions.
+pub fn Selection.bring(edit self, at: Int) -> List<Int> {
+  if not @may_take(at) { return [] }
   found = @walk([at])
-  if not @may_take(at) { return }
-  for other in found { @add(other) }
+  if not @may_take(at) { return [] }
+  for other in found {
+    @node(other).is_in = true
+    @spent += @node(other).micros
+    @positions.push(other)
+  }
+
+  found
 }
 
-fn Selection.add(edit self, at: Int) {
-  @node(at).is_in = true
-  @spent += @node(at).micros
-  @positions.push(at)
+// Finds out more about these checks' costs. Given just one that fits, it finds the exact cost.
+pub fn Selection.weigh(edit self, checks: [Int]) {
+  if @steps_left > 0 and not @dependents.is_empty() { _ = @walk(checks) }
+}
+
+// Returns the checks that are out and need any of these, directly or not, and weighs them afresh.
+pub fn Selection.made_cheaper_by(edit self, brought: [Int]) -> List<Int> {
+  var found = Set<Int>(), unvisited = copy brought
+  while unvisited.pop() is some(at) {
+    for other in @dependents.get(at) else continue {
+      @steps_left -= 1
+      if @may_take(other) and not found.has(other) {
+        found.add(other)
+        if @steps_left > 0 { unvisited.push(other) }
+      }
+    }
+  }
+
+  cheaper = found.keys()
+  @weigh(cheaper)
+  cheaper
 }
 
 // A visit is left after all that it needs, and knows how much time had been found when it began.
@@ -74,7 +115,7 @@ type Visit = enter(Int) | leave(at: Int, found_before: i128)
 
 // Returns these checks and what they'd bring in, needs first, and raises their floors. It doesn't
 // go past a check that can't fit.
-pub fn Selection.walk(edit self, starts: [Int]) -> List<Int> {
+fn Selection.walk(edit self, starts: [Int]) -> List<Int> {
   @walks += 1
   var found = List<Int>(), time_found = i128(0), visits = starts.map(at => Visit.enter(at))
   while visits.pop() is some(visit) {
@@ -102,6 +143,7 @@ pub fn Selection.walk(edit self, starts: [Int]) -> List<Int> {
 fn Selection.raise_floor(edit self, at: Int, time_needed: i128) {
   var below = @spent + time_needed
   for need in @needs.of(at) { below = max(below, @node(need).floor) }
+  @steps_left -= @needs.of(at).size
   edit node = @node(at)
   node.floor = max(node.floor, below + node.micros)
 }

@@ -31,11 +31,11 @@ test "a check is brought in exactly if it fits with its needs, whatever was trie
   var left = rng.below(30) - 1, included = Set<Text>()
   var selection = Selection(entries, needs, left)
   for _ in 0..20 {
-    _ = selection.walk(List.filled_by(rng.below(3), _ => rng.below(12)))
+    selection.weigh(List.filled_by(rng.below(3), _ => rng.below(12)))
     at = rng.below(12)
     brought = brought_by(entries, included, entries[at].name)
     cost = entries.sum(entry => if brought.has(entry.name) { entry.duration.micros() } else { 0 })
-    selection.bring(at)
+    _ = selection.bring(at)
     if cost <= left {
       left -= cost
       included.add_all(brought)

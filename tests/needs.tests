@@ -172,3 +172,21 @@ test "a plan from before there were needs is recorded, and is saved as it was" {
   expect plan.save() == older_plan
   expect planner.record(plan, results_of(plan, [])).verdict == :all_passed
 }
+
+test "a risky test is worth its build, even if the build has never failed" {
+  checks = [
+    Check { name: "docs", duration: 70s },
+    Check { name: "build", duration: 50s },
+    Check { name: "unit", duration: 20s, needs: ["build"] },
+  ]
+
+  var planner = Planner(settings_with(70s))
+  for _ in 0..10 {
+    clean = planner.plan([], checks, full: true)
+    _ = planner.record(clean, results_of(clean, []))
+    broken = planner.plan(["db"], checks, full: true)
+    _ = planner.record(broken, results_of(broken, ["unit"]))
+  }
+
+  expect planner.plan(["db"], checks).to_run() == ["build", "unit"]
+}
