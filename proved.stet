@@ -54,7 +54,8 @@ pub fn pass_out_of_order(
   planner.record(first, results).verdict is :all_passed
 }
 
-// A check that nobody ran is never passed, and a run that lacks it is never all_passed or measured.
+// A check that nobody ran is never passed, and a run that lacks it is never all_passed. That run is
+// only measured if the check is blocked.
 pub fn record_without(
   edit planner: Planner,
   plan: Plan,
@@ -67,8 +68,9 @@ pub fn record_without(
     not result.passed.has(name) and result.verdict is not :all_passed
   }
 
-  claim planner.budget() == (old planner).budget()
-    and planner.miss_rate() == (old planner).miss_rate()
+  claim (succeeds and result.blocked.has(name))
+    or (planner.budget() == (old planner).budget()
+      and planner.miss_rate() == (old planner).miss_rate())
 
   planner.record(plan, results)
 }

@@ -1,6 +1,7 @@
 // Says what a plan's results show about its change.
 
 import ./checks { Entry, Outcome }
+import ./needs { Needs }
 
 pub type Verdict =
   | all_passed         // Every check ran and passed, at once or on a retry. There's at least one.
@@ -11,7 +12,7 @@ pub type Verdict =
 
 // What a run showed about the checks that the budget picked.
 pub type Finding =
-  | not_measured  // It wasn't a full run, or some check has no result.
+  | not_measured  // It wasn't a full run, or some check that isn't blocked has no result.
   | nothing_failed
   | caught        // One of them that isn't suspect failed.
   | missed        // It wasn't caught, and an audited check failed.
@@ -25,6 +26,10 @@ pub data Report {
   failed: List<Text>,
   flaky: List<Text>,
   skipped: List<Text>,
+
+  // The checks that were to run and have no result. Those with a direct need that failed or is
+  // blocked are blocked, and the others are unreported.
+  blocked: List<Text> = [],
   unreported: List<Text>,
 
   // The suspect checks within the budget that failed in a measured full run. They're in `failed`
@@ -38,7 +43,7 @@ pub fn report_on(
   results: Map<Text, Outcome>,
   is_suspect: pure fn(Str) -> Bool,
 ) -> Report {
-  claim result.finding == finding_of(entries, is_full, results, is_suspect)
+  claim result.finding == finding_of(entries, is_full, results, Set.of(result.blocked), is_suspect)
   claim every name in result.passed { results.get(name) == :passed }
   claim (result.verdict is :failed) == entries.any(entry => results.get(entry.name) == :failed)
   claim (result.verdict is :all_passed)
@@ -63,7 +68,9 @@ pub fn report_on(
   })
 
   claim lists(result.unreported, entries, entry => {
-    entry.decision is not :skipped and not results.has(entry.name)
+    entry.decision is not :skipped
+      and not results.has(entry.name)
+      and not result.blocked.has(entry.name)
   })
 
   claim lists(result.set_aside, entries, entry => {
@@ -81,7 +88,12 @@ pub fn report_on(
   failed = names_where(entries, entry => results.get(entry.name) == :failed)
   flaky = names_where(entries, entry => results.get(entry.name) == :flaky)
   skipped = names_where(entries, entry => not results.has(entry.name) and not entry.decision.runs)
-  unreported = names_where(entries, entry => not results.has(entry.name) and entry.decision.runs)
+  held_up = blocked_among(entries, results)
+  blocked = names_where(entries, entry => held_up.has(entry.name))
+  unreported = names_where(
+    entries,
+    entry => not results.has(entry.name) and entry.decision.runs and not held_up.has(entry.name),
+  )
   verdict: Verdict = if not failed.is_empty() {
     :failed
   } else if not unreported.is_empty() {
@@ -94,7 +106,7 @@ pub fn report_on(
     :all_passed
   }
 
-  finding = finding_of(entries, is_full, results, is_suspect)
+  finding = finding_of(entries, is_full, results, held_up, is_suspect)
   set_aside = names_where(entries, entry => {
     finding is not :not_measured
       and not entry.decision.is_left_out
@@ -102,19 +114,35 @@ pub fn report_on(
       and is_suspect(entry.name)
   })
 
-  Report { verdict, finding, passed, failed, flaky, skipped, unreported, set_aside }
+  Report { verdict, finding, passed, failed, flaky, skipped, blocked, unreported, set_aside }
+}
+
+fn blocked_among(entries: [Entry], results: Map<Text, Outcome>) -> Set<Text> {
+  var blocked = Set<Text>()
+  for at in Needs.of_plan(entries).order {
+    entry = entries[at]
+    if entry.needs.any(need => results.get(need) == :failed or blocked.has(need))
+        and entry.decision.runs
+        and not results.has(entry.name) {
+      blocked.add(entry.name)
+    }
+  }
+
+  blocked
 }
 
 // A full run that was cut short isn't measured even if a check failed. Runs that stop at their
-// first failure would otherwise count only when they were caught.
+// first failure would otherwise count only when they were caught. A blocked check doesn't cut it
+// short, or a broken build that the budget left out would never count as a miss.
 pub fn finding_of(
   entries: [Entry],
   is_full: Bool,
   results: Map<Text, Outcome>,
+  blocked: Set<Text>,
   is_suspect: pure fn(Str) -> Bool,
 ) -> Finding {
   claim (result is not :not_measured)
-    == (is_full and every entry in entries { results.has(entry.name) })
+    == (is_full and every entry in entries { results.has(entry.name) or blocked.has(entry.name) })
   claim if result is not :not_measured {
     (result is :nothing_failed) == (every entry in entries { results.get(entry.name) != :failed })
       and (result is :caught) == (any entry in entries {
@@ -128,7 +156,11 @@ pub fn finding_of(
         })
   }
 
-  if not is_full or entries.any(entry => not results.has(entry.name)) { return :not_measured }
+  if not is_full
+      or entries.any(entry => not results.has(entry.name) and not blocked.has(entry.name)) {
+    return :not_measured
+  }
+
   failures = entries.filter(entry => results.get(entry.name) == :failed)
   if failures.is_empty() { return :nothing_failed }
   if failures.any(entry => not entry.decision.is_left_out and not is_suspect(entry.name)) {

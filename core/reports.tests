@@ -15,6 +15,7 @@ test "a skipped check isn't a pass" {
     failed: [],
     flaky: [],
     skipped: ["links"],
+    blocked: [],
     unreported: [],
     set_aside: [],
   }

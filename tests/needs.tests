@@ -1,6 +1,6 @@
 // A check may need others to pass before it can run.
 
-import worthwhile { Check, Finding, Plan, Planner, Settings }
+import worthwhile { Check, Finding, MissRate, Outcome, Plan, Planner, Report, Settings }
 import ./helpers { decisions, results_of, run_change }
 
 const suite: List<Check> = [
@@ -189,4 +189,79 @@ test "a risky test is worth its build, even if the build has never failed" {
   }
 
   expect planner.plan(["db"], checks).to_run() == ["build", "unit"]
+}
+
+fn record_full_run(edit planner: Planner, results: List<(Text, Outcome)>) -> Report {
+  plan = planner.plan([], suite, full: true)
+  planner.record(plan, Map.of_pairs(results))
+}
+
+test "a failure blocks all that need it, and nothing is learned about those" {
+  var planner = Planner(settings_with(80s))
+  plan = planner.plan([], suite)
+  report = planner.record(plan, Map.of_pairs([("lint", Outcome.passed), ("build", Outcome.failed)]))
+  expect report.verdict == :failed and report.failed == ["build"] and report.passed == ["lint"]
+  expect report.blocked == ["e2e", "deploy", "unit"] and report.unreported.is_empty()
+  expect decisions(planner.plan([], suite)) == [:new, :required, :new, :new, :needed]
+}
+
+test "a flaky need blocks nothing" {
+  var planner = Planner(settings_with(80s))
+  plan = planner.plan([], suite)
+  report = planner.record(plan, Map.of_pairs([("lint", Outcome.passed), ("build", Outcome.flaky)]))
+  expect report.verdict == :incomplete
+  expect report.unreported == ["e2e", "deploy", "unit"] and report.blocked.is_empty()
+}
+
+test "a result is accepted whatever became of the check's needs" {
+  var planner = Planner(settings_with(80s))
+  results: List<(Text, Outcome)> = [("lint", :passed), ("build", :failed), ("deploy", :passed)]
+  report = planner.record(planner.plan([], suite), Map.of_pairs(results))
+  expect report.blocked == ["unit"] and report.unreported == ["e2e"]
+  expect report.passed == ["lint", "deploy"] and planner.risk("deploy", []) is not none
+}
+
+test "a skipped check isn't blocked" {
+  var planner = warm_planner()
+  report = planner.record(planner.plan([], suite), Map.of_pairs([("build", Outcome.failed)]))
+  expect report.skipped == ["e2e", "deploy"] and report.blocked == ["unit"]
+}
+
+test "an overdue check stays overdue while it's blocked" {
+  var planner = Planner(Settings { ..settings_with(0s), max_skips: 1 })
+  _ = run_change(edit planner, [], suite, [])
+  _ = run_change(edit planner, [], suite, [])
+  _ = planner.record(planner.plan([], suite), Map.of_pairs([("build", Outcome.failed)]))
+  expect decisions(planner.plan([], suite)) == [:overdue, :required, :overdue, :overdue, :needed]
+}
+
+test "an audited failure that blocks a check is a miss" {
+  var planner = warm_planner()
+  report = record_full_run(edit planner, [
+    ("lint", :passed),
+    ("build", :passed),
+    ("unit", :passed),
+    ("deploy", :failed),
+  ])
+  expect report.finding == :missed and report.blocked == ["e2e"]
+  expect planner.miss_rate() == MissRate { missed: 1, out_of: 1 }
+}
+
+test "a chosen build that blocks the rest is a catch, until it's suspect" {
+  var planner = warm_planner()
+  results: List<(Text, Outcome)> = [("lint", :passed), ("build", :failed)]
+  for run in 1..=3 {
+    expect record_full_run(edit planner, results).finding == :caught
+    expect planner.miss_rate() == MissRate { missed: 0, out_of: run }
+  }
+
+  report = record_full_run(edit planner, results)
+  expect report.finding == :inconclusive and report.set_aside == ["build"]
+}
+
+test "a full run isn't measured if a check that isn't blocked has no result" {
+  var planner = warm_planner()
+  report = record_full_run(edit planner, [("build", :failed)])
+  expect report.finding == :not_measured and report.unreported == ["lint"]
+  expect planner.miss_rate().out_of == 0
 }
