@@ -75,7 +75,7 @@ fn Proposal.would_take(self, candidate: Candidate) -> Bool {
 fn Proposal.add(edit self, candidate: Candidate, optional: [Candidate]) -> List<Int> {
   brought = @selection.bring(candidate.at)
   for at in brought {
-    added = candidate_at(optional, at)
+    added = if at == candidate.at { candidate } else { candidate_at(optional, at) }
     @worth += @worth_of(added)
     @cover_failures_of(added)
   }

@@ -4,9 +4,10 @@
 import ./checks { Entry }
 import ./needs { Needs }
 
-// Keeping every cost exact along a chain would take a step for each pair of its checks. So after
-// this many steps, and this many more for each need, the ranking makes do with older costs. Whether
-// a check fits is always exact.
+// Exact costs can take a step for each pair of checks, as they do along a chain. So there's an
+// allowance of this many steps, and this many more for each need. Once it's spent, the ranking
+// makes do with the costs that it has. If as much again goes on checks that turn out not to fit,
+// only those whose needs are all in are tried. `fill` then finds any others that fit.
 const base_steps = 1_000_000
 const steps_per_need = 10
 
@@ -23,7 +24,8 @@ pub type Selection {
   room: i128,
   spent: i128 = 0,
   walks: Size = 0,
-  steps_left: i128,
+  steps: i128 = 0,
+  allowance: i128,
 }
 
 type Node {
@@ -45,15 +47,15 @@ pub fn Selection.new(entries: [Entry], needs: read Needs, room: i128) -> Selecti
     is_in: not entry.decision.is_left_out,
   })
 
-  var dependents = Map<Int, List<Int>>(), steps_left = i128(base_steps)
+  var dependents = Map<Int, List<Int>>(), allowance = i128(base_steps)
   for at, direct in needs.direct {
     for need in direct {
       dependents.get_or_insert(need, []).push(at)
-      steps_left += steps_per_need
+      allowance += steps_per_need
     }
   }
 
-  Selection { needs, nodes, dependents: Frozen.of(dependents), room, steps_left }
+  Selection { needs, nodes, dependents: Frozen.of(dependents), room, allowance }
 }
 
 fn Selection.node(self, at: Int) -> edit Node {
@@ -76,7 +78,8 @@ pub fn Selection.may_take(self, at: Int) -> Bool {
 // Brings in the check and all that it needs, if they fit, and returns their positions.
 pub fn Selection.bring(edit self, at: Int) -> List<Int> {
   if not @may_take(at) { return [] }
-  found = @walk([at])
+  if @steps - @allowance > @allowance and not @needs.of(at).all(need => @has(need)) { return [] }
+  found: List<Int> = if @dependents.is_empty() { [at] } else { @walk([at]) }
   if not @may_take(at) { return [] }
   for other in found {
     @node(other).is_in = true
@@ -89,18 +92,19 @@ pub fn Selection.bring(edit self, at: Int) -> List<Int> {
 
 // Finds out more about these checks' costs. Given just one that fits, it finds the exact cost.
 pub fn Selection.weigh(edit self, checks: [Int]) {
-  if @steps_left > 0 and not @dependents.is_empty() { _ = @walk(checks) }
+  if @steps < @allowance and not @dependents.is_empty() { _ = @walk(checks) }
 }
 
 // Returns the checks that are out and need any of these, directly or not, and weighs them afresh.
 pub fn Selection.made_cheaper_by(edit self, brought: [Int]) -> List<Int> {
+  if @dependents.is_empty() { return [] }
   var found = Set<Int>(), unvisited = copy brought
   while unvisited.pop() is some(at) {
     for other in @dependents.get(at) else continue {
-      @steps_left -= 1
+      @steps += 1
       if @may_take(other) and not found.has(other) {
         found.add(other)
-        if @steps_left > 0 { unvisited.push(other) }
+        if @steps < @allowance { unvisited.push(other) }
       }
     }
   }
@@ -143,7 +147,7 @@ fn Selection.walk(edit self, starts: [Int]) -> List<Int> {
 fn Selection.raise_floor(edit self, at: Int, time_needed: i128) {
   var below = @spent + time_needed
   for need in @needs.of(at) { below = max(below, @node(need).floor) }
-  @steps_left -= @needs.of(at).size
+  @steps += @needs.of(at).size
   edit node = @node(at)
   node.floor = max(node.floor, below + node.micros)
 }
