@@ -1,7 +1,8 @@
 // Laws about several calls, worded as the harm that a user must never meet. Nothing imports this.
 
+import ./core/reports { members_of }
 import ./core/suspects { are_suspect, three_failures_suffice, with_result }
-import ./worthwhile { Check, Outcome, Plan, Planner, Report }
+import ./worthwhile { Check, Outcome, Plan, Planner, Report, have_sound_needs }
 
 // Whatever the planner has learned, it never calls a change clean without a required check's
 // result.
@@ -42,6 +43,7 @@ pub fn pass_out_of_order(
   results: Map<Text, Outcome>,
 ) -> Bool {
   proved require checks.all_distinct(check => check.name)
+  proved require have_sound_needs(checks)
   require not checks.is_empty()
   require every check in checks { check.duration >= 0s and results.get(check.name) == :passed }
   require every name, _ in results { checks.any(check => check.name == name) }
@@ -71,6 +73,59 @@ pub fn record_without(
   claim (succeeds and result.blocked.has(name))
     or (planner.budget() == (old planner).budget()
       and planner.miss_rate() == (old planner).miss_rate())
+
+  planner.record(plan, results)
+}
+
+// A runner that goes down the list never starts a check before all that it needs.
+pub fn list_checks(edit planner: Planner, tags: [Text], checks: [Check], full: Bool) -> List<Text> {
+  claim if succeeds {
+    every step, name in result {
+      every check in checks {
+        check.name != name or every need in check.needs { result[..step].has(need) }
+      }
+    }
+  }
+
+  planner.plan(tags, checks, full).to_run()
+}
+
+// A check that never got to run isn't credited or blamed, and can't let a change pass.
+pub fn record_blocked(
+  edit planner: Planner,
+  plan: Plan,
+  results: Map<Text, Outcome>,
+  name: Text,
+) -> Report {
+  claim if succeeds and result.blocked.has(name) {
+    not (result.passed.has(name)
+        or result.flaky.has(name)
+        or result.failed.has(name)
+        or result.set_aside.has(name))
+      and result.verdict is :failed
+      and planner.remembers_alike(old planner, name)
+  }
+
+  planner.record(plan, results)
+}
+
+// A broken build that the budget left out is a miss, though nothing that needs it could run.
+pub fn record_a_broken_build(
+  edit planner: Planner,
+  plan: Plan,
+  results: Map<Text, Outcome>,
+  build: Text,
+) -> Report {
+  require plan.is_full and results.get(build) == :failed
+  require every entry in plan.entries {
+    if entry.name == build {
+      entry.decision is :audited
+    } else {
+      results.get(entry.name) == :passed or (entry.needs.has(build) and not results.has(entry.name))
+    }
+  }
+
+  claim if succeeds { result.finding is :missed }
 
   planner.record(plan, results)
 }
@@ -164,7 +219,16 @@ pub fn record_only_suspects(
       }
   }
 
-  planner.record(plan, results)
+  report = planner.record(plan, results)
+  proof members_of(report.failed, plan.entries, entry => results.get(entry.name) == :failed)
+  proof members_of(report.set_aside, plan.entries, entry => {
+    report.finding is not :not_measured
+      and entry.decision is :required | :new | :overdue | :needed | :chosen
+      and results.get(entry.name) == :failed
+      and are_suspect((old planner).full_results(entry.name))
+  })
+
+  report
 }
 
 // A check that was rewritten is never left out on the word of its old version.
@@ -211,7 +275,11 @@ pub fn keep_while_open(
 }
 
 // Loading never refuses a plan that was saved, or changes it.
-pub proof fn a_plan_reads_back(plan: Plan) { claim identical(Plan.load(plan.save()), plan) }
+pub fn a_plan_reads_back(plan: Plan) -> Plan {
+  claim succeeds and identical(result, plan)
+
+  Plan.load(plan.save())
+}
 
 // Saving and loading a planner loses nothing, so no rule can be got round by a restart.
 pub fn save_and_load(planner: Planner) -> Planner {

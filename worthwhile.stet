@@ -13,9 +13,9 @@ import ./core/fill { can_choose, fill, fills_budget, time_left }
 import ./core/fingerprint { Fingerprint }
 import ./core/gauge { Gauge }
 import ./core/history { History }
-import ./core/needs { Needs, Tangle }
+import ./core/needs { Needs, Tangle, can_be_ordered, is_needed, meets_needs, ordered_alike }
 import ./core/ranking { Candidate, propose }
-import ./core/reports { report_on }
+import ./core/reports { is_report_on, report_on }
 import ./core/schedule { is_full_run_due }
 import ./core/selection { Selection }
 import ./core/settings
@@ -84,6 +84,7 @@ pub type Plan {
   }
 
   claim fills_budget(@entries, @budget)
+  claim can_be_ordered(@entries) and meets_needs(@entries)
 
 // A plan as it's written. Reading a Plan itself would test its claims as they're worded, by
 // comparing every pair of names.
@@ -156,8 +157,30 @@ pub fn Plan.to_run(self) -> List<Text> {
     any entry in @entries { entry.name == name and entry.decision is not :skipped }
   }
 
-  order = Needs.of_plan(@entries).order
-  order.filter(at => @entries[at].decision.runs).map(at => @entries[at].name)
+  claim result.all_distinct(name => name)
+  claim every step, name in result { is_next(@entries, result[..step], name) }
+
+  needs = Needs.of_plan(@entries)
+  var names = List<Text>()
+  for step, at in needs.order {
+    invariant names.all_distinct(name => name)
+    invariant every name in names {
+      any entry in @entries { entry.name == name }
+    }
+
+    invariant every other, entry in @entries {
+      names.has(entry.name) == (needs.places[other] < step and entry.decision.runs)
+    }
+
+    invariant every index, name in names { is_next(@entries, names[..index], name) }
+
+    if @entries[at].decision.runs {
+      prove is_next(@entries, names, @entries[at].name)
+      names.push(@entries[at].name)
+    }
+  }
+
+  names
 }
 
 // How long those take, one after another.
@@ -331,7 +354,8 @@ pub fn Planner.record(edit self, plan: Plan, results: Map<Text, Outcome>) -> Rep
   claim if fails { identical(self, old self) } else { not @open_plans.has(plan.number) }
   claim @plans_made == old @plans_made and @keeps_other_plans(old self, plan.number)
   claim if succeeds {
-    result == report_on(
+    is_report_on(
+      result,
       plan.entries,
       plan.is_full,
       results,
@@ -397,6 +421,8 @@ pub fn Planner.record(edit self, plan: Plan, results: Map<Text, Outcome>) -> Rep
       }
     }
 
+    invariant every _, past in @histories { past.is_from_plans(@plans_made) }
+
     // Without this, the proof takes a long search.
     invariant every done, seen in results {
       _rest.has(done)
@@ -450,7 +476,7 @@ fn Planner.is_waiting_for(self, plan: Plan) -> Bool {
 }
 
 fn validate(all_checks: [Check]) fails Problem {
-  claim succeeds == are_valid(all_checks)
+  claim succeeds == are_well_formed(all_checks)
 
   var names = Set<Text>()
   for at, check in all_checks {
@@ -466,7 +492,8 @@ fn validate(all_checks: [Check]) fails Problem {
 
 fn Planner.decide(self, tags: Set<Text>, all_checks: [Check], is_full: Bool) -> List<Entry>
     fails Problem {
-  proved require every check in all_checks { check.duration >= 0s }
+  proved require are_well_formed(all_checks)
+  claim succeeds == have_sound_needs(all_checks)
   claim if succeeds { @is_sound(result, all_checks, is_full) }
 
   left_out: Decision = if is_full { :audited } else { :skipped }
@@ -477,10 +504,13 @@ fn Planner.decide(self, tags: Set<Text>, all_checks: [Check], is_full: Bool) -> 
     needs: if check.needs.size > 1 { Set.of(check.needs).keys() } else { check.needs },
   })
 
+  proof ordered_alike(entries, as_entries(all_checks))
+  spec given = entries
   needs = Needs(entries) catch e { fail problem_of(e) }
   needs.mark_needed(edit entries)
   order = @preferences(entries, needs, tags)
   fill(edit entries, needs, @budget(), order)
+  proof ordered_alike(given, entries)
   entries
 }
 
@@ -514,8 +544,40 @@ fn Planner.obligation(self, check: Check) -> Decision? {
 // The claims above are written in these terms.
 
 spec fn are_valid(all_checks: [Check]) -> Bool {
+  are_well_formed(all_checks) and have_sound_needs(all_checks)
+}
+
+// Every need is among the checks, and there's no cycle.
+internal spec fn have_sound_needs(all_checks: [Check]) -> Bool {
+  can_be_ordered(as_entries(all_checks))
+}
+
+spec fn as_entries(all_checks: [Check]) -> [Entry] {
+  all_checks.map(check => Entry {
+    name: check.name,
+    duration: check.duration,
+    decision: :new,
+    needs: check.needs,
+  })
+}
+
+spec fn are_well_formed(all_checks: [Check]) -> Bool {
   every at, check in all_checks {
     check.duration >= 0s and every earlier in 0..at { all_checks[earlier].name != check.name }
+  }
+}
+
+// All of this check's needs are listed, and that's so of no earlier check that's still to be.
+spec fn is_next(entries: [Entry], listed: [Text], name: Str) -> Bool {
+  every at, entry in entries {
+    if entry.name == name {
+      (every need in entry.needs { listed.has(need) }) and every earlier in 0..at {
+        other = entries[earlier]
+        other.decision is :skipped
+          or listed.has(other.name)
+          or any need in other.needs { not listed.has(need) }
+      }
+    }
   }
 }
 
@@ -526,6 +588,10 @@ spec fn Planner.keeps_other_plans(self, before: Planner, number: Size) -> Bool {
       or (@open_plans.has(other) == before.open_plans.has(other)
         and @fingerprints.get(other) == before.fingerprints.get(other))
   }
+}
+
+internal spec fn Planner.remembers_alike(self, before: Planner, name: Str) -> Bool {
+  identical(@histories.get(name), before.histories.get(name))
 }
 
 // Leaving the check out of the next plan would still put it within max_skips plans of a result.
@@ -539,11 +605,17 @@ spec fn Planner.may_leave_out(self, check: Check) -> Bool {
 spec fn Planner.is_sound(self, entries: [Entry], all_checks: [Check], is_full: Bool) -> Bool {
   entries.size == all_checks.size
     and fills_budget(entries, @budget())
+    and can_be_ordered(entries)
+    and meets_needs(entries)
     and every at, check in all_checks {
       entry = entries[at]
       entry.name == check.name
         and entry.duration == check.duration
         and (entry.decision is :required | :new | :overdue) == not @may_leave_out(check)
+        and entry.needs.all_distinct(need => need)
+        and (every need: Text { entry.needs.has(need) == check.needs.has(need) })
+        and (entry.decision is :needed)
+          == (@may_leave_out(check) and is_needed(entries, check.name))
         and (entry.decision is :required) == check.is_required
         and (entry.decision is :new) == not (check.is_required or @histories.has(check.name))
         and entry.decision != if is_full { :skipped } else { :audited }

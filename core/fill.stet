@@ -2,7 +2,7 @@
 // order, and this decides what runs.
 
 import ./checks { Entry }
-import ./needs { Needs }
+import ./needs { Needs, are_needs_of, meets_needs }
 
 // The microseconds that the mandatory and chosen checks take together.
 pub spec fn time_taken(entries: [Entry]) -> Int {
@@ -29,19 +29,43 @@ pub fn time_left(entries: [Entry], budget: Duration) -> i128 {
 // out, still fits, and has all its needs in.
 pub fn fill(edit entries: List<Entry>, needs: Needs, budget: Duration, order: [Int]) {
   proved require every entry in entries { entry.duration >= 0s }
+  proved require are_needs_of(needs.direct, entries) and meets_needs(entries)
 
-  claim only_chose(old entries, entries)
+  claim only_chose(old entries, entries) and meets_needs(entries)
   claim entries == old entries or time_taken(entries) <= budget.micros()
   claim every entry in entries {
     is_settled(entries, entry, budget.micros() - time_taken(entries))
   }
 
   var left = time_left(entries, budget)
-  for at in order { offer(edit entries, needs, at, edit left) }
-  for at in needs.order { offer(edit entries, needs, at, edit left) }
+  for at in order {
+    invariant only_chose(old entries, entries) and meets_needs(entries)
+    invariant left == budget.micros() - time_taken(entries)
+      and (entries == old entries or left >= 0)
+
+    offer(edit entries, needs, at, edit left)
+  }
+
+  for step, at in needs.order {
+    invariant only_chose(old entries, entries) and meets_needs(entries)
+    invariant left == budget.micros() - time_taken(entries)
+      and (entries == old entries or left >= 0)
+    invariant every done, entry in entries {
+      needs.places[done] >= step
+        or not entry.decision.is_left_out
+        or entry.duration.micros() > left
+        or any need in needs.direct[done] { entries[need].decision.is_left_out }
+    }
+
+    offer(edit entries, needs, at, edit left)
+  }
 }
 
 fn offer(edit entries: List<Entry>, needs: Needs, at: Int, edit left: i128) {
+  proved require every entry in entries { entry.duration >= 0s }
+  proved require are_needs_of(needs.direct, entries) and meets_needs(entries)
+  claim meets_needs(entries) and left + time_taken(entries) == old left + time_taken(old entries)
+
   if not 0 <= at < entries.size { panic("an order only has the entries' positions") }
   if can_choose(entries, needs, at, left) {
     left -= entries[at].duration.micros()
@@ -50,6 +74,9 @@ fn offer(edit entries: List<Entry>, needs: Needs, at: Int, edit left: i128) {
 }
 
 pub fn can_choose(entries: [Entry], needs: Needs, at: Int, left: i128) -> Bool {
+  proved require are_needs_of(needs.direct, entries) and 0 <= at < entries.size
+  claim result == not is_settled(entries, entries[at], left)
+
   entries[at].decision.is_left_out
     and entries[at].duration.micros() <= left
     and needs.direct[at].all(need => not entries[need].decision.is_left_out)

@@ -1,7 +1,7 @@
 // Says what a plan's results show about its change.
 
 import ./checks { Entry, Outcome }
-import ./needs { Needs }
+import ./needs { Needs, can_be_ordered }
 
 pub type Verdict =
   | all_passed         // Every check ran and passed, at once or on a retry. There's at least one.
@@ -43,46 +43,9 @@ pub fn report_on(
   results: Map<Text, Outcome>,
   is_suspect: pure fn(Str) -> Bool,
 ) -> Report {
-  claim result.finding == finding_of(entries, is_full, results, Set.of(result.blocked), is_suspect)
-  claim every name in result.passed { results.get(name) == :passed }
-  claim (result.verdict is :failed) == entries.any(entry => results.get(entry.name) == :failed)
-  claim (result.verdict is :all_passed)
-    == (not entries.is_empty() and every entry in entries {
-      results.get(entry.name) == :passed or results.get(entry.name) == :flaky
-    })
+  proved require entries.all_distinct(entry => entry.name) and can_be_ordered(entries)
 
-  claim (result.verdict is :nothing_ran)
-    == every entry in entries { entry.decision is :skipped and not results.has(entry.name) }
-
-  claim (result.verdict is :incomplete)
-    == (result.verdict is not :failed and any entry in entries {
-      entry.decision is not :skipped and not results.has(entry.name)
-    })
-
-  // Each list has just the checks that belong in it.
-  claim lists(result.passed, entries, entry => results.get(entry.name) == :passed)
-  claim lists(result.failed, entries, entry => results.get(entry.name) == :failed)
-  claim lists(result.flaky, entries, entry => results.get(entry.name) == :flaky)
-  claim lists(result.skipped, entries, entry => {
-    entry.decision is :skipped and not results.has(entry.name)
-  })
-
-  claim lists(result.unreported, entries, entry => {
-    entry.decision is not :skipped
-      and not results.has(entry.name)
-      and not result.blocked.has(entry.name)
-  })
-
-  claim lists(result.set_aside, entries, entry => {
-    result.finding is not :not_measured
-      and entry.decision is :required | :new | :overdue | :needed | :chosen
-      and results.get(entry.name) == :failed
-      and is_suspect(entry.name)
-  })
-
-  claim if result.verdict is :passed_with_skips {
-    every entry in entries { results.has(entry.name) or entry.decision is :skipped }
-  }
+  claim is_report_on(result, entries, is_full, results, is_suspect)
 
   passed = names_where(entries, entry => results.get(entry.name) == :passed)
   failed = names_where(entries, entry => results.get(entry.name) == :failed)
@@ -90,10 +53,23 @@ pub fn report_on(
   skipped = names_where(entries, entry => not results.has(entry.name) and not entry.decision.runs)
   held_up = blocked_among(entries, results)
   blocked = names_where(entries, entry => held_up.has(entry.name))
+  prove every name: Text { blocked.has(name) == held_up.has(name) }
+  prove every entry in entries {
+    blocked.has(entry.name) == is_blocked(entry, results, name => blocked.has(name))
+  }
+
   unreported = names_where(
     entries,
     entry => not results.has(entry.name) and entry.decision.runs and not held_up.has(entry.name),
   )
+  prove failed.is_empty() == every entry in entries { results.get(entry.name) != :failed }
+  prove not failed.is_empty() or held_up.is_empty()
+  prove not failed.is_empty() or blocked.is_empty()
+  prove if failed.is_empty() {
+    unreported.is_empty()
+      == every entry in entries { results.has(entry.name) or entry.decision is :skipped }
+  }
+
   verdict: Verdict = if not failed.is_empty() {
     :failed
   } else if not unreported.is_empty() {
@@ -114,12 +90,55 @@ pub fn report_on(
       and is_suspect(entry.name)
   })
 
-  Report { verdict, finding, passed, failed, flaky, skipped, blocked, unreported, set_aside }
+  prove lists(blocked, entries, entry => blocked.has(entry.name))
+  prove lists(unreported, entries, entry => {
+    entry.decision is not :skipped and not results.has(entry.name) and not blocked.has(entry.name)
+  })
+
+  prove lists(skipped, entries, entry => entry.decision is :skipped and not results.has(entry.name))
+  report = Report {
+    verdict,
+    finding,
+    passed,
+    failed,
+    flaky,
+    skipped,
+    blocked,
+    unreported,
+    set_aside,
+  }
+
+  prove report.has_right_lists(entries, results)
+  prove report.has_right_verdict(entries, results)
+  report
 }
 
 fn blocked_among(entries: [Entry], results: Map<Text, Outcome>) -> Set<Text> {
+  proved require entries.all_distinct(entry => entry.name) and can_be_ordered(entries)
+  claim every entry in entries {
+    result.has(entry.name) == is_blocked(entry, results, name => result.has(name))
+  }
+
+  claim every name in result {
+    any entry in entries { entry.name == name }
+  }
+
+  claim result.is_empty() or any entry in entries { results.get(entry.name) == :failed }
+
   var blocked = Set<Text>()
-  for at in Needs.of_plan(entries).order {
+  needs = Needs.of_plan(entries)
+  for step, at in needs.order {
+    invariant every done, entry in entries {
+      blocked.has(entry.name)
+        == (needs.places[done] < step and is_blocked(entry, results, name => blocked.has(name)))
+    }
+
+    invariant every name in blocked {
+      any entry in entries { entry.name == name }
+    }
+
+    invariant blocked.is_empty() or any entry in entries { results.get(entry.name) == :failed }
+
     entry = entries[at]
     if entry.needs.any(need => results.get(need) == :failed or blocked.has(need))
         and entry.decision.runs
@@ -141,20 +160,7 @@ pub fn finding_of(
   blocked: Set<Text>,
   is_suspect: pure fn(Str) -> Bool,
 ) -> Finding {
-  claim (result is not :not_measured)
-    == (is_full and every entry in entries { results.has(entry.name) or blocked.has(entry.name) })
-  claim if result is not :not_measured {
-    (result is :nothing_failed) == (every entry in entries { results.get(entry.name) != :failed })
-      and (result is :caught) == (any entry in entries {
-        entry.decision is :required | :new | :overdue | :needed | :chosen
-          and results.get(entry.name) == :failed
-          and not is_suspect(entry.name)
-      })
-      and (result is :missed)
-        == (result is not :caught and any entry in entries {
-          entry.decision is :audited | :skipped and results.get(entry.name) == :failed
-        })
-  }
+  claim is_finding(result, entries, is_full, results, name => blocked.has(name), is_suspect)
 
   if not is_full
       or entries.any(entry => not results.has(entry.name) and not blocked.has(entry.name)) {
@@ -174,7 +180,118 @@ pub fn names_where(entries: [Entry], matches: pure fn(Entry) -> Bool) -> List<Te
   entries.filter(entry => matches(entry)).map(entry => entry.name)
 }
 
+// The claims are written in these terms. Those of other modules can't call `report_on` itself,
+// since it isn't proved to return.
+
+pub spec fn is_report_on(
+  report: Report,
+  entries: [Entry],
+  is_full: Bool,
+  results: Map<Text, Outcome>,
+  is_suspect: fn(Str) -> Bool,
+) -> Bool {
+  is_finding(
+    report.finding,
+    entries,
+    is_full,
+    results,
+    name => report.blocked.has(name),
+    is_suspect,
+  )
+    and report.has_right_verdict(entries, results)
+    and report.has_right_lists(entries, results)
+    and lists(report.set_aside, entries, entry => {
+      report.finding is not :not_measured
+        and entry.decision is :required | :new | :overdue | :needed | :chosen
+        and results.get(entry.name) == :failed
+        and is_suspect(entry.name)
+    })
+}
+
+spec fn Report.has_right_verdict(self, entries: [Entry], results: Map<Text, Outcome>) -> Bool {
+  (@verdict is :failed) == entries.any(entry => results.get(entry.name) == :failed)
+    and (@verdict is :all_passed)
+      == (not entries.is_empty() and every entry in entries {
+        results.get(entry.name) == :passed or results.get(entry.name) == :flaky
+      })
+    and (@verdict is :nothing_ran)
+      == (every entry in entries { entry.decision is :skipped and not results.has(entry.name) })
+    and (@verdict is :incomplete)
+      == (@verdict is not :failed and any entry in entries {
+        entry.decision is not :skipped and not results.has(entry.name)
+      })
+    and (@verdict is not :passed_with_skips
+      or every entry in entries { results.has(entry.name) or entry.decision is :skipped })
+    and (@verdict is :failed or @blocked.is_empty())
+}
+
+// Each list has just the checks that belong in it.
+spec fn Report.has_right_lists(self, entries: [Entry], results: Map<Text, Outcome>) -> Bool {
+  (every name in @passed { results.get(name) == :passed })
+    and lists(@passed, entries, entry => results.get(entry.name) == :passed)
+    and lists(@failed, entries, entry => results.get(entry.name) == :failed)
+    and lists(@flaky, entries, entry => results.get(entry.name) == :flaky)
+    and lists(
+      @skipped,
+      entries,
+      entry => entry.decision is :skipped and not results.has(entry.name),
+    )
+    and lists(@blocked, entries, entry => @blocked.has(entry.name))
+    and (every entry in entries {
+      @blocked.has(entry.name) == is_blocked(entry, results, name => @blocked.has(name))
+    })
+    and lists(@unreported, entries, entry => {
+      entry.decision is not :skipped
+        and not results.has(entry.name)
+        and not @blocked.has(entry.name)
+    })
+}
+
+spec fn is_finding(
+  finding: Finding,
+  entries: [Entry],
+  is_full: Bool,
+  results: Map<Text, Outcome>,
+  is_among_blocked: fn(Text) -> Bool,
+  is_suspect: fn(Str) -> Bool,
+) -> Bool {
+  is_measured = is_full
+    and every entry in entries { results.has(entry.name) or is_among_blocked(entry.name) }
+  if not is_measured { return finding is :not_measured }
+  finding is not :not_measured
+    and (finding is :nothing_failed)
+      == (every entry in entries { results.get(entry.name) != :failed })
+    and (finding is :caught) == (any entry in entries {
+      entry.decision is :required | :new | :overdue | :needed | :chosen
+        and results.get(entry.name) == :failed
+        and not is_suspect(entry.name)
+    })
+    and (finding is :missed)
+      == (finding is not :caught and any entry in entries {
+        entry.decision is :audited | :skipped and results.get(entry.name) == :failed
+      })
+}
+
 // The names are those of the entries that belong, in the plan's order.
 pub spec fn lists(names: [Text], entries: [Entry], belongs: fn(Entry) -> Bool) -> Bool {
   names == entries.filter(belongs).map(entry => entry.name)
+}
+
+// It was to run and has no result, and one of its direct needs failed or is among the blocked.
+spec fn is_blocked(
+  entry: Entry,
+  results: Map<Text, Outcome>,
+  is_among_blocked: fn(Text) -> Bool,
+) -> Bool {
+  entry.decision is not :skipped
+    and not results.has(entry.name)
+    and any need in entry.needs { results.get(need) == :failed or is_among_blocked(need) }
+}
+
+pub proof fn members_of(names: [Text], entries: [Entry], belongs: fn(Entry) -> Bool) {
+  require lists(names, entries, belongs)
+  claim every entry in entries { not belongs(entry) or names.has(entry.name) }
+  claim every name in names {
+    any entry in entries { entry.name == name and belongs(entry) }
+  }
 }

@@ -67,18 +67,18 @@ pub fn Selection.has(self, at: Int) -> Bool { @node(at).is_in }
 // The least time that the check is known to bring in, with its own.
 pub fn Selection.cost_of(self, at: Int) -> i128 {
   node = @node(at)
-  max(node.floor - @spent, node.micros)
+  max(minus(node.floor, @spent), node.micros)
 }
 
 // Whether the check is still out, and isn't known to be too long for the time that's left.
 pub fn Selection.may_take(self, at: Int) -> Bool {
-  not @node(at).is_in and @cost_of(at) <= @room - @spent
+  not @node(at).is_in and @cost_of(at) <= minus(@room, @spent)
 }
 
 // Brings in the check and all that it needs, if they fit, and returns their positions.
 pub fn Selection.bring(edit self, at: Int) -> List<Int> {
   if not @may_take(at) { return [] }
-  if @steps - @allowance > @allowance and not @needs.of(at).all(need => @has(need)) { return [] }
+  if @steps / 2 > @allowance and not @needs.of(at).all(need => @has(need)) { return [] }
   found: List<Int> = if @dependents.is_empty() { [at] } else { @walk([at]) }
   if not @may_take(at) { return [] }
   for other in found {
@@ -133,7 +133,7 @@ fn Selection.walk(edit self, starts: [Int]) -> List<Int> {
         for need in @needs.of(at) { visits.push(:enter(need)) }
       }
       :leave(at, found_before) => {
-        @raise_floor(at, time_found - found_before)
+        @raise_floor(at, minus(time_found, found_before))
         time_found += @node(at).micros
         found.push(at)
       }
@@ -145,9 +145,13 @@ fn Selection.walk(edit self, starts: [Int]) -> List<Int> {
 
 // A check comes on top of each one of its needs, and of this much time that it's known to need.
 fn Selection.raise_floor(edit self, at: Int, time_needed: i128) {
-  var below = @spent + time_needed
+  var below = @spent.checked_add(time_needed) else panic("durations add up to less than 2^127")
   for need in @needs.of(at) { below = max(below, @node(need).floor) }
   @steps += @needs.of(at).size
   edit node = @node(at)
   node.floor = max(node.floor, below + node.micros)
+}
+
+fn minus(a: i128, b: i128) -> i128 {
+  a.checked_sub(b) else panic("durations add up to less than 2^127")
 }
