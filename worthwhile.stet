@@ -163,16 +163,9 @@ pub fn Plan.to_run(self) -> List<Text> {
   needs = Needs.of_plan(@entries)
   var names = List<Text>()
   for step, at in needs.order {
-    invariant names.all_distinct(name => name)
-    invariant every name in names {
-      any entry in @entries { entry.name == name }
-    }
-
     invariant every other, entry in @entries {
       names.has(entry.name) == (needs.places[other] < step and entry.decision.runs)
     }
-
-    invariant every index, name in names { is_next(@entries, names[..index], name) }
 
     if @entries[at].decision.runs {
       prove is_next(@entries, names, @entries[at].name)

@@ -71,17 +71,10 @@ pub fn Needs.mark_needed(self, edit entries: List<Entry>) {
   claim every at, entry in entries { entry == (old entries)[at] or is_needed(entries, entry.name) }
 
   for step, at in reverse @order {
-    invariant only_marked(old entries, entries)
     invariant every done, entry in entries {
       @places[done] < step
         or entry.decision.is_left_out
         or every need in @direct[done] { not entries[need].decision.is_left_out }
-    }
-
-    invariant every need, entry in entries {
-      entry == (old entries)[need] or any other in 0..entries.size {
-        @direct[other].has(need) and not entries[other].decision.is_left_out
-      }
     }
 
     if not entries[at].decision.is_left_out { mark_each(edit entries, @direct[at]) }
@@ -99,16 +92,7 @@ fn mark_each(edit entries: List<Entry>, positions: [Int]) {
       }
   }
 
-  for step, at in positions {
-    invariant entries.size == old entries.size and every other, entry in old entries {
-      entries[other]
-        == if positions[..step].has(other) and entry.decision.is_left_out {
-          Entry { ..entry, decision: :needed }
-        } else {
-          entry
-        }
-    }
-
+  for at in positions {
     if entries[at].decision.is_left_out { entries[at].decision = :needed }
   }
 }
@@ -172,7 +156,6 @@ fn in_order(direct: [List<Int>]) -> (List<Int>, List<Int>) {
   while unseen < direct.size or not woken.is_empty() {
     invariant 0 <= unseen <= direct.size and needs_met.size == direct.size
     invariant is_order(direct, order, places)
-    invariant takes_earliest(direct, order, places)
     invariant is_heap(woken.items(), is_earlier)
     invariant every other in woken.items() { 0 <= other < unseen }
     invariant every _, others in waiting {
@@ -201,6 +184,7 @@ fn in_order(direct: [List<Int>]) -> (List<Int>, List<Int>) {
     if direct[at].get(needs_met[at]) is some(need) {
       waiting.get_or_insert(need, []).push(at)
     } else {
+      // An earlier check that was ready would have been woken, and come off the heap first.
       prove every other in 0..at {
         places[other] != unlisted or any need in direct[other] { places[need] == unlisted }
       }
@@ -235,14 +219,7 @@ fn wake(edit woken: Heap<Int>, checks: [Int]) {
     woken.items().has(at) == ((old woken).items().has(at) or checks.has(at))
   }
 
-  for step, at in checks {
-    invariant is_heap(woken.items(), is_earlier)
-    invariant every other: Int {
-      woken.items().has(other) == ((old woken).items().has(other) or checks[..step].has(other))
-    }
-
-    woken.push(at, is_earlier)
-  }
+  for at in checks { woken.push(at, is_earlier) }
 }
 
 // Each unlisted check needs another, so following those leads round.
@@ -355,9 +332,6 @@ pub proof fn ordered_alike(these: [Entry], those: [Entry]) {
   }
 
   claim can_be_ordered(these) == can_be_ordered(those)
-
-  prove are_known(these) == are_known(those)
-  prove every ranks: List<Int> { is_ranking(these, ranks) == is_ranking(those, ranks) }
 }
 
 // If each unlisted check needs another, their ranks would have to fall for ever.

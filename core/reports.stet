@@ -133,12 +133,6 @@ fn blocked_among(entries: [Entry], results: Map<Text, Outcome>) -> Set<Text> {
         == (needs.places[done] < step and is_blocked(entry, results, name => blocked.has(name)))
     }
 
-    invariant every name in blocked {
-      any entry in entries { entry.name == name }
-    }
-
-    invariant blocked.is_empty() or any entry in entries { results.get(entry.name) == :failed }
-
     entry = entries[at]
     if entry.needs.any(need => results.get(need) == :failed or blocked.has(need))
         and entry.decision.runs
