@@ -26,6 +26,7 @@ None.
 - A full run that lacks a result for a check that isn't blocked isn't measured.
 - What a required, new or overdue check needs is `needed`, unless it's one of those itself, and counts as within the budget.
 - A check's risk per second is its own risk, over its time and that of the needs that aren't in yet. The risk of those needs doesn't add to it.
+- In a large, deep graph of needs, the ranking may go by costs that are out of date. The budget and the needs are still kept exactly.
 - A need that isn't among the checks is refused, and so is a cycle. Duplicate names and negative durations are reported first, and cycles last.
 - An entry shows each of its needs once, in the order that they were first named.
 - Every plan since a check's latest result counts as a skip of it, even a plan that wasn't offered the check, or that never got its result. So an overdue check stays in every plan until a result comes.

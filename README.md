@@ -13,8 +13,8 @@ fn run(name: Str) -> Outcome { if name == "queries" { :failed } else { :passed }
 fn main() {
   checks = [
     Check { name: "build", duration: 1m, is_required: true },
-    Check { name: "queries", duration: 4m },
-    Check { name: "screens", duration: 9m },
+    Check { name: "queries", duration: 4m, needs: ["build"] },
+    Check { name: "screens", duration: 9m, needs: ["build"] },
   ]
 
   settings = Settings { min_budget: 5m, max_budget: 10m }
@@ -38,20 +38,20 @@ demo/main.stet puts 4,000 changes to a made-up codebase through a planner. Build
 
 | Call | What it does |
 |-|-|
-| `planner.plan(tags, checks)` | Decides what to run. Add `full: true` to ask for a full run. It refuses two checks with one name, or a negative duration. |
-| `plan.to_run()`, `plan.duration()` | The names to run, and their total time. `plan.entries` gives each check's reason: `required`, `new`, `overdue`, `chosen`, `audited` (only there because it's a full run) or `skipped`. |
+| `planner.plan(tags, checks)` | Decides what to run. Add `full: true` to ask for a full run. It refuses two checks with one name, a negative duration, a [need](#checks-that-need-others) that isn't among the checks, or a cycle of needs. |
+| `plan.to_run()`, `plan.duration()` | The names to run, each after its needs, and their total time. `plan.entries` gives each check's needs and its reason: `required`, `new`, `overdue`, `needed`, `chosen`, `audited` (only there because it's a full run) or `skipped`. |
 | `planner.record(plan, results)` | Learns from the results, and returns a report. Leave out any check that didn't run. It refuses a plan that's already recorded, one that another planner made or that was edited, and a name that isn't in the plan. |
-| `report.verdict` | `all_passed`, `passed_with_skips`, `incomplete`, `failed` or `nothing_ran`. The last is neither a pass nor a failure: the plan had nothing to run, and no result was recorded. The report also lists the checks that are `passed`, `failed`, `flaky`, `skipped` and `unreported`. |
+| `report.verdict` | `all_passed`, `passed_with_skips`, `incomplete`, `failed` or `nothing_ran`. The last is neither a pass nor a failure: the plan had nothing to run, and no result was recorded. The report also lists the checks that are `passed`, `failed`, `flaky`, `skipped`, `blocked` and `unreported`. |
 | `report.finding` | For a full run, `caught`, `missed`, `inconclusive` or `nothing_failed`. Otherwise `not_measured`. |
 | `report.set_aside` | The [suspect checks](#suspect-checks) within the budget that failed in a measured full run, in the plan's order. They're in `failed` too. |
 | `planner.miss_rate()`, `planner.budget()` | The measured misses, and the next plan's budget. |
 | `planner.risk(name, tags)` | How likely it thinks such a change is to break that check. |
 | `planner.retain(keep)` | Forgets the checks whose names `keep` rejects, such as those that were deleted or rewritten. They're new from then on, whatever the plans that are already open bring. |
-| `planner.save()`, `Planner.load(settings, text)` | To and from JSON. `plan.save()` and `Plan.load(text)` do the same for a plan. `Plan.load` refuses a text that breaks a plan's rules, such as a full run that skips a check. |
+| `planner.save()`, `Planner.load(settings, text)` | To and from JSON. `plan.save()` and `Plan.load(text)` do the same for a plan. `Plan.load` refuses a text that breaks a plan's rules, such as a full run that skips a check, or a check to run whose need is skipped. |
 
 An outcome is `passed`, `failed`, or `flaky` for a check that failed and then passed on a retry. Report `flaky` if you can, since a random failure that's reported as `failed` may count as a miss or a catch.
 
-A full run that lacks a result isn't measured. So if your runner stops at the first failure, let it finish when `plan.is_full`. Otherwise there's little or no miss rate, and the budget seldom moves.
+A full run is only measured if every check has a result or is blocked. So if your runner stops at the first failure, let it finish when `plan.is_full`. **A runner that cuts full runs short can skew the miss rate:** such a run is measured only when the failure happens to block all that's left, so the rate then speaks for builds, and not for most tests. With no needs, there's little or no miss rate, and the budget seldom moves.
 
 Several plans may wait for results at once, and be recorded in any order. Both `plan` and `record` change the planner, so jobs that share a saved one should each load, call and save under a lock.
 
@@ -66,15 +66,26 @@ Several plans may wait for results at once, and be recorded in any order. Both `
 
 ## How it chooses
 
-1. Required, new and overdue checks go in, even if they overrun the budget.
-2. The time that's left goes to the checks with the most risk per second. Risk is how much more often a check fails after one of the change's tags than otherwise. Failures that no tag foretells count for a tenth, flaky results lower it, and so do past failures shared with a check that's already in.
-3. Any time after that goes to the checks that have waited longest.
+1. Required, new and overdue checks go in, with all that they need, even if they overrun the budget.
+2. The time that's left goes to the checks with the most risk per second, counting the time of any needs that they'd bring in. Risk is how much more often a check fails after one of the change's tags than otherwise. Failures that no tag foretells count for a tenth, flaky results lower it, and so do past failures shared with a check that's already in.
+3. Any time after that goes to the checks that have waited longest, and that fit with their needs.
 
 A full run makes the same choice, and then runs the rest too. It's `caught` if a check within the budget fails and isn't suspect. Otherwise it's `missed` if one of the rest fails. A miss raises the budget if the miss rate is over its target, and a catch lowers it if it isn't.
 
 A link is only learned by seeing the check fail, so prefer coarse tags, such as folders. Adding fine ones can do harm, since each file that's there for a failure looks guilty until it has been seen again. On a made-up codebase with a fixed budget, tagging files as well as modules raised the misses from 6% to 19%.
 
 A link takes about 100 bytes when saved. With 100,000 checks, of which a tenth had 100 links, a plan took 0.1 s and a record 0.2 s. When all of them had 100 links, as one wide change that breaks everything can cause, those took 0.4 s and 2 s, and the saved text was 1 GB. A lower `max_links` bounds that.
+
+## Checks that need others
+
+A check's `needs` are the names of other checks in the same call that must pass before it can run. Those may have needs too, to any depth, and needs may differ from one plan to the next. A name that's given twice counts once.
+
+- What a required, new or overdue check needs is mandatory too. Its reason is `needed`, unless it's required, new or overdue itself, and it counts as within the budget for catches and suspects.
+- An optional check is only `chosen` along with all that it needs. Each check's time counts once, however many need it.
+- `to_run` repeatedly takes the earliest given check whose needs are all listed already. The entries and the report's lists keep the given order. A parallel runner can read each entry's `needs`.
+- Leave out the result of a check that couldn't run. It's `blocked` if it was to run and one of its direct needs failed or is blocked. A flaky need has passed. Nothing is learned about a blocked check, so it stays new or overdue. A result that you do give is accepted, whatever became of the check's needs.
+
+Planning 100,000 checks that each need one of 1,000 builds took up to 0.3 s, and a chain of 100,000 up to 1.3 s. The slowest shape that was tried took 2.4 s, with every check at risk. To stay that quick, the ranking stops keeping each check's cost exact after a million steps along needs, and ten more for each need. That can make its choices worse in a large, deep graph, but every rule below still holds.
 
 ## Suspect checks
 
@@ -90,14 +101,17 @@ Results alone can't tell whether a failure is real, so the rule has limits:
 
 ## What's proved
 
-- A plan always includes each required check, each one with no result yet, and each one with no result from the last `max_skips` plans, and gives the right reason. A full run includes every check.
-- If any optional check is chosen, the mandatory and chosen checks together fit the budget. No check is left out that would still have fit.
+- A plan always includes each required check, each one with no result yet, and each one with no result from the last `max_skips` plans, and all that those need, and gives the right reason. A full run includes every check.
+- `plan` refuses exactly when two checks have one name, a duration is negative, a need isn't among the checks or there's a cycle. Each entry has its check's needs, once each.
+- If any optional check is chosen, the mandatory and chosen checks together fit the budget. Each check that's left out is too long for the time that's left, or needs another that's left out. So none would still have fit with its needs.
 - Every plan, whether made or loaded, keeps that rule on the budget, and has no two checks with one name and no negative duration. Only a full run audits checks, and it skips none. `to_run` and `duration` cover just the checks that aren't skipped.
+- No plan, whether made or loaded, runs a check without everything that it needs, and nothing within the budget needs an audited check. `to_run` lists each check once, after its needs, in the order described above.
 - Each of a report's lists has just the checks that belong in it, so a check is only reported as passed if you said that it passed. The verdict is `all_passed` exactly when there are checks and every one passed, at once or on a retry. It's never either kind of pass unless at least one check did, and every required one. It's `nothing_ran` exactly when the plan had nothing to run and has no result.
+- A check is `blocked` exactly by the rule above. It's then in none of `passed`, `flaky`, `failed` and `set_aside`, nothing is learned about it, and the verdict is `failed`.
 - Making a plan, or recording one, changes nothing that has been learned about a check that has no result.
 - A result teaches nothing about a check that was forgotten after its plan was made, so the check stays new. Planning and recording never make any other result go unlearned, though an older saved text can, as NOTES.md says.
 - Each result that's learned from adds just one to its check's overall count of runs. The counts for each link are only tested. A `failed` result, and no other, joins the check's latest 64 failures under its own plan's number. The check is left with at most `max_links` links.
-- Planning and recording move the miss rate and the budget only for a full run with every result in, and by the rule above, in steps of the size that NOTES.md gives. The budget stays within its bounds.
+- Planning and recording move the miss rate and the budget only for a full run in which every check has a result or is blocked, and by the rule above, in steps of the size that NOTES.md gives. The budget stays within its bounds.
 - A check is suspect exactly by the rule above, and only a result that's learned from a full run changes its count. A measured full run is `caught`, `missed` or `inconclusive` exactly as described. So a failure that's set aside never makes a catch, lowers the budget or hides an audited check's failure, and the verdict is `failed` whenever any check failed. A check that fails alone in four full runs in a row gets no catch in the fourth, whatever came before.
 - `record` refuses exactly when the plan's number isn't open, its fingerprint isn't the one kept for that number, or a result names no check of it. So a planner can't record a plan twice. Neither `plan` nor `record` opens or closes any other plan, and if refused they change nothing.
 - No planner, whether made or loaded, has a history with no result in it, or a result from a plan that it hasn't yet made.
@@ -107,10 +121,11 @@ The proofs cover calls that return, and trust Stet's libraries, such as its JSON
 
 ## What's only tested
 
-- That the choices are good: how strong a link gets, both discounts, the ranking, and steering the true miss rate toward its target. The proofs hold for any ranking, and say nothing of which tags, durations and histories the planner passes on to it or to the links. These are heuristics, tested on examples, against a plain version of the ranking and on the made-up codebase, and not on a real one.
+- That the choices are good: how strong a link gets, both discounts, the ranking and how it counts the time of needs, and steering the true miss rate toward its target. The proofs hold for any ranking, and say nothing of which tags, durations and histories the planner passes on to it or to the links. These are heuristics, tested on examples, against a plain version of the ranking and on the made-up codebase, and not on a real one.
 - That a full run chooses just what an ordinary plan would have, which the miss rate rests on.
-- That another planner's plan, or an edited one, has a different fingerprint. It's a 64-bit hash, which catches mix-ups but not forgery. A plan that's the same as the open one in every part is accepted, whoever made it. A plan that was open in a text saved before fingerprints were kept is known only by its number.
-- That full runs come as often as you set, that texts saved by the first release still load, with no check suspect, and that `retain` keeps just the checks that you choose. That's only proved for forgetting one check by its name.
+- That a refusal names the right checks, such as one that's in the cycle.
+- That another planner's plan, or one whose needs or other parts were edited, has a different fingerprint. It's a 64-bit hash, which catches mix-ups but not forgery. A plan that's the same as the open one in every part is accepted, whoever made it. A plan that was open in a text saved before fingerprints were kept is known only by its number.
+- That full runs come as often as you set, that texts saved by earlier releases still load, with no check suspect in the first's, and that `retain` keeps just the checks that you choose. That's only proved for forgetting one check by its name.
 - That `Planner.load` refuses a text that's malformed. It can't tell if a count or a link was edited.
 
-Checked at run time: `Settings` whose bounds are negative or out of order panic, as would a ranking that named a check that isn't in the plan, or a count of plans or runs that passed 2^56.
+Checked at run time: `Settings` whose bounds are negative or out of order panic, as would a ranking that named a check that isn't in the plan, a slip that put a check in order twice, or a count of plans or runs that passed 2^56.
