@@ -512,13 +512,15 @@ fn Planner.decide(self, tags: Set<Text>, all_checks: [Check], is_full: Bool) -> 
 // Each comes just after the needs that it brings in, and is left out unless they all fit.
 fn Planner.preferences(self, entries: [Entry], needs: Needs, tags: Set<Text>) -> List<Int> {
   var mandatory = List<Candidate>(), optional = List<Candidate>()
+  var last_plans = List.filled(entries.size, 0)
   for at, entry in entries {
     past = @histories.get(entry.name) else continue
-    candidate = Candidate { at, risk: past.risk(tags), failed_in: past.failed_in }
+    last_plans[at] = past.last_plan
+    micros = entry.duration.micros()
+    candidate = Candidate { at, micros, risk: past.risk(tags), failed_in: past.failed_in }
     if entry.decision.is_left_out { optional.push(candidate) } else { mandatory.push(candidate) }
   }
 
-  last_plans = entries.map(entry => @histories.get(entry.name)?.last_plan else 0)
   var by_wait = List.filled_by(entries.size, at => at)
   by_wait.sort_by_int(at => last_plans[at])
   var selection =

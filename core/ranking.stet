@@ -11,7 +11,7 @@ const judged_failures = 8
 
 // `at` is the check's position in the plan, and `failed_in` has the numbers of the latest plans in
 // which it failed.
-pub data Candidate { at: Size, risk: F64, failed_in: [Size] }
+pub data Candidate { at: Size, micros: Int, risk: F64, failed_in: [Size] }
 
 type Proposal {
   selection: Selection,
@@ -67,8 +67,11 @@ fn Proposal.worth_of(self, candidate: Candidate) -> F64 {
   candidate.risk - covered / F64(latest.size + 1)
 }
 
+// The check's own time is tried first, since that turns most away without a lookup.
 fn Proposal.would_take(self, candidate: Candidate) -> Bool {
-  @selection.may_take(candidate.at) and @worth_of(candidate) >= least_worth
+  candidate.micros <= @selection.left()
+    and @selection.may_take(candidate.at)
+    and @worth_of(candidate) >= least_worth
 }
 
 // Adds the check and all that it needs, if they fit, and returns their positions.

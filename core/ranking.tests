@@ -17,6 +17,7 @@ fn proposal(offers: [Offer], mandatory: Int, left: i128) -> List<Int> {
   needs = Needs.of_plan(entries)
   all = List.filled_by(offers.size, at => Candidate {
     at,
+    micros: offers[at].micros,
     risk: offers[at].risk,
     failed_in: offers[at].failed_in,
   })

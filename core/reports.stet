@@ -126,6 +126,7 @@ fn blocked_among(entries: [Entry], results: Map<Text, Outcome>) -> Set<Text> {
   claim result.is_empty() or any entry in entries { results.get(entry.name) == :failed }
 
   var blocked = Set<Text>()
+  if entries.all(entry => entry.needs.is_empty()) { return blocked }
   needs = Needs.of_plan(entries)
   for step, at in needs.order {
     invariant every done, entry in entries {

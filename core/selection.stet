@@ -62,6 +62,8 @@ fn Selection.node(self, at: Int) -> edit Node {
   @nodes.get(at) else panic("it's a check's position")
 }
 
+pub fn Selection.left(self) -> i128 { minus(@room, @spent) }
+
 pub fn Selection.has(self, at: Int) -> Bool { @node(at).is_in }
 
 // The least time that the check is known to bring in, with its own.
@@ -71,9 +73,7 @@ pub fn Selection.cost_of(self, at: Int) -> i128 {
 }
 
 // Whether the check is still out, and isn't known to be too long for the time that's left.
-pub fn Selection.may_take(self, at: Int) -> Bool {
-  not @node(at).is_in and @cost_of(at) <= minus(@room, @spent)
-}
+pub fn Selection.may_take(self, at: Int) -> Bool { not @node(at).is_in and @cost_of(at) <= @left() }
 
 // Brings in the check and all that it needs, if they fit, and returns their positions.
 pub fn Selection.bring(edit self, at: Int) -> List<Int> {
