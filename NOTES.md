@@ -17,6 +17,8 @@ None.
 11. No verdict is a pass of either kind unless at least one check ran and passed, at once or on a retry.
 12. No plan runs a check without everything that it needs, listed before it. Nothing within the budget needs an audited check.
 13. A blocked check never counts as a pass or a failure, in a report or in what's learned.
+14. `riskiest_first` never changes which checks run, their reasons, the report or what's learned.
+15. A plan lists the same order for good, whatever is learned afterward, and however often it's saved and loaded.
 
 ## Other rules
 - A miss is a broken change that no check within the budget caught. It's counted once, however many checks failed.
@@ -25,7 +27,7 @@ None.
 - A check that was to run and has no result is blocked if one of its direct needs failed or is blocked. A skipped check is never blocked.
 - A full run that lacks a result for a check that isn't blocked isn't measured.
 - What a required, new or overdue check needs is `needed`, unless it's one of those itself, and counts as within the budget.
-- A check's risk per second is its own risk, over its time and that of the needs that aren't in yet. The risk of those needs doesn't add to it.
+- In choosing what runs, a check's risk per second is its own risk, over its time and that of the needs that aren't in yet. The risk of those needs doesn't add to it.
 - In a large, deep graph of needs, the ranking may go by costs that are out of date. The budget and the needs are still kept exactly.
 - A need that isn't among the checks is refused, and so is a cycle. Duplicate names and negative durations are reported first, and cycles last.
 - An entry shows each of its needs once, in the order that they were first named.
@@ -37,7 +39,10 @@ None.
 - A full run in which nothing fails moves neither the miss rate nor the budget. Its finding is `nothing_failed` even if it has no checks.
 - The budget rises by a quarter of the distance between its bounds, and falls by a sixteenth.
 - Loading with other settings brings the budget within the new bounds, and cuts the miss rate's window to the new size. A check keeps any links over the new `max_links` until its next result.
-- Durations add up as if checks ran one at a time. `to_run` repeatedly takes the earliest given check whose needs are all listed already.
+- Durations add up as if checks ran one at a time. Without `riskiest_first`, `to_run` repeatedly takes the earliest given check whose needs are all listed already.
+- With `riskiest_first`, a check still comes after its needs (rule 12). So the most urgent has just its needs before it, however long or safe they are, and those go in order by the same rule. A skipped check's urgency brings nothing forward.
+- Urgency goes by a check's own duration, without its needs'. A required check with no result yet is as urgent as any other new one.
+- An order from `riskiest_first` is part of the plan. `Plan.load` refuses one that doesn't list each check to run just once, after its needs. It's `record` that refuses any other edit to it.
 - Old results fade over about 300 runs of the check, and not with time. A link to a tag that isn't touched doesn't fade.
 - A failure doesn't strengthen a tag's link if another of the change's tags has a link that's over twice as strong, by more than luck would explain.
 - When a check has `max_links` links, half of them, rounded up, are kept for the tags that it failed after most recently, and the rest for those with the most failures. So a change with more tags than that half may only link its last ones.
