@@ -3,7 +3,7 @@
 import ./checks { Entry }
 
 // The place of a check that isn't in the order yet.
-const unlisted = -1
+pub const unlisted = -1
 
 // Why some checks can't be put in order.
 pub type Tangle = unknown(check: Text, need: Text) | cycle(Text)
@@ -145,7 +145,7 @@ fn is_earlier(a: Int, b: Int) -> Bool { a < b }
 //
 // A check that can't be listed yet waits for the first need that holds it up, and is woken when
 // that's listed. The woken ones are all earlier than those that haven't been looked at.
-fn in_order(direct: [List<Int>]) -> (List<Int>, List<Int>) {
+pub fn in_order(direct: [List<Int>]) -> (List<Int>, List<Int>) {
   proved require are_positions(direct)
   claim is_order(direct, result.0, result.1) and takes_earliest(direct, result.0, result.1)
   claim are_held_up(direct, result.1)

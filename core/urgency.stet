@@ -1,0 +1,45 @@
+// Puts the checks that a plan runs in order, so that the likeliest failures come first.
+
+import ./checks { Entry }
+import ./needs { Needs, in_order, unlisted }
+
+// The names of the checks to run. The most urgent is as early as its needs allow, then the next
+// most urgent, and so on. `risks` has one for each entry, which is none if it isn't known yet.
+pub fn most_urgent_first(entries: [Entry], risks: [F64?]) -> List<Text> {
+  soonest_order(Needs.of_plan(entries), by_urgency(entries, risks)).map(at => entries[at].name)
+}
+
+// The positions of the checks to run, from the least urgent to the most.
+fn by_urgency(entries: [Entry], risks: [F64?]) -> List<Int> {
+  urgencies = List.filled_by(entries.size, at => urgency(risks[at], entries[at].duration))
+  var ranked = List.filled_by(entries.size, at => at).filter(at => entries[at].decision.runs)
+  ranked.reverse()  // The sort is stable, and among equals the latest given is the least urgent.
+  ranked.sort_by(at => urgencies[at])
+  ranked
+}
+
+fn urgency(risk: F64?, duration: Duration) -> F64 {
+  known = risk else return F64.infinity()
+  known / F64(max(duration.micros(), 1))
+}
+
+// Works from the end, where it keeps putting the least urgent check that none of the rest needs.
+// Taking the most urgent that's ready, from the start, would leave an urgent check waiting for as
+// long as its build isn't urgent.
+fn soonest_order(needs: Needs, ranked: [Int]) -> List<Int> {
+  (backward, _) = in_order(dependents_by_rank(needs, ranked))
+  backward.reversed().map(rank => ranked[rank])
+}
+
+// For each ranked check, the ranks of those that need it directly.
+fn dependents_by_rank(needs: Needs, ranked: [Int]) -> List<List<Int>> {
+  var ranks = List.filled(needs.direct.size, unlisted)
+  for rank, at in ranked { ranks[at] = rank }
+
+  var dependents = List.filled(ranked.size, List<Int>())
+  for rank, at in ranked {
+    for need in needs.direct[at] { dependents[ranks[need]].push(rank) }
+  }
+
+  dependents
+}
