@@ -20,6 +20,7 @@ import ./core/schedule { is_full_run_due }
 import ./core/selection { Selection }
 import ./core/settings
 import ./core/suspects { FullResults, are_suspect, with_result }
+import ./core/urgency { can_run_in, is_run_order, most_urgent_first }
 
 pub type Count = settings.Count
 
@@ -76,6 +77,10 @@ pub type Plan {
 
   // One for each check, in the order that they were given.
   pub readonly entries: List<Entry>,
+
+  // What `to_run` lists, if the plan was made with `riskiest_first`. It's kept, since the risks
+  // that it came from will change.
+  pub readonly order: List<Text>?,
 }
   claim @number >= 1 and @budget >= 0s
   claim @tags.all_distinct(tag => tag) and @entries.all_distinct(entry => entry.name)
@@ -85,6 +90,7 @@ pub type Plan {
 
   claim fills_budget(@entries, @budget)
   claim can_be_ordered(@entries) and meets_needs(@entries)
+  claim if @order is some(names) { is_run_order(@entries, names) }
 
 // A plan as it's written. Reading a Plan itself would test its claims as they're worded, by
 // comparing every pair of names.
@@ -94,22 +100,27 @@ type SavedPlan {
   budget: time.Seconds,
   is_full: Bool,
   entries: List<Entry>,
+  order: List<Text>? = none,
 }
 
-SavedPlan is Json { is_saved = true }
+// A plan with no order of its own is written just as it was before plans had them.
+SavedPlan is Json {
+  is_saved = true
+  omits_defaults = true
+}
 
 // Returns the plan as JSON, for when its results will be recorded by another process.
 pub fn Plan.save(self) -> Text {
-  Plan { number, tags, budget, is_full, entries } = self
-  json.encode(SavedPlan { number, tags, budget, is_full, entries })
+  Plan { number, tags, budget, is_full, entries, order } = self
+  json.encode(SavedPlan { number, tags, budget, is_full, entries, order })
 }
 
 // Refuses a text that breaks a Plan's claims. Any other edit is for `record` to catch.
 pub fn Plan.load(saved: [u8]) -> Plan fails Problem {
   plan = json.decode_strict<SavedPlan>(saved) catch e { fail :damaged("{e}") }
   if plan.flaw() is some(reason) { fail :damaged(reason) }
-  SavedPlan { number, tags, budget, is_full, entries } = take plan
-  Plan { number, tags, budget, is_full, entries }
+  SavedPlan { number, tags, budget, is_full, entries, order } = take plan
+  Plan { number, tags, budget, is_full, entries, order }
 }
 
 // Why this can't be a plan, if it can't.
@@ -147,10 +158,15 @@ fn SavedPlan.flaw(self) -> Text? {
     if can_choose(@entries, needs, at, left) { return "it leaves out a check that fits its budget" }
   }
 
+  if @order is some(names) and not can_run_in(@entries, names) {
+    return "its order doesn't list just the checks to run, once each and after their needs"
+  }
+
   none
 }
 
-// The names of the checks to run. Each is the earliest given whose needs are all listed before it.
+// The names of the checks to run, each after its needs. Unless the plan was made with
+// `riskiest_first`, each is the earliest given whose needs are all listed before it.
 pub fn Plan.to_run(self) -> List<Text> {
   claim every entry in @entries { entry.decision is :skipped or result.has(entry.name) }
   claim every name in result {
@@ -158,8 +174,14 @@ pub fn Plan.to_run(self) -> List<Text> {
   }
 
   claim result.all_distinct(name => name)
-  claim every step, name in result { is_next(@entries, result[..step], name) }
+  claim is_run_order(@entries, result)
+  claim if @order is some(kept) {
+    result == kept
+  } else {
+    every step, name in result { is_next(@entries, result[..step], name) }
+  }
 
+  if @order is some(kept) { return kept }
   needs = Needs.of_plan(@entries)
   var names = List<Text>()
   for step, at in needs.order {
@@ -206,6 +228,12 @@ fn Plan.fingerprint(self) -> Text {
     // negative, so that it can't be taken for the size of the next check's name.
     if not entry.needs.is_empty() { print.add_number(-entry.needs.size) }
     for need in entry.needs { print.add_text(need) }
+  }
+
+  // Nor does a plan with no order. The mark can't be taken for a size, or for a count of needs.
+  if @order is some(names) {
+    print.add_number(Int.min_value())
+    for name in names { print.add_text(name) }
   }
 
   print.hex()
@@ -299,9 +327,15 @@ pub fn Planner.risk(self, name: Str, tags: [Text]) -> F64? {
 
 // Decides what to run after a change that touches these tags. The checks may differ from one call
 // to the next, and several plans may be waiting for their results at once. Pass `full` to ask
-// for a full run besides the scheduled ones.
-pub fn Planner.plan(edit self, tags: [Text], all_checks: [Check], full: Bool = false) -> Plan
-    fails Problem {
+// for a full run besides the scheduled ones, and `riskiest_first` to have `to_run` list the same
+// checks with the likeliest failures for their time first.
+pub fn Planner.plan(
+  edit self,
+  tags: [Text],
+  all_checks: [Check],
+  full: Bool = false,
+  riskiest_first: Bool = false,
+) -> Plan fails Problem {
   claim fails == not are_valid(all_checks)
   claim if fails { identical(self, old self) }
   claim identical(@histories, old @histories) and identical(@gauge, old @gauge)
@@ -325,8 +359,24 @@ pub fn Planner.plan(edit self, tags: [Text], all_checks: [Check], full: Bool = f
   is_full = full or is_full_run_due(@plans_made, @settings.full_run_every)
   tag_set = Set.of(tags)
   entries = @decide(tag_set, all_checks, is_full)
+  order = if riskiest_first {
+    some(
+      most_urgent_first(entries, entries.map(entry => @histories.get(entry.name)?.risk(tag_set)))
+    )
+  } else {
+    none
+  }
+
   @plans_made += 1
-  made = Plan { number: @plans_made, tags: tag_set.keys(), budget: @budget(), is_full, entries }
+  made = Plan {
+    number: @plans_made,
+    tags: tag_set.keys(),
+    budget: @budget(),
+    is_full,
+    entries,
+    order,
+  }
+
   @open_plans.add(made.number)
   @fingerprints[made.number] = made.fingerprint()
   for check in all_checks {

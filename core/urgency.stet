@@ -43,3 +43,43 @@ fn dependents_by_rank(needs: Needs, ranked: [Int]) -> List<List<Int>> {
 
   dependents
 }
+
+// Whether a runner could go down this list, such as one that was loaded.
+pub fn can_run_in(entries: [Entry], names: [Text]) -> Bool {
+  claim result == is_run_order(entries, names)
+
+  var steps = Map<Str, Int>()
+  for step, name in names {
+    if steps.has(name) { return false }
+    steps[name] = step
+  }
+
+  var running = Set<Str>()
+  for entry in entries {
+    if not entry.decision.runs { continue }
+    step = steps.get(entry.name) else return false
+    if not entry.needs.all(need => steps.get(need) is some(earlier) and earlier < step) {
+      return false
+    }
+
+    running.add(entry.name)
+  }
+
+  names.all(name => running.has(name))
+}
+
+// The claims are written in these terms.
+
+// It has just the checks that aren't skipped, once each and after their needs.
+pub spec fn is_run_order(entries: [Entry], names: [Text]) -> Bool {
+  names.all_distinct(name => name)
+    and (every entry in entries { entry.decision is :skipped or names.has(entry.name) })
+    and (every name in names {
+      any entry in entries { entry.name == name and entry.decision is not :skipped }
+    })
+    and every step, name in names {
+      every entry in entries {
+        entry.name != name or every need in entry.needs { names[..step].has(need) }
+      }
+    }
+}
