@@ -120,6 +120,55 @@ test "plans and reports keep the rules, whatever the needs" {
   }
 }
 
+// Lists these checks as the ticket words it. The most urgent comes as early as it can, so just
+// after all that it needs. Then the same goes for those, and for the rest.
+fn plain_soonest(checks: [Check], most_urgent_first: [Text]) -> List<Text> {
+  [first, ..] = most_urgent_first else return []
+  needs = all_needs(checks, first)
+  rest = most_urgent_first[1..]
+  plain_soonest(checks, rest.filter(name => needs.has(name)))
+    + [first]
+    + plain_soonest(checks, rest.filter(name => not needs.has(name)))
+}
+
+fn plain_urgency(planner: Planner, plan: Plan) -> List<Text> {
+  running = plan.entries.filter(entry => entry.decision is not :skipped)
+  sorted = running.sorted_by(entry => {
+    risk = planner.risk(entry.name, plan.tags) else return (0, 0.0)
+    (1, -risk / F64(if entry.duration == 0s { 1 } else { entry.duration.micros() }))
+  })
+
+  sorted.map(entry => entry.name)
+}
+
+test "riskiest_first gives the order by urgency for good, and changes nothing else" {
+  var rng = random.new(each(0..40))
+  settings = Settings { min_budget: 2m, max_budget: 8m, max_skips: 5, full_run_every: 3 }
+  var planner = Planner(settings), twin = Planner(settings)
+  for _ in 0..40 {
+    checks = draw_checks(edit rng)
+    if names.any(name => all_needs(checks, name).has(name)) {
+      expect planner.plan([], checks, riskiest_first: true) fails :cycle(_)
+      continue
+    }
+
+    tags: List<Text> = ["{rng.below(3)}"]
+    plan = planner.plan(tags, checks, riskiest_first: true)
+    plain = twin.plan(tags, checks)
+    order = plain_soonest(checks, plain_urgency(planner, plan))
+    expect plan.to_run() == order and plan.entries == plain.entries
+
+    results = draw_results(edit rng, plan)
+    expect planner.record(Plan.load(plan.save()), results) == twin.record(plain, results)
+    expect planner.save() == twin.save()
+    expect Plan.load(Plan.load(plan.save()).save()).to_run() == order
+
+    forgotten = names.filter(_ => rng.below(15) == 0)
+    planner.retain(name => not forgotten.has(name))
+    twin.retain(name => not forgotten.has(name))
+  }
+}
+
 // Each module has a 90-second build and ten tests. A change touches up to two modules, and one
 // change in three breaks a test in one of those.
 test "modules that share out their builds' time keep to the budget, and miss few changes" {
