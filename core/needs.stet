@@ -318,7 +318,7 @@ pub spec fn takes_earliest(direct: [List<Int>], order: [Int], places: [Int]) -> 
   }
 }
 
-spec fn are_held_up(direct: [List<Int>], places: [Int]) -> Bool {
+pub spec fn are_held_up(direct: [List<Int>], places: [Int]) -> Bool {
   every at, place in places {
     place != unlisted or any need in direct[at] { places[need] == unlisted }
   }

@@ -1,16 +1,36 @@
 // Puts the checks that a plan runs in order, so that the likeliest failures come first.
 
 import ./checks { Entry }
-import ./needs { Needs, in_order, unlisted }
+import ./needs {
+  Needs, are_held_up, are_known, are_needs_of, are_positions, can_be_ordered, in_order, is_order,
+  meets_needs, takes_earliest, unlisted,
+}
 
 // The names of the checks to run. The most urgent is as early as its needs allow, then the next
 // most urgent, and so on. `risks` has one for each entry, which is none if it isn't known yet.
 pub fn most_urgent_first(entries: [Entry], risks: [F64?]) -> List<Text> {
-  soonest_order(Needs.of_plan(entries), by_urgency(entries, risks)).map(at => entries[at].name)
+  proved require entries.all_distinct(entry => entry.name) and risks.size == entries.size
+  proved require can_be_ordered(entries) and meets_needs(entries)
+  proved require (every entry in entries { entry.decision is not :skipped })
+    or every entry in entries { entry.decision is not :audited }
+  claim is_run_order(entries, result)
+
+  needs = Needs.of_plan(entries)
+  ranked = by_urgency(entries, risks)
+  order = soonest_order(needs, ranked)
+  names = order.map(at => entries[at].name)
+  proof named(entries, needs.direct, ranked, order, names)
+  names
 }
 
 // The positions of the checks to run, from the least urgent to the most.
 fn by_urgency(entries: [Entry], risks: [F64?]) -> List<Int> {
+  proved require risks.size == entries.size
+  claim result.all_distinct(at => at)
+  claim every at: Int {
+    result.has(at) == (0 <= at < entries.size and entries[at].decision.runs)
+  }
+
   urgencies = List.filled_by(entries.size, at => urgency(risks[at], entries[at].duration))
   var ranked = List.filled_by(entries.size, at => at).filter(at => entries[at].decision.runs)
   ranked.reverse()  // The sort is stable, and among equals the latest given is the least urgent.
@@ -27,18 +47,60 @@ fn urgency(risk: F64?, duration: Duration) -> F64 {
 // Taking the most urgent that's ready, from the start, would leave an urgent check waiting for as
 // long as its build isn't urgent.
 fn soonest_order(needs: Needs, ranked: [Int]) -> List<Int> {
-  (backward, _) = in_order(dependents_by_rank(needs, ranked))
-  backward.reversed().map(rank => ranked[rank])
+  proved require is_closed(needs.direct, ranked)
+  claim is_schedule(needs.direct, ranked, result)
+  claim every other: List<Int> {
+    if is_schedule(needs.direct, ranked, other) { is_no_sooner(ranked, other, result) }
+  }
+
+  dependents = dependents_by_rank(needs, ranked)
+  (backward, places) = in_order(dependents)
+  prove every rank in 0..ranked.size { places[rank] != unlisted } by {
+    is_listed(needs, ranked, dependents, places, rank)
+  }
+
+  order = backward.reversed().map(rank => ranked[rank])
+  proof mirrored(needs.direct, ranked, dependents, backward, places, order)
+  prove every other: List<Int> {
+    if is_schedule(needs.direct, ranked, other) { is_no_sooner(ranked, other, order) }
+  } by {
+    none_is_sooner(needs.direct, ranked, order, other)
+  }
+
+  order
 }
 
 // For each ranked check, the ranks of those that need it directly.
 fn dependents_by_rank(needs: Needs, ranked: [Int]) -> List<List<Int>> {
+  proved require is_closed(needs.direct, ranked)
+  claim are_dependents(result, needs.direct, ranked)
+
   var ranks = List.filled(needs.direct.size, unlisted)
-  for rank, at in ranked { ranks[at] = rank }
+  for rank, at in ranked {
+    invariant every done in 0..rank { ranks[ranked[done]] == done }
+
+    ranks[at] = rank
+  }
 
   var dependents = List.filled(ranked.size, List<Int>())
   for rank, at in ranked {
-    for need in needs.direct[at] { dependents[ranks[need]].push(rank) }
+    invariant dependents.size == ranked.size and every own, others in dependents {
+      every other: Int {
+        others.has(other) == (0 <= other < rank and needs.direct[ranked[other]].has(ranked[own]))
+      }
+    }
+
+    for count, need in needs.direct[at] {
+      invariant dependents.size == ranked.size and every own, others in dependents {
+        every other: Int {
+          others.has(other)
+            == ((0 <= other < rank and needs.direct[ranked[other]].has(ranked[own]))
+              or (other == rank and needs.direct[at][..count].has(ranked[own])))
+        }
+      }
+
+      dependents[ranks[need]].push(rank)
+    }
   }
 
   dependents
@@ -46,16 +108,31 @@ fn dependents_by_rank(needs: Needs, ranked: [Int]) -> List<List<Int>> {
 
 // Whether a runner could go down this list, such as one that was loaded.
 pub fn can_run_in(entries: [Entry], names: [Text]) -> Bool {
+  proved require entries.all_distinct(entry => entry.name)
   claim result == is_run_order(entries, names)
 
   var steps = Map<Str, Int>()
   for step, name in names {
+    invariant every listed, at in steps { 0 <= at < step and names[at] == listed }
+    invariant every done in 0..step { steps.get(names[done]) == done }
+
     if steps.has(name) { return false }
     steps[name] = step
   }
 
   var running = Set<Str>()
-  for entry in entries {
+  for at, entry in entries {
+    invariant every name in running {
+      any done in entries[..at] { done.name == name and done.decision.runs }
+    }
+
+    invariant every done in entries[..at] {
+      not done.decision.runs
+        or (running.has(done.name)
+          and steps.get(done.name) is some(step)
+          and every need in done.needs { names[..step].has(need) })
+    }
+
     if not entry.decision.runs { continue }
     step = steps.get(entry.name) else return false
     if not entry.needs.all(need => steps.get(need) is some(earlier) and earlier < step) {
@@ -82,4 +159,183 @@ pub spec fn is_run_order(entries: [Entry], names: [Text]) -> Bool {
         entry.name != name or every need in entry.needs { names[..step].has(need) }
       }
     }
+}
+
+// These are different checks' positions, and all that they need is among them.
+spec fn is_closed(direct: [List<Int>], checks: [Int]) -> Bool {
+  checks.all_distinct(at => at) and every at in checks {
+    0 <= at < direct.size and every need in direct[at] { checks.has(need) }
+  }
+}
+
+// The order has just the ranked checks, once each and after their needs.
+spec fn is_schedule(direct: [List<Int>], ranked: [Int], order: [Int]) -> Bool {
+  order.all_distinct(at => at)
+    and (every at in ranked { order.has(at) })
+    and every step, at in order {
+      ranked.has(at)
+        and 0 <= at < direct.size
+        and every need in direct[at] { order[..step].has(need) }
+    }
+}
+
+// The other order has no check sooner than this one does, unless it moves one that's more urgent.
+spec fn is_no_sooner(ranked: [Int], other: [Int], order: [Int]) -> Bool {
+  every rank, at in ranked {
+    every step in 0..order.size {
+      if order[step] == at and other.first_items(step).has(at) {
+        any moved, urgent in order {
+          ranked[rank + 1..].has(urgent) and other.get(moved) != urgent
+        }
+      }
+    }
+  }
+}
+
+spec fn are_dependents(dependents: [List<Int>], direct: [List<Int>], ranked: [Int]) -> Bool {
+  dependents.size == ranked.size and every own, others in dependents {
+    every other: Int {
+      others.has(other)
+        == (0 <= other < ranked.size
+          and direct.get(ranked[other]) is some(its)
+          and its.has(ranked[own]))
+    }
+  }
+}
+
+// Each check that's before this step is more urgent than the one at it, or is needed by then.
+spec fn waits_for_cause(
+  direct: [List<Int>],
+  ranked: [Int],
+  order: [Int],
+  rank: Int,
+  step: Int,
+) -> Bool {
+  0 <= rank < ranked.size and 0 <= step < order.size and every earlier in 0..step {
+    ranked[rank + 1..].has(order[earlier]) or any later in earlier + 1..step + 1 {
+      direct.get(order[later]) is some(its) and its.has(order[earlier])
+    }
+  }
+}
+
+// If a check were left out, so would be one that needs it, and so on for ever.
+proof fn is_listed(needs: Needs, ranked: [Int], dependents: [List<Int>], places: [Int], rank: Int) {
+  require is_closed(needs.direct, ranked) and are_dependents(dependents, needs.direct, ranked)
+  require are_positions(dependents) and places.size == ranked.size
+  require are_held_up(dependents, places) and 0 <= rank < ranked.size
+  claim places[rank] != unlisted
+  decreases needs.order.size - needs.places[ranked[rank]]
+
+  if dependents[rank].first_where(other => places[other] == unlisted) is some(other) {
+    prove dependents[rank].has(other)
+    prove needs.direct[ranked[other]].has(ranked[rank])
+    is_listed(needs, ranked, dependents, places, other)
+  }
+}
+
+// What `in_order` claims of the dependents, read from the other end.
+proof fn mirrored(
+  direct: [List<Int>],
+  ranked: [Int],
+  dependents: [List<Int>],
+  backward: [Int],
+  places: [Int],
+  order: [Int],
+) {
+  require is_closed(direct, ranked) and are_dependents(dependents, direct, ranked)
+  require is_order(dependents, backward, places) and takes_earliest(dependents, backward, places)
+  require every place in places { place != unlisted }
+  require order.size == backward.size
+    and every step, at in order { at == ranked[backward[order.size - 1 - step]] }
+  claim is_schedule(direct, ranked, order)
+  claim every rank, at in ranked {
+    every step in 0..order.size {
+      order[step] != at or waits_for_cause(direct, ranked, order, rank, step)
+    }
+  }
+
+  prove every rank, at in ranked { order[order.size - 1 - places[rank]] == at }
+  prove every rank in 0..ranked.size, other in 0..ranked.size {
+    if direct[ranked[other]].has(ranked[rank]) {
+      dependents[rank].has(other) and places[other] < places[rank]
+    }
+  }
+
+  prove every step in 0..order.size, rank in 0..ranked.size {
+    if direct[order[step]].has(ranked[rank]) {
+      order.size - 1 - places[rank] < step and order[..step].has(ranked[rank])
+    }
+  }
+}
+
+// To have a check sooner, with the more urgent ones where they were, another order would have to
+// fit it and all that's before it into one step fewer.
+proof fn none_is_sooner(direct: [List<Int>], ranked: [Int], order: [Int], other: [Int]) {
+  require is_schedule(direct, ranked, order) and is_schedule(direct, ranked, other)
+  require every rank, at in ranked {
+    every step in 0..order.size {
+      order[step] != at or waits_for_cause(direct, ranked, order, rank, step)
+    }
+  }
+
+  claim is_no_sooner(ranked, other, order)
+
+  prove every rank in 0..ranked.size, step in 0..order.size {
+    if order[step] == ranked[rank] and other.first_items(step).has(order[step]) {
+      any moved, urgent in order {
+        ranked[rank + 1..].has(urgent) and other.get(moved) != urgent
+      }
+    }
+  } by {
+    if every moved, urgent in order {
+      not ranked[rank + 1..].has(urgent) or other.get(moved) == urgent
+    } {
+      all_are_sooner(direct, ranked, order, other, rank, step, 0)
+      pigeonhole(order[..step + 1], at => at, other.first_items(step))
+    }
+  }
+}
+
+proof fn all_are_sooner(
+  direct: [List<Int>],
+  ranked: [Int],
+  order: [Int],
+  other: [Int],
+  rank: Int,
+  step: Int,
+  first: Int,
+) {
+  require is_schedule(direct, ranked, other) and waits_for_cause(direct, ranked, order, rank, step)
+  require 0 <= first <= step and other.first_items(step).has(order[step])
+  require every moved, urgent in order {
+    not ranked[rank + 1..].has(urgent) or other.get(moved) == urgent
+  }
+
+  claim every earlier in first..step + 1 { other.first_items(step).has(order[earlier]) }
+  decreases step - first
+
+  if first < step {
+    all_are_sooner(direct, ranked, order, other, rank, step, first + 1)
+  }
+}
+
+proof fn named(entries: [Entry], direct: [List<Int>], ranked: [Int], order: [Int], names: [Text]) {
+  require entries.all_distinct(entry => entry.name) and are_known(entries)
+  require are_needs_of(direct, entries) and is_schedule(direct, ranked, order)
+  require every at: Int {
+    ranked.has(at) == (0 <= at < entries.size and entries[at].decision.runs)
+  }
+
+  require names.size == order.size and every step, at in order { names[step] == entries[at].name }
+  claim is_run_order(entries, names)
+
+  prove every step in 0..order.size, need in 0..entries.size {
+    if entries[order[step]].needs.has(entries[need].name) {
+      order[..step].has(need) and names[..step].has(entries[need].name)
+    }
+  }
+
+  prove every at, entry in entries {
+    entry.decision is :skipped or (ranked.has(at) and order.has(at) and names.has(entry.name))
+  }
 }
