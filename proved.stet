@@ -78,7 +78,13 @@ pub fn record_without(
 }
 
 // A runner that goes down the list never starts a check before all that it needs.
-pub fn list_checks(edit planner: Planner, tags: [Text], checks: [Check], full: Bool) -> List<Text> {
+pub fn list_checks(
+  edit planner: Planner,
+  tags: [Text],
+  checks: [Check],
+  full: Bool,
+  riskiest_first: Bool,
+) -> List<Text> {
   claim if succeeds {
     every step, name in result {
       every check in checks {
@@ -87,7 +93,40 @@ pub fn list_checks(edit planner: Planner, tags: [Text], checks: [Check], full: B
     }
   }
 
-  planner.plan(tags, checks, full).to_run()
+  planner.plan(tags, checks, full, riskiest_first).to_run()
+}
+
+// Asking for the riskiest first never changes what runs, or why.
+pub fn plan_both_ways(planner: Planner, tags: [Text], checks: [Check], full: Bool) -> Bool {
+  claim if succeeds { result }
+
+  var with_option = copy planner, without = copy planner
+  ordered = with_option.plan(tags, checks, full, riskiest_first: true)
+  plain = without.plan(tags, checks, full)
+  ordered.entries == plain.entries and ordered.is_full == plain.is_full
+}
+
+// Nor does it change the report, or anything that's learned.
+pub fn record_both_ways(
+  planner: Planner,
+  tags: [Text],
+  checks: [Check],
+  full: Bool,
+  results: Map<Text, Outcome>,
+) -> ProofOnly<Bool> {
+  claim if succeeds { result }
+
+  var with_option = copy planner, without = copy planner
+  ordered = with_option.plan(tags, checks, full, riskiest_first: true)
+  plain = without.plan(tags, checks, full)
+  report = with_option.record(ordered, results)
+  plain_report = without.record(plain, results)
+  proof_only(
+    report == plain_report
+      and with_option.budget() == without.budget()
+      and with_option.miss_rate() == without.miss_rate()
+      and every name: Text { with_option.remembers_alike(without, name) }
+  )
 }
 
 // A check that never got to run isn't credited or blamed, and can't let a change pass.

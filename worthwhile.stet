@@ -351,6 +351,13 @@ pub fn Planner.plan(
       and every check in all_checks { @learns_from(result.number, check.name) }
   }
 
+  // The option gives the plan an order, and has no say in its entries or its tags.
+  claim if succeeds { (result.order is not none) == riskiest_first }
+  claim if succeeds {
+    result.entries == (old self).decide(Set.of(tags), all_checks, result.is_full)
+      and result.tags == Set.of(tags).keys()
+  }
+
   claim every number: Size, name: Text {
     number > old @plans_made or @learns_from(number, name) == (old self).learns_from(number, name)
   }
@@ -428,6 +435,21 @@ pub fn Planner.record(edit self, plan: Plan, results: Map<Text, Outcome>) -> Rep
     }
   }
 
+  // Neither the report nor what's learned depends on the plan's order.
+  claim if succeeds {
+    result == (old self).report_for(plan.entries, plan.is_full, results)
+  }
+
+  claim if succeeds {
+    every name, outcome in results {
+      before = (old @histories).get(name) else History()
+      if (old self).learns_from(plan.number, name) {
+        after = learned(before, plan.number, plan.tags, outcome, @settings.max_links, plan.is_full)
+        identical(@histories.get(name), some(after))
+      }
+    }
+  }
+
   // Only a result that's learned from a full run counts toward suspicion, or against it.
   claim every name: Text {
     before = (old self).full_results(name)
@@ -452,7 +474,7 @@ pub fn Planner.record(edit self, plan: Plan, results: Map<Text, Outcome>) -> Rep
   }
 
   // This comes before the learning, since a run isn't judged by the suspects that it makes.
-  report = report_on(plan.entries, plan.is_full, results, name => are_suspect(@full_results(name)))
+  report = @report_for(plan.entries, plan.is_full, results)
   _ = @open_plans.swap_remove(plan.number)
   _ = @fingerprints.swap_remove(plan.number)
   tags = Set.of(plan.tags)
@@ -511,6 +533,17 @@ fn Planner.learns_from(self, plan: Size, name: Str) -> Bool {
 
 internal fn Planner.full_results(self, name: Str) -> FullResults {
   @histories.get(name)?.full_results else 0
+}
+
+fn Planner.report_for(
+  self,
+  entries: [Entry],
+  is_full: Bool,
+  results: Map<Text, Outcome>,
+) -> Report {
+  proved require entries.all_distinct(entry => entry.name) and can_be_ordered(entries)
+
+  report_on(entries, is_full, results, name => are_suspect(@full_results(name)))
 }
 
 fn Planner.is_waiting_for(self, plan: Plan) -> Bool {
@@ -665,4 +698,18 @@ spec fn Planner.is_sound(self, entries: [Entry], all_checks: [Check], is_full: B
         and (entry.decision is :new) == not (check.is_required or @histories.has(check.name))
         and entry.decision != if is_full { :skipped } else { :audited }
     }
+}
+
+// A history after one more result. It's only for claims, which can't call a method that edits.
+fn learned(
+  before: History,
+  number: Size,
+  tags: [Text],
+  outcome: Outcome,
+  max_links: Size,
+  is_full: Bool,
+) -> History {
+  var after = copy before
+  after.learn(number, Set.of(tags), outcome, max_links, is_full)
+  after
 }
