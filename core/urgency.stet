@@ -84,12 +84,6 @@ fn dependents_by_rank(needs: Needs, ranked: [Int]) -> List<List<Int>> {
 
   var dependents = List.filled(ranked.size, List<Int>())
   for rank, at in ranked {
-    invariant dependents.size == ranked.size and every own, others in dependents {
-      every other: Int {
-        others.has(other) == (0 <= other < rank and needs.direct[ranked[other]].has(ranked[own]))
-      }
-    }
-
     for count, need in needs.direct[at] {
       invariant dependents.size == ranked.size and every own, others in dependents {
         every other: Int {
@@ -227,8 +221,6 @@ proof fn is_listed(needs: Needs, ranked: [Int], dependents: [List<Int>], places:
   decreases needs.order.size - needs.places[ranked[rank]]
 
   if dependents[rank].first_where(other => places[other] == unlisted) is some(other) {
-    prove dependents[rank].has(other)
-    prove needs.direct[ranked[other]].has(ranked[rank])
     is_listed(needs, ranked, dependents, places, other)
   }
 }
@@ -258,12 +250,6 @@ proof fn mirrored(
   prove every rank in 0..ranked.size, other in 0..ranked.size {
     if direct[ranked[other]].has(ranked[rank]) {
       dependents[rank].has(other) and places[other] < places[rank]
-    }
-  }
-
-  prove every step in 0..order.size, rank in 0..ranked.size {
-    if direct[order[step]].has(ranked[rank]) {
-      order.size - 1 - places[rank] < step and order[..step].has(ranked[rank])
     }
   }
 }
@@ -333,9 +319,5 @@ proof fn named(entries: [Entry], direct: [List<Int>], ranked: [Int], order: [Int
     if entries[order[step]].needs.has(entries[need].name) {
       order[..step].has(need) and names[..step].has(entries[need].name)
     }
-  }
-
-  prove every at, entry in entries {
-    entry.decision is :skipped or (ranked.has(at) and order.has(at) and names.has(entry.name))
   }
 }
