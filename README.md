@@ -38,7 +38,7 @@ demo/main.stet puts 4,000 changes to a made-up codebase through a planner. Build
 
 | Call | What it does |
 |-|-|
-| `planner.plan(tags, checks)` | Decides what to run. Add `full: true` to ask for a full run. It refuses two checks with one name, a negative duration, a [need](#checks-that-need-others) that isn't among the checks, or a cycle of needs. |
+| `planner.plan(tags, checks)` | Decides what to run. Add `full: true` to ask for a full run, and `riskiest_first: true` to [list the likeliest failures first](#the-likeliest-failures-first). It refuses two checks with one name, a negative duration, a [need](#checks-that-need-others) that isn't among the checks, or a cycle of needs. |
 | `plan.to_run()`, `plan.duration()` | The names to run, each after its needs, and their total time. `plan.entries` gives each check's needs and its reason: `required`, `new`, `overdue`, `needed`, `chosen`, `audited` (only there because it's a full run) or `skipped`. |
 | `planner.record(plan, results)` | Learns from the results, and returns a report. Leave out any check that didn't run. It refuses a plan that's already recorded, one that another planner made or that was edited, and a name that isn't in the plan. |
 | `report.verdict` | `all_passed`, `passed_with_skips`, `incomplete`, `failed` or `nothing_ran`. The last is neither a pass nor a failure: the plan had nothing to run, and no result was recorded. The report also lists the checks that are `passed`, `failed`, `flaky`, `skipped`, `blocked` and `unreported`. |
@@ -82,10 +82,24 @@ A check's `needs` are the names of other checks in the same call that must pass 
 
 - What a required, new or overdue check needs is mandatory too. Its reason is `needed`, unless it's required, new or overdue itself, and it counts as within the budget for catches and suspects.
 - An optional check is only `chosen` along with all that it needs. Each check's time counts once, however many need it.
-- `to_run` repeatedly takes the earliest given check whose needs are all listed already. The entries and the report's lists keep the given order. A parallel runner can read each entry's `needs`.
+- Without `riskiest_first`, `to_run` repeatedly takes the earliest given check whose needs are all listed already. The entries and the report's lists keep the given order. A parallel runner can read each entry's `needs`.
 - Leave out the result of a check that couldn't run. It's `blocked` if it was to run and one of its direct needs failed or is blocked. A flaky need has passed. Nothing is learned about a blocked check, so it stays new or overdue. A result that you do give is accepted, whatever became of the check's needs.
 
 Planning 100,000 checks that each need one of 1,000 builds took up to 0.3 s, and a chain of 100,000 up to 1.3 s. The slowest shape that was tried took 2.4 s, with every check at risk. To stay that quick, the ranking stops keeping each check's cost exact after a million steps along needs, and ten more for each need. That can make its choices worse in a large, deep graph, but every rule below still holds.
+
+## The likeliest failures first
+
+If your runner goes down the list one check at a time, `planner.plan(tags, checks, riskiest_first: true)` gets you the first failure sooner. The most urgent check comes as early as it can in `to_run`, then the next most urgent, and so on.
+
+1. Checks that the planner has no risk for yet are the most urgent.
+2. The others go by `planner.risk(name, tags)` when the plan is made, over the check's own duration, highest first. A duration of zero counts as a microsecond.
+3. Among equals, the earliest given is the more urgent.
+
+A check's reason makes no difference, so required and audited checks take their turn. A check still comes after its needs, so an urgent test brings its build forward, however long that takes.
+
+The option never changes which checks run, their reasons, the report or what's learned, and the entries and the report's lists keep the given order. The order is kept in the plan, as `plan.order`, which is none without the option. So `Plan.load(text).to_run()` gives the same list for good, with no planner at hand, and the saved text has it as `"order"`. Earlier releases can't load such a text.
+
+With 100,000 checks, the option added under 0.1 s to planning and listing, with or without needs, and up to 0.4 s when every check had 100 links.
 
 ## Suspect checks
 
@@ -105,7 +119,9 @@ Results alone can't tell whether a failure is real, so the rule has limits:
 - `plan` refuses exactly when two checks have one name, a duration is negative, a need isn't among the checks or there's a cycle. Each entry has its check's needs, once each.
 - If any optional check is chosen, the mandatory and chosen checks together fit the budget. Each check that's left out is too long for the time that's left, or needs another that's left out. So none would still have fit with its needs.
 - Every plan, whether made or loaded, keeps that rule on the budget, and has no two checks with one name and no negative duration. Only a full run audits checks, and it skips none. `to_run` and `duration` cover just the checks that aren't skipped.
-- No plan, whether made or loaded, runs a check without everything that it needs, and nothing within the budget needs an audited check. `to_run` lists each check once, after its needs, in the order described above.
+- No plan, whether made or loaded, runs a check without everything that it needs, and nothing within the budget needs an audited check. `to_run` lists each check once, after its needs. Without `riskiest_first`, each is the earliest given whose needs are all listed.
+- With `riskiest_first`, `to_run` is the order that the plan keeps, so nothing that's learned or saved changes it. However the checks are ranked by urgency, no other order that keeps to their needs has a check sooner, unless it moves a more urgent one. Ranking them is only tested.
+- With or without `riskiest_first`, a plan has the same entries, and the same results give the same report, miss rate and budget, and teach the same about each check.
 - Each of a report's lists has just the checks that belong in it, so a check is only reported as passed if you said that it passed. The verdict is `all_passed` exactly when there are checks and every one passed, at once or on a retry. It's never either kind of pass unless at least one check did, and every required one. It's `nothing_ran` exactly when the plan had nothing to run and has no result.
 - A check is `blocked` exactly by the rule above. It's then in none of `passed`, `flaky`, `failed` and `set_aside`, nothing is learned about it, and the verdict is `failed`.
 - Making a plan, or recording one, changes nothing that has been learned about a check that has no result.
@@ -122,9 +138,10 @@ The proofs cover calls that return, and trust Stet's libraries, such as its JSON
 ## What's only tested
 
 - That the choices are good: how strong a link gets, both discounts, the ranking and how it counts the time of needs, and steering the true miss rate toward its target. The proofs hold for any ranking, and say nothing of which tags, durations and histories the planner passes on to it or to the links. These are heuristics, tested on examples, against a plain version of the ranking and on the made-up codebase, and not on a real one.
+- Which checks are the most urgent for `riskiest_first`, and that the plan's order is worked out from that ranking. Whole orders are tested against a plain version, on drawn needs and results.
 - That a full run chooses just what an ordinary plan would have, which the miss rate rests on.
 - That a refusal names the right checks, such as one that's in the cycle.
-- That another planner's plan, or one whose needs or other parts were edited, has a different fingerprint. It's a 64-bit hash, which catches mix-ups but not forgery. A plan that's the same as the open one in every part is accepted, whoever made it. A plan that was open in a text saved before fingerprints were kept is known only by its number.
+- That another planner's plan, or one whose needs, order or other parts were edited, has a different fingerprint. It's a 64-bit hash, which catches mix-ups but not forgery. A plan that's the same as the open one in every part is accepted, whoever made it. A plan that was open in a text saved before fingerprints were kept is known only by its number.
 - That full runs come as often as you set, that texts saved by earlier releases still load, with no check suspect in the first's, and that `retain` keeps just the checks that you choose. That's only proved for forgetting one check by its name.
 - That `Planner.load` refuses a text that's malformed. It can't tell if a count or a link was edited.
 
