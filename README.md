@@ -115,34 +115,58 @@ Results alone can't tell whether a failure is real, so the rule has limits:
 
 ## What's proved
 
-- A plan always includes each required check, each one with no result yet, and each one with no result from the last `max_skips` plans, and all that those need, and gives the right reason. A full run includes every check.
+These rules hold however well or badly the planner judges risk. That it picks the checks that will fail is [only tested](#whats-only-tested).
+
+**Plans**
+
+- A plan always includes each required check, each new one, each one with no result from the last `max_skips` plans, and all that those need. It gives the right reason for each.
+- If any optional check is chosen, the mandatory and chosen checks together fit the budget. No check is left out that would still have fit with its needs.
+- A full run skips no check, and only a full run audits any.
+- No plan runs a check without all that it needs, and nothing within the budget needs an audited check.
 - `plan` refuses exactly when two checks have one name, a duration is negative, a need isn't among the checks or there's a cycle. Each entry has its check's needs, once each.
-- If any optional check is chosen, the mandatory and chosen checks together fit the budget. Each check that's left out is too long for the time that's left, or needs another that's left out. So none would still have fit with its needs.
-- Every plan, whether made or loaded, keeps that rule on the budget, and has no two checks with one name and no negative duration. Only a full run audits checks, and it skips none. `to_run` and `duration` cover just the checks that aren't skipped.
-- No plan, whether made or loaded, runs a check without everything that it needs, and nothing within the budget needs an audited check. `to_run` lists each check once, after its needs. Without `riskiest_first`, each is the earliest given whose needs are all listed.
-- With `riskiest_first`, `to_run` is the order that the plan keeps, so nothing that's learned or saved changes it. However the checks are ranked by urgency, no other order that keeps to their needs has a check sooner, unless it moves a more urgent one. Ranking them is only tested.
-- With or without `riskiest_first`, a plan has the same entries, and the same results give the same report, miss rate and budget, and teach the same about each check.
-- Each of a report's lists has just the checks that belong in it, so a check is only reported as passed if you said that it passed. The verdict is `all_passed` exactly when there are checks and every one passed, at once or on a retry. It's never either kind of pass unless at least one check did, and every required one. It's `nothing_ran` exactly when the plan had nothing to run and has no result.
-- A check is `blocked` exactly by the rule above. It's then in none of `passed`, `flaky`, `failed` and `set_aside`, nothing is learned about it, and the verdict is `failed`.
-- Making a plan, or recording one, changes nothing that has been learned about a check that has no result.
-- A result teaches nothing about a check that was forgotten after its plan was made, so the check stays new. Planning and recording never make any other result go unlearned, though an older saved text can, as NOTES.md says.
-- Each result that's learned from adds just one to its check's overall count of runs. The counts for each link are only tested. A `failed` result, and no other, joins the check's latest 64 failures under its own plan's number. The check is left with at most `max_links` links.
-- Planning and recording move the miss rate and the budget only for a full run in which every check has a result or is blocked, and by the rule above, in steps of the size that NOTES.md gives. The budget stays within its bounds.
-- A check is suspect exactly by the rule above, and only a result that's learned from a full run changes its count. A measured full run is `caught`, `missed` or `inconclusive` exactly as described. So a failure that's set aside never makes a catch, lowers the budget or hides an audited check's failure, and the verdict is `failed` whenever any check failed. A check that fails alone in four full runs in a row gets no catch in the fourth, whatever came before.
-- `record` refuses exactly when the plan's number isn't open, its fingerprint isn't the one kept for that number, or a result names no check of it. So a planner can't record a plan twice. Neither `plan` nor `record` opens or closes any other plan, and if refused they change nothing.
-- No planner, whether made or loaded, has a history with no result in it, or a result from a plan that it hasn't yet made.
+- `to_run` lists just the checks that aren't skipped, once each and after their needs, and `duration` is their total time. Without `riskiest_first`, each is the earliest given whose needs are all listed.
+- With `riskiest_first`, a plan lists the same order for good, whatever is learned or saved afterward. That the most urgent checks come first in it is only tested.
+- With or without `riskiest_first`, a plan has the same entries. The same results then give the same report, miss rate and budget, and teach the same about each check.
+
+**Reports**
+
+- Each of a report's lists has just the checks that belong in it, so a check is only reported as passed if you said that it passed.
+- The verdict is `failed` exactly when a check failed. It's `all_passed` exactly when there are checks and every one passed, at once or on a retry. It's `nothing_ran` exactly when the plan had nothing to run and has no result.
+- The verdict is never either kind of pass unless at least one check passed, and every required one did.
+- A check is `blocked` exactly by [its rule](#checks-that-need-others). It then counts as neither a pass nor a failure, and the verdict is `failed`.
+- `record` refuses exactly when the plan isn't open, its fingerprint (a hash of all that it holds) isn't the open plan's, or a result names a check that isn't in it. So a planner can't record a plan twice.
+- Neither `plan` nor `record` opens or closes any other plan, and a call that's refused changes nothing.
+
+**The miss rate and the budget**
+
+- Planning and recording only move them for a full run in which every check has a result or is blocked. They move by [the rule above](#how-it-chooses), in the steps that NOTES.md gives, and the budget stays within its bounds.
+- Such a run is `caught`, `missed` or `inconclusive` exactly as described. So a failure that's set aside never makes a catch, lowers the budget or hides an audited check's failure.
+- A check is suspect exactly by [its rule](#suspect-checks), and only results from full runs count toward that. One that fails alone in four full runs in a row gets no catch in the fourth, unless you forget it in between.
+
+**Learning**
+
+- Making a plan changes nothing that has been learned. Recording one changes nothing about a check that it has no result for, such as a blocked one.
+- If a check is forgotten after a plan was made, that plan's result teaches nothing about it, so it stays new. Every other result is learned from, except in one case with an older saved text, which NOTES.md gives.
+- A result that's learned from counts once in how often its check is flaky. A `failed` result, and no other, joins the check's latest 64 failures, which show what it fails together with. How a result counts toward the check's risk is only tested.
+- After each result that's learned from, the check has at most `max_links` links.
+
+**Saving**
+
 - A saved plan loads unchanged, and so does a saved planner with the same settings.
+- Any plan that `Plan.load` accepts keeps the rules above on the budget, full runs and needs. It has no two checks with one name, and no negative duration.
+- Any planner that `Planner.load` accepts has its budget within its bounds, and no result from a plan that it hasn't yet made.
 
 The proofs cover calls that return, and trust Stet's libraries, such as its JSON. They're about one planner, so if you load an older saved text, the plans that were open then can be recorded again.
 
 ## What's only tested
 
-- That the choices are good: how strong a link gets, both discounts, the ranking and how it counts the time of needs, and steering the true miss rate toward its target. The proofs hold for any ranking, and say nothing of which tags, durations and histories the planner passes on to it or to the links. These are heuristics, tested on examples, against a plain version of the ranking and on the made-up codebase, and not on a real one.
-- Which checks are the most urgent for `riskiest_first`, and that the plan's order is worked out from that ranking. Whole orders are tested against a plain version, on drawn needs and results.
-- That a full run chooses just what an ordinary plan would have, which the miss rate rests on.
+- **That the choices are good.** That covers every number that `planner.risk` gives: which links are learned, how strong they get, and how failures that no tag foretells are counted. It also covers the discounts for checks that fail erratically or together, the ranking by risk per second, and steering the true miss rate toward its target. These are heuristics, tested on examples, against a plain version of the ranking and on the made-up codebase, and not on a real one. [REVIEWS.md](REVIEWS.md) has cases where a check's risk comes out far too low.
+- That `riskiest_first` puts the most urgent checks first. The step that fits a ranking around the checks' needs is proved to put each as early as it can go. Making that ranking, and using that step's answer in the plan, are tested against a plain version, on drawn needs and results.
+- That a full run chooses just what an ordinary plan would have, which the miss rate rests on, and that full runs come as often as you set.
 - That a refusal names the right checks, such as one that's in the cycle.
 - That another planner's plan, or one whose needs, order or other parts were edited, has a different fingerprint. It's a 64-bit hash, which catches mix-ups but not forgery. A plan that's the same as the open one in every part is accepted, whoever made it. A plan that was open in a text saved before fingerprints were kept is known only by its number.
-- That full runs come as often as you set, that texts saved by earlier releases still load, with no check suspect in the first's, and that `retain` keeps just the checks that you choose. That's only proved for forgetting one check by its name.
+- That `retain` keeps just the checks that you choose. That's only proved for forgetting one check by its name.
+- That loading with other settings keeps the budget and the miss rate, as far as those settings allow, and that texts saved by earlier releases still load. No check is suspect in a text that was saved before suspects were kept.
 - That `Planner.load` refuses a text that's malformed. It can't tell if a count or a link was edited.
 
 Checked at run time: `Settings` whose bounds are negative or out of order panic, as would a ranking that named a check that isn't in the plan, a slip that put a check in order twice, or a count of plans or runs that passed 2^56.
