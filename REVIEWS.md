@@ -45,3 +45,47 @@ README.md's "slowest shape that was tried took 2.4 s" is out of date: 100,000 ch
 - Planners and open plans that four earlier versions saved.
 - Checks that fail at random 5% to 50% of the time, with 1 to 2,000 tags in use. All were discounted.
 - README.md's example, from another project, and its figures for the demo.
+
+## 2027-01-09, a second review, of commit 12b5dae
+
+This one looked where the first didn't: at the ranking, the discount for failing together, uneven mixes of changes, overlapping plans and the steering of the budget. It found two more bugs, both in choices that aren't proved. Neither breaks a rule on required checks, budgets or verdicts. Below, settings that aren't given are the defaults, and every check that a plan runs gets its result.
+
+### Bug 3: many checks that always fail together crowd out one that fails alone
+
+**Input.** The checks are `case 0` to `case 19`, a second each, and then `migrate`, 30 seconds. Both of the budget's bounds are 40 seconds. A round is five ordinary plans: one tagged `db` that breaks all 20 cases, one tagged `db` that breaks only `migrate`, and three tagged `docs` that break nothing. Go on for 1,000 rounds.
+
+**Right answer.** A `db` change runs `migrate` and up to ten of the cases, which fits and catches every broken change. SPEC.md says that the package discounts checks that always fail together. No case ever fails without the other 19, so after the first they catch nothing more. With 15 cases, that's just what the planner does.
+
+**What it did.** It ran all 20 cases, left 20 seconds unused and skipped `migrate`, though its own risk for `migrate` was the highest, at 0.54 against 0.50. After round 100, 841 of the 900 changes that broke `migrate` got `passed_with_skips`. It's the same if the first 100 rounds are all full runs.
+
+A test with many parameters has this shape. Take 200 cases of 2 seconds, a `migrate` of 2 minutes and a budget of 5 minutes, where a random tenth of `db` changes break the cases, and another tenth `migrate`. After 5,000 full runs to learn from, 265 of 280 changes that broke `migrate` still passed.
+
+### Bug 4: a sound check loses its link if most changes have the tag
+
+**Input.** The checks are `c0` to `c9`, a minute each, and both bounds are a minute. Four changes tagged `src` are followed by one tagged `docs`, for 10,000 ordinary plans. Every 20th `src` change breaks `c5`, and nothing else ever fails.
+
+**Right answer.** `risk("c5", ["src"])` is about 0.05, and a `src` change runs `c5`, the only check that has ever failed. README.md says that risk is how much more often a check fails after one of the change's tags than otherwise. NOTES.md only treats a check as erratic if it keeps failing after nearly every change, and this one fails after one in 25. If two changes in five are `src`, the risk is 0.051, and no broken change is missed after the first 2,000 plans.
+
+**What it did.** The risk ended at 0.003, the same as for `docs`. After the first 2,000 plans, 267 of the 320 broken changes got `passed_with_skips`, while the budget went to checks that had never failed. A link that's already learned is lost too: after 2,000 full runs the risk was 0.051, and ordinary plans then took it to 0.003.
+
+With random changes, of which 5% of the `src` ones break `c5`, 20 seeds missed 51% of them when `src` was 70% of changes, and 73% when it was 80%. When it was half or fewer, they missed under 1%. Spells of work on one module also do it. Take 20 such checks, a budget of 3 minutes, and five modules that each break their own check 5% of the time. With 200 changes in a row to each, 198 of 732 broken changes were missed, and with 20 in a row, none was.
+
+The harm is like bug 2's, but this needs no special setting, and no full run that the caller asks for.
+
+### More gaps that could hurt, for the owner to decide
+
+README.md or NOTES.md names each of these but the last.
+
+- **Overlapping plans run more and catch less.** Plans that are still open count as skips. On the demo's codebase with a budget of 300 s, recording each plan at once took 444 s a change and missed 11% of the broken ones. With 20 plans open at a time, recorded oldest first, it took 818 s and missed 31%. With 32, every plan ran every check.
+- **Sound checks that are often broken keep the budget at its upper bound.** When 15% of changes broke the same 100 checks of 200, the measured miss rate was 27 in 40, though none of 1,244 broken changes got through. The budget ended at 60 minutes. When 5% did, it ended at its lower bound of 5.
+- **A broken change can pass if it's just sent again.** Failing last time doesn't put a check in the next plan. On the demo's codebase, each failed change was planned again at once, with the same tags and still broken. Of 11,994, 42 got `passed_with_skips`.
+- **Failures shared after one tag discount a check after another.** `api` and `ui` fail together after `schema`. After `auth`, which is an eighth as common, just one of three fails: `api` 50% of the time, `ui` 40% and `lint` 10%. With room for two, the planner chose `api` and `lint`, and missed 302 of 800. `api` and `ui` would have missed 80.
+- **A risk under 0.005 counts for nothing in the choice.** Only a comment in the code says so, and README.md says that the time goes to the most risk per second. With a budget of a minute, a check of a minute that had never failed was chosen over one of a second that had failed 40 times in 1,000, with no tags.
+
+### Tried, and found right
+
+- The measured miss rate against the true one, over 18,000 of the demo's changes, with targets of 1%, 5% and 20%, other values of `max_skips` and `max_links`, and results in random order. They stayed close, allowing for how few full runs there are.
+- A check that's broken for up to 300 changes in a row, and then mended, kept its real link. An outage in which everything failed for ten full runs tripled the misses over the next 3,000 changes, and then wore off.
+- 100,000 checks in eight shapes, among them a tree, stages and checks that need all the others, at six budgets. No plan took over 1.4 s. Making, saving and recording 200,000 open plans took 0.8 s.
+- 236,726 changes of one byte to saved plans: no plan that differed could be recorded. 509,226 to saved planners: none led to a panic, or to a risk outside 0 to 1.
+- `stet release` passes.
