@@ -126,6 +126,30 @@ test "a check that an earlier release knew goes on being learned about, until it
   expect planner.risk("a", ["db"]) is none and planner.risk("b", ["db"]) == 1.0 / 3.0
 }
 
+// A planner with a link, and its open plan, as the release that added riskiest_first saved them.
+const linked_planner = `{"plans_made":16,"open_plans":[16],"fingerprints":[[16,`
+  + `"14f7b238c3ba2237"]],"histories":{"idle":{"last_plan":15,"failed_in":[],"full_results":0,`
+  + `"links":{},"strays":{"runs":14648,"failures":0},"last_unlinked_plan":15,"linked_runs":0,`
+  + `"linked_full_runs":0,"flakes":{"runs":14648,"failures":0}},"queries":{"last_plan":15,`
+  + `"failed_in":[3,6,9,12,15],"full_results":4681,"links":{"db":{"with_tag":{"runs":4965,`
+  + `"failures":4965},"without_tag":{"runs":9847,"failures":0}}},"strays":{"runs":10814,`
+  + `"failures":968},"last_unlinked_plan":14,"linked_runs":1,"linked_full_runs":1,`
+  + `"flakes":{"runs":14648,"failures":0}}},"first_plans":{"idle":1,"queries":1},`
+  + `"gauge":{"budget":60,"misses":[true,false,false]}}`
+
+const linked_plan = `{"number":16,"tags":["db"],"budget":60,"is_full":false,`
+  + `"entries":[{"name":"idle","duration":60,"decision":"skipped"},{"name":"queries",`
+  + `"duration":60,"decision":"chosen"}]}`
+
+test "a planner that an earlier release taught keeps its links and its open plan" {
+  var planner = Planner.load(Settings { min_budget: 1m, max_budget: 1m }, linked_planner)
+  plan = Plan.load(linked_plan)
+  expect planner.risk("queries", ["db"]) == 0.7128499641062455
+  expect plan.to_run() == ["queries"]
+  expect planner.record(plan, results_of(plan, ["queries"])).verdict == :failed
+  expect planner.risk("queries", ["db"]) is some(risk) and risk > 0.74
+}
+
 test "no check is suspect in an earlier release's text, however often it has failed" {
   text = saved_planner
     .replace(`"plans_made":2`, `"plans_made":4`)
