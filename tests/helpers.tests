@@ -27,3 +27,22 @@ pub fn make_catches(edit planner: Planner, count: Int) {
     planner.retain(name => name != "catcher")
   }
 }
+
+// Optional checks named "c0", "c1" and so on, which take a minute each.
+pub fn numbered_checks(count: Int) -> List<Check> {
+  List.filled_by(count, at => Check { name: "c{at}", duration: 1m })
+}
+
+// Whether a change breaks some checks, and isn't reported as failed.
+pub fn gets_through(
+  edit planner: Planner,
+  tags: [Text],
+  suite: [Check],
+  broken: [Text],
+  full: Bool = false,
+) -> Bool {
+  plan = planner.plan(tags, suite, full)
+  planner.record(plan, results_of(plan, broken)).verdict is not :failed and not broken.is_empty()
+}
+
+pub fn broken_if(is_broken: Bool, name: Text) -> List<Text> { if is_broken { [name] } else { [] } }
