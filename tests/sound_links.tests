@@ -35,3 +35,25 @@ test "a sound check keeps its link through long spells of work on its module" {
 
   expect missed <= 25
 }
+
+test "a nightly full run with all of the day's tags doesn't make sound checks look erratic" {
+  suite = numbered_checks(5)
+  modules = List.filled_by(5, at => "m{at}")
+  var planner = Planner(Settings { ..settings, full_run_every: none }), missed = 0
+  for day in 0..200 {
+    for round in 0..4 {
+      for at, module in modules {
+        broken = broken_if(round % 2 == 0, "c{at}")
+        if gets_through(edit planner, [module], suite, broken) and day >= 10 { missed += 1 }
+      }
+    }
+
+    _ = gets_through(edit planner, modules, suite, [], full: true)
+  }
+
+  for at, module in modules {
+    expect planner.risk("c{at}", [module]) is some(risk) and 0.3 < risk < 0.5
+  }
+
+  expect missed <= 19
+}
