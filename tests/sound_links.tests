@@ -1,7 +1,8 @@
 // A check that only fails after certain tags has to be run after them, whatever the mix of changes.
 
-import worthwhile { Planner, Settings }
-import ./helpers { broken_if, gets_through, numbered_checks }
+import random
+import worthwhile { Count, Planner, Settings }
+import ./helpers { broken_if, gets_through, numbered_checks, results_of }
 
 const settings = Settings { min_budget: 1m, max_budget: 1m }
 
@@ -56,4 +57,63 @@ test "a nightly full run with all of the day's tags doesn't make sound checks lo
   }
 
   expect missed <= 19
+}
+
+type Spell = Int where 1 <= it <= 250
+type Few = Int where 1 <= it <= 20
+
+// How the planner gets to see the check after other changes, if it ever does.
+type Audit = never_audited | scheduled | with_every_tag | always_run
+
+// Spells of changes to "db" alternate with other changes, and every `period`th of them breaks the
+// check. Its risk has to be near the share of its results with that tag that were failures.
+test "a check that only fails after one tag has that risk, in any mix of changes" (
+  spell: Spell,
+  others: Few,
+  period: Few,
+  audit: Audit,
+) {
+  suite = numbered_checks(1)
+  full_run_every: Count? = if audit is :scheduled { 20 } else { none }
+  var planner = Planner(Settings { ..settings, full_run_every })
+  var changes = 0
+  var runs = 0
+  var failures = 0
+  while changes < 800 {
+    for _ in 0..others {
+      plan = planner.plan(["ui"], suite)
+      has_result = plan.is_full or audit is :always_run
+      _ = planner.record(plan, if has_result { results_of(plan, []) } else { Map() })
+    }
+
+    if audit is :with_every_tag {
+      _ = gets_through(edit planner, ["ui", "db"], suite, [], full: true)
+      runs += 1
+    }
+
+    for _ in 0..spell {
+      changes += 1
+      runs += 1
+      broken = broken_if(changes % period == 0, "c0")
+      failures += broken.size
+      _ = gets_through(edit planner, ["db"], suite, broken)
+    }
+  }
+
+  rate = F64(failures) / F64(runs)
+  expect planner.risk("c0", ["db"]) is some(risk) and rate * 0.85 < risk < rate * 1.15
+}
+
+// The other side of that: it's still noise if no change is free of it.
+test "a check that fails at random is discounted, even if every change is tagged src" {
+  var planner = Planner(settings), rng = random.new(each(0..5))
+  has_modules = each(false, true)
+  changes: List<List<Text>> =
+    List.filled_by(5, at => if has_modules { ["src", "m{at}"] } else { ["src"] })
+  for number in 0..2000 {
+    broken = broken_if(rng.below(100) < 30, "c0")
+    _ = gets_through(edit planner, changes[number % 5], numbered_checks(1), broken)
+  }
+
+  for tags in changes { expect planner.risk("c0", tags) is some(risk) and risk < 0.1 }
 }
