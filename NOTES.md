@@ -46,7 +46,8 @@ None.
 - Old results fade over about 300 runs of the check, and not with time. A link to a tag that isn't touched doesn't fade.
 - A failure doesn't strengthen a tag's link if another of the change's tags has a link that's over twice as strong, by more than luck would explain.
 - When a check has `max_links` links, half of them, rounded up, are kept for the tags that it failed after most recently, and the rest for those with the most failures. So a change with more tags than that half may only link its last ones.
-- A check that keeps failing after nearly every change is treated as erratic. If its links point to every change, as they do when all changes share a tag, that takes 30 runs, and either a run in three plans out of four or eight full runs. So with no full runs, one that's often skipped may not be. Failing last time doesn't by itself put a check in the next plan.
+- A check's links have pointed to every change if they did to each plan that it has a result from, and to the plan that was recorded just before each. Once that has held for its latest 64 failures, a link is taken for noise at a failure that's 50 times its strength in runs later, or 400 times if its tag is on both or neither of that change and the one before. What was seen without the check's other links is then forgotten. The link is back once the check has a result from, or just after, a change that lacks the tag and that no link points to.
+- Failing last time doesn't by itself put a check in the next plan.
 - No check is suspect in a text that was saved before suspects were kept, whatever its past failures.
 - A plan that's never recorded stays open, at the cost of its number and fingerprint. Recording it with no results closes it.
 - A plan is known by its number and a 64-bit fingerprint of all that it holds. So another planner's plan is only accepted if it's the same as the open one in every part. A plan that was left open in a text saved before fingerprints were kept is known by its number alone.

@@ -255,6 +255,9 @@ pub type Planner {
   // The first plan that was offered each check since it was last forgotten. A check whose history
   // was saved before these were kept has none.
   first_plans: Map<Text, Size> = Map(),
+
+  // The tags of the plan that was recorded last.
+  last_tags: Set<Text> = Set(),
   gauge: Gauge,
 }
   claim @settings.min_budget <= @gauge.budget <= @settings.max_budget
@@ -276,6 +279,7 @@ type Saved {
   fingerprints: Map<Size, Text> = Map(),
   histories: Map<Text, History>,
   first_plans: Map<Text, Size> = Map(),
+  last_tags: Set<Text> = Set(),
   gauge: Gauge,
 }
   claim every number in @open_plans { 1 <= number <= @plans_made }
@@ -293,6 +297,7 @@ pub fn Planner.save(self) -> Text {
     fingerprints: @fingerprints,
     histories: @histories,
     first_plans: @first_plans,
+    last_tags: @last_tags,
     gauge: @gauge,
   })
 }
@@ -300,9 +305,19 @@ pub fn Planner.save(self) -> Text {
 // Carries on from a saved planner. The settings needn't be the ones that it had.
 pub fn Planner.load(settings: Settings, saved: [u8]) -> Planner fails Problem {
   state = json.decode_strict<Saved>(saved) catch e { fail :damaged("{e}") }
-  Saved { plans_made, open_plans, fingerprints, histories, first_plans, gauge } = take state
+  Saved { plans_made, open_plans, fingerprints, histories, first_plans, last_tags, gauge } =
+    take state
   fitted = gauge.fitted_to(settings)
-  Planner { settings, plans_made, open_plans, fingerprints, histories, first_plans, gauge: fitted }
+  Planner {
+    settings,
+    plans_made,
+    open_plans,
+    fingerprints,
+    histories,
+    first_plans,
+    last_tags,
+    gauge: fitted,
+  }
 }
 
 // The budget that the next plan gets.
@@ -444,7 +459,15 @@ pub fn Planner.record(edit self, plan: Plan, results: Map<Text, Outcome>) -> Rep
     every name, outcome in results {
       before = (old @histories).get(name) else History()
       if (old self).learns_from(plan.number, name) {
-        after = learned(before, plan.number, plan.tags, outcome, @settings.max_links, plan.is_full)
+        after = learned(
+          before,
+          plan.number,
+          plan.tags,
+          old @last_tags,
+          outcome,
+          @settings.max_links,
+          plan.is_full,
+        )
         identical(@histories.get(name), some(after))
       }
     }
@@ -504,9 +527,10 @@ pub fn Planner.record(edit self, plan: Plan, results: Map<Text, Outcome>) -> Rep
 
     if not @learns_from(plan.number, name) { continue }
     edit history = @histories.get_or_insert(name, History())
-    history.learn(plan.number, tags, outcome, @settings.max_links, plan.is_full)
+    history.learn(plan.number, tags, @last_tags, outcome, @settings.max_links, plan.is_full)
   }
 
+  @last_tags = tags
   @gauge.observe(report.finding, @settings)
   report
 }
@@ -705,11 +729,12 @@ fn learned(
   before: History,
   number: Size,
   tags: [Text],
+  tags_before: Set<Text>,
   outcome: Outcome,
   max_links: Size,
   is_full: Bool,
 ) -> History {
   var after = copy before
-  after.learn(number, Set.of(tags), outcome, max_links, is_full)
+  after.learn(number, Set.of(tags), tags_before, outcome, max_links, is_full)
   after
 }

@@ -9,11 +9,10 @@ import ./tally { Tally }
 // How much a failure that no tag foretold is worth. It's not nothing, since some are real.
 const stray_credit = 0.1
 
-// It takes this many linked runs in a row to decide that a check's links point to everything.
-const blanket_runs = 30
-
-// If the check is skipped too often for those to tell, it also takes this many full runs in a row.
-const blanket_full_runs = 8
+// Once a check's links point to everything, each is taken for noise after this many runs times its
+// strength. It's longer if the tag has neither come nor gone, since a spell of work may yet end.
+const blanket_runs = 50
+const spell_runs = 400
 
 // A check that stands in for others fails far more often than they get to, so it has to remember
 // many more failures than they're judged by.
@@ -35,11 +34,12 @@ pub type History {
   // Its results after changes that no link pointed to at the time. Their rate is its noise.
   strays: Tally = Tally(),
 
-  // A stretch in which a link pointed to each of its runs: the plan before it, and how many runs.
+  // A stretch in which a link has pointed to every change that the check has heard of: the plan
+  // before it, and how many runs there have been since its links became a blanket.
   stretch_start: Size = 0,
   linked_runs: Size = 0,
 
-  // How many of its runs since its last unlinked one were in full runs.
+  // Nothing reads this. It's here so that older texts load.
   linked_full_runs: Size = 0,
 
   // Its results, with the flaky ones as the failures. The other tallies don't count those.
@@ -78,29 +78,24 @@ fn History.strongest_link(self, tags: Set<Text>) -> F64 {
   strongest
 }
 
-// The least strength among the links to these tags that have any.
-fn History.weakest_link(self, tags: Set<Text>) -> F64 {
-  var weakest = 1.0
-  for tag, link in @links {
-    if tags.has(tag) and link.strength() > 0.0 { weakest = min(weakest, link.strength()) }
-  }
-
-  weakest
+fn History.is_linked_to(self, tags: Set<Text>) -> Bool {
+  @links.any((tag, link) => link.strength() > 0.0 and tags.has(tag))
 }
 
-// Whether the links have lately pointed to at least three changes in four. Such links foretell
-// nothing, and a check that has turned erratic could hide behind them. Full runs show this even if
-// the check is often skipped, since they don't depend on its links.
+// Whether the links have pointed to every change, for all the failures that are remembered. Such
+// links foretell nothing, and a check that has turned erratic could hide behind them. Going by
+// failures lets a check that seldom fails keep its link through a long spell of one tag.
 fn History.has_blanket_links(self) -> Bool {
-  runs_in_most_plans = @linked_runs * 4 >= (@last_plan - @stretch_start) * 3
-  @linked_runs >= blanket_runs and (runs_in_most_plans or @linked_full_runs >= blanket_full_runs)
+  @failed_in.size >= remembered_failures and @failed_in.all(plan => plan > @stretch_start)
 }
 
-// Plans may be recorded in any order.
+// Plans may be recorded in any order. `tags_before` are those of the plan that was recorded just
+// before this one, whether or not the check ran in it.
 pub fn History.learn(
   edit self,
   plan: Size,
   tags: Set<Text>,
+  tags_before: Set<Text>,
   outcome: Outcome,
   max_links: Size,
   is_full: Bool = false,
@@ -125,8 +120,11 @@ pub fn History.learn(
     @failed_in.remove_range(0, max(@failed_in.size - remembered_failures, 0))
   }
 
-  is_linked = @strongest_link(tags) > 0.0
-  surest = surest_strength(@links, tags)
+  // The check's own runs can't show that its links point to everything, since they choose its runs.
+  if not @is_linked_to(tags_before) { @note_unlinked_change(tags_before) }
+  if is_failure and @has_blanket_links() { @doubt_weakest_links(tags, tags_before) }
+  is_linked = @is_linked_to(tags)
+  surest = if is_failure { surest_strength(@links, tags) } else { 0.0 }
 
   // A very wide change says little about any one tag, and would push out the links that do.
   if is_failure and tags.size <= max_links { @link_to(tags) }
@@ -139,10 +137,10 @@ pub fn History.learn(
 
   // A new link has the fewest failures, so it needs room of its own in which to prove itself.
   drop_weakest(edit @links, max_links, spared: if is_failure { max_links.ceil_div(2) } else { 0 })
-  if is_linked {
-    @note_linked_run(tags, is_failure, is_full)
-  } else {
+  if not is_linked {
     @note_unlinked_run(tags, is_failure)
+  } else if @has_blanket_links() {
+    @linked_runs += 1
   }
 }
 
@@ -157,36 +155,39 @@ fn History.link_to(edit self, tags: Set<Text>) {
   }
 }
 
-fn History.note_linked_run(edit self, tags: Set<Text>, is_failure: Bool, is_full: Bool) {
-  @linked_runs += 1
-  if is_full { @linked_full_runs += 1 }
-  if @has_blanket_links() {
-    @strays.add(is_failure)
+// The weakest go first, since a stronger link may be real, and they stop going once a change is
+// unlinked. What was seen without the others is out of date, and would outweigh what's seen next.
+fn History.doubt_weakest_links(edit self, tags: Set<Text>, tags_before: Set<Text>) {
+  doubted = @links.filter((tag, link) => {
+    wait = if tags.has(tag) == tags_before.has(tag) { spell_runs } else { blanket_runs }
+    0.0 < link.strength() * F64(wait) <= F64(@linked_runs)
+  })
 
-    // Of the change's own tags, only the weakest link is doubted. A stronger one may be real, and
-    // be the very reason that the check was run.
-    weakest = @weakest_link(tags)
-    for tag, edit link in @links {
-      if not tags.has(tag) or link.strength() <= weakest { link.without_tag.add(is_failure) }
+  if doubted.is_empty() { return }
+  @strays = Tally()
+  for tag, edit link in @links {
+    if link.strength() > 0.0 {
+      link.without_tag = if doubted.has(tag) { none } else { Tally() }
     }
-  } else if @linked_runs >= blanket_runs {
-    // Otherwise the plans that skipped it long ago would count against every later run.
-    @start_stretch()
+  }
+}
+
+// The links do tell changes apart, so those to tags that this one lacks are no longer in doubt. The
+// check may have been skipped, so no result is counted.
+fn History.note_unlinked_change(edit self, tags: Set<Text>) {
+  @stretch_start = @last_plan
+  @linked_runs = 0
+  for tag, edit link in @links {
+    if link.without_tag is none and not tags.has(tag) { link.without_tag = Tally() }
   }
 }
 
 fn History.note_unlinked_run(edit self, tags: Set<Text>, is_failure: Bool) {
-  @start_stretch()
-  @linked_full_runs = 0
+  @note_unlinked_change(tags)
   @strays.add(is_failure)
   for tag, edit link in @links {
-    if not tags.has(tag) { link.without_tag.add(is_failure) }
+    if not tags.has(tag) and edit link.without_tag is some(without) { without.add(is_failure) }
   }
-}
-
-fn History.start_stretch(edit self) {
-  @stretch_start = @last_plan
-  @linked_runs = 0
 }
 
 // What a result has to do to a history.

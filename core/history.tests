@@ -1,7 +1,10 @@
 import random
 
+// Each change is taken to be like the one before it.
 fn History.see(edit self, tags: [Text], outcome: Outcome, times: Int = 1, max_links: Size = 3) {
-  for _ in 0..times { @learn(@last_plan + 1, Set.of(tags), outcome, max_links) }
+  for _ in 0..times {
+    @learn(@last_plan + 1, Set.of(tags), Set.of(tags), outcome, max_links)
+  }
 }
 
 fn History.risk_of(self, tags: [Text]) -> F64 { @risk(Set.of(tags)) }
@@ -181,8 +184,8 @@ test "a pass or a flaky result is no failure to remember, and makes no link" {
 
 test "a late failure is remembered by its own plan" {
   var history = History()
-  history.learn(9, Set(), :passed, 3)
-  history.learn(4, Set(), :failed, 3)
+  history.learn(9, Set(), Set(), :passed, 3)
+  history.learn(4, Set(), Set(), :failed, 3)
   expect history.failed_in == [4] and history.last_plan == 9
 }
 
@@ -234,39 +237,74 @@ test "failures that no tag foretells count for a tenth" {
   expect 0.099 < history.risk_of(["db"]) < 0.1
 }
 
-// Gives the check a link, and then a failure after it in one plan of every `gap`.
-fn with_linked_runs(runs: Int, gap: Int) -> History {
+// A failure after "db", when the change before had this tag and skipped the check.
+fn History.fail_after_skip(edit self, skipped: Text) {
+  @learn(@last_plan + 2, Set.of(["db"]), Set.of([skipped]), :failed, 3)
+}
+
+test "a link to every change is noise after 64 failures, and 400 runs times its strength" {
+  var history = steady()
+  history.see(["db"], :failed, 1 + 64 + 390)
+  expect history.risk_of(["db"]) > 0.99
+  history.see(["db"], :failed, 10)
+  expect 0.05 <= history.risk_of(["db"]) < 0.1
+}
+
+test "links to tags that take turns are noise far sooner" {
+  var history = steady()
+  for turn in 0..130 {
+    (tag, before) = if turn % 2 == 0 { ("db", "ui") } else { ("ui", "db") }
+    history.learn(history.last_plan + 1, Set.of([tag]), Set.of([before]), :failed, 3)
+  }
+
+  expect history.risk_of(["db"]) < 0.1 and history.risk_of(["ui"]) < 0.1
+}
+
+test "a check that seldom fails keeps its link through a long spell" {
+  var history = steady()
+  for _ in 0..64 {
+    history.see(["db"], :failed)
+    history.see(["db"], :passed, 19)
+  }
+
+  expect history.risk_of(["db"]) > 0.045
+}
+
+test "a link is only noise if it points to the changes that skip the check too" {
+  skipped = each("db", "ui")
+  var history = steady()
+  for _ in 0..1000 { history.fail_after_skip(skipped) }
+  expect if skipped == "db" {
+    history.risk_of(["db"]) < 0.1
+  } else {
+    history.risk_of(["db"]) > 0.99
+  }
+}
+
+test "a link that was taken for noise is back after one change without its tag" {
+  var history = steady()
+  history.see(["db"], :failed, 1000)
+  expect history.risk_of(["db"]) < 0.1
+  if each(false, true) { history.see(["ui"], :passed) } else { history.fail_after_skip("ui") }
+  expect history.risk_of(["db"]) > 0.99
+}
+
+test "a change that skipped the check counts as no result without the tag" {
   var history = steady()
   history.see(["db"], :failed)
-  for _ in 0..runs {
-    history.learn(history.last_plan + gap, Set.of(["db"]), :failed, 3)
-  }
-
-  history
+  before = copy history
+  history.fail_after_skip("ui")
+  expect history.strays == before.strays
+  expect history.links["db"].without_tag == before.links["db"].without_tag
 }
 
-test "failures after a link count as noise from the 30th change in a row that it points to" {
-  before = with_linked_runs(0, gap: 1).strays
-  expect with_linked_runs(29, gap: 1).strays == before
-  expect with_linked_runs(30, gap: 1).strays.failures() > before.failures() + 0.9
-}
-
-test "a link isn't noise just because the check is skipped after other changes" {
-  expect with_linked_runs(200, gap: 2).strays == with_linked_runs(0, gap: 2).strays
-}
-
-test "for a check that's often skipped, it takes eight full runs in a row that a link points to" {
-  var history = with_linked_runs(0, gap: 2)
-  for _ in 0..7 {
-    history.learn(history.last_plan + 2, Set.of(["db"]), :failed, 3, is_full: true)
+test "a faint link to the other changes doesn't take a real one with it" {
+  var history = steady()
+  history.see(["ui"], :failed)
+  history.see(["ui"], :passed, 30)
+  history.see(["db"], :failed, 30)
+  for _ in 0..1000 {
+    history.fail_after_skip("ui")
+    expect history.risk_of(["db"]) > 0.9
   }
-
-  history.see(["ui"], :passed)
-  before = history.strays
-  full_runs = each(7, 8)
-  for run in 0..30 {
-    history.learn(history.last_plan + 2, Set.of(["db"]), :failed, 3, is_full: run < full_runs)
-  }
-
-  expect (history.strays == before) == (full_runs == 7)
 }

@@ -18,13 +18,15 @@ pub data Link {
   with_tag: Tally,
 
   // Its stray results without the tag. If the tag's own failures were part of what's expected, a
-  // weak link to a busy tag would look like noise for good.
-  without_tag: Tally,
+  // weak link to a busy tag would look like noise for good. It's none while the link is in
+  // doubt, and so counts for nothing.
+  without_tag: Tally?,
 }
 
 // How often the check fails after the tag, beyond what its failures elsewhere explain.
 pub fn Link.strength(self) -> F64 {
-  expected = @with_tag.runs() * @without_tag.rate()
+  without = @without_tag else return 0.0
+  expected = @with_tag.runs() * without.rate()
   excess = @with_tag.failures() - expected - deviations * expected.sqrt()
   max(excess, 0.0) / (@with_tag.runs() + doubt)
 }

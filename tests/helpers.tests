@@ -45,4 +45,6 @@ pub fn gets_through(
   planner.record(plan, results_of(plan, broken)).verdict is not :failed and not broken.is_empty()
 }
 
-pub fn broken_if(is_broken: Bool, name: Text) -> List<Text> { if is_broken { [name] } else { [] } }
+pub fn broken_if(is_broken: Bool, name: Text) -> List<Text> {
+  if is_broken { [name] } else { [] }
+}
