@@ -2,7 +2,7 @@
 
 import random
 import worthwhile { Count, Planner, Settings }
-import ./helpers { broken_if, gets_through, numbered_checks, results_of }
+import ./helpers { broken_if, gets_through, minute_checks, numbered_checks, results_of }
 
 const settings = Settings { min_budget: 1m, max_budget: 1m }
 
@@ -116,4 +116,27 @@ test "a check that fails at random is discounted, even if every change is tagged
   }
 
   for tags in changes { expect planner.risk("c0", tags) is some(risk) and risk < 0.1 }
+}
+
+test "a module's link is learned, though its whole folder used to get the blame" {
+  suite = minute_checks(["e2e", "unit"])
+  var planner = Planner(settings)
+  for round in 0..1030 {
+    for module in 0..5 {
+      broken = if round >= 30 {
+        broken_if(module == 0, "e2e") + broken_if(module == 0 and round % 3 == 0, "unit")
+      } else {
+        broken_if(if module == 0 { round == 0 } else { round % 5 == module }, "e2e")
+      }
+
+      plan = planner.plan(["src", "m{module}"], suite, full: true)
+      if round >= 230 and module == 0 { expect plan.entries[0].decision == :chosen }
+      _ = planner.record(plan, results_of(plan, broken))
+    }
+
+    _ = gets_through(edit planner, ["docs"], suite, [], full: true)
+  }
+
+  expect planner.risk("e2e", ["src", "m0"]) is some(risk) and risk > 0.9
+  expect planner.risk("e2e", ["src", "m1"]) is some(other) and other < 0.1
 }
