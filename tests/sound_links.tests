@@ -140,3 +140,39 @@ test "a module's link is learned, though its whole folder used to get the blame"
   expect planner.risk("e2e", ["src", "m0"]) is some(risk) and risk > 0.9
   expect planner.risk("e2e", ["src", "m1"]) is some(other) and other < 0.1
 }
+
+type Module = Int where 0 <= it <= 3
+type Share = Int where 0 <= it <= 10
+
+// A time in which the check fails after this many changes in ten to each module, and then to docs.
+type Era { rounds: Spell, shares: [Share; 5] }
+
+// The last of a round's changes is to docs, and the others are to the modules of src.
+fn tags_at(step: Int) -> List<Text> {
+  if step < 4 { ["src", "m{step}"] } else { ["docs"] }
+}
+
+fn Era.teach(self, edit planner: Planner, edit rng: random.Rng) {
+  for _ in 0..@rounds {
+    for step, share in @shares {
+      broken = broken_if(rng.below(10) < share, "c0")
+      _ = gets_through(edit planner, tags_at(step), numbered_checks(1), broken)
+    }
+  }
+}
+
+test "whatever was learned before, a check that keeps failing after one tag is linked to it" (
+  eras: [Era; 3],
+  guilty: Module,
+  seed: Int,
+) {
+  var planner = Planner(settings), rng = random.new(seed)
+  for era in eras { era.teach(edit planner, edit rng) }
+  var latest = Era { rounds: 250, shares: [0; 5] }
+  latest.shares[guilty] = 10
+  for _ in 0..5 { latest.teach(edit planner, edit rng) }
+  expect planner.risk("c0", ["m{guilty}"]) is some(risk) and risk > 0.9
+  for step in 0..5 {
+    expect step == guilty or (planner.risk("c0", tags_at(step)) is some(other) and other < 0.1)
+  }
+}
