@@ -130,9 +130,7 @@ pub fn History.learn(
   if is_failure and tags.size <= max_links { @link_to(tags) }
 
   for tag, edit link in @links {
-    if tags.has(tag) and not (is_failure and link.is_bystander(surest)) {
-      link.with_tag.add(is_failure)
-    }
+    if tags.has(tag) { link.add(is_failure, surest) }
   }
 
   // A new link has the fewest failures, so it needs room of its own in which to prove itself.

@@ -1,5 +1,6 @@
 // What ties one check's failures to one tag.
 
+import json { Json }
 import ./tally { Tally }
 
 // A link is judged as if it had this many more runs, so that one failure isn't a certainty.
@@ -14,21 +15,37 @@ const luck = 0.4
 
 pub data Link {
   // The check's results after the tag, from the failure that made the link on. Counting the earlier
-  // passes too would take a tally for every pair of a check and a tag.
+  // passes too would take a tally for every pair of a check and a tag. It leaves out the failures
+  // that the tag was a bystander to.
   with_tag: Tally,
 
   // Its stray results without the tag. If the tag's own failures were part of what's expected, a
   // weak link to a busy tag would look like noise for good. It's none while the link is in
   // doubt, and so counts for nothing.
   without_tag: Tally?,
+
+  // The same as `with_tag`, with no failure left out. It's none until one has been.
+  all_with_tag: Tally? = none,
 }
 
+pub Link is Json { omits_defaults = true }
+
 // How often the check fails after the tag, beyond what its failures elsewhere explain.
-pub fn Link.strength(self) -> F64 {
+pub fn Link.strength(self) -> F64 { @strength_by(@with_tag) }
+
+fn Link.strength_by(self, results: Tally) -> F64 {
   without = @without_tag else return 0.0
-  expected = @with_tag.runs() * without.rate()
-  excess = @with_tag.failures() - expected - deviations * expected.sqrt()
-  max(excess, 0.0) / (@with_tag.runs() + doubt)
+  expected = results.runs() * without.rate()
+  excess = results.failures() - expected - deviations * expected.sqrt()
+  max(excess, 0.0) / (results.runs() + doubt)
+}
+
+// Counts a result of a change that has the tag. `surest` is from that change's links.
+pub fn Link.add(edit self, is_failure: Bool, surest: F64) {
+  is_left_out = is_failure and @is_bystander(surest)
+  if is_left_out and @all_with_tag is none { @all_with_tag = @with_tag }
+  if edit @all_with_tag is some(all) { all.add(is_failure) }
+  if not is_left_out { @with_tag.add(is_failure) }
 }
 
 // The highest strength among the links to these tags, once what luck could have added is taken off.
@@ -45,9 +62,12 @@ pub fn surest_strength(links: Map<Text, Link>, tags: Set<Text>) -> F64 {
   surest
 }
 
-// Whether a failure is much better explained by the surest link among the change's tags.
-pub fn Link.is_bystander(self, surest: F64) -> Bool {
-  @with_tag.runs() > 0.0 and @strength() < surest / 2.0
+// Whether a failure is much better explained by the surest link among the change's tags. The
+// failures that were left out have a say, or a link that once fell behind could never catch up.
+fn Link.is_bystander(self, surest: F64) -> Bool {
+  @with_tag.runs() > 0.0
+    and @strength() < surest / 2.0
+    and @strength_by(@all_with_tag else @with_tag) < surest
 }
 
 // Keeps at most `room` links, by dropping those with the fewest failures, oldest first. The latest

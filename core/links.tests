@@ -19,3 +19,11 @@ test "a link is a bystander only to one that's over twice as strong" {
   link = Link { with_tag: tally(1, 0), without_tag: Tally() }
   expect link.is_bystander(0.7) and not link.is_bystander(0.6)
 }
+
+test "a bystander takes the blame once its tag is followed by more failures than the other" {
+  var link = Link { with_tag: tally(0, 18), without_tag: Tally() }
+  for _ in 0..6 { link.add(true, surest: 0.22) }
+  expect link.with_tag == tally(0, 18)
+  link.add(true, surest: 0.22)
+  expect link.with_tag.failures() == 1.0
+}
