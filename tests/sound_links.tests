@@ -176,3 +176,19 @@ test "whatever was learned before, a check that keeps failing after one tag is l
     expect step == guilty or (planner.risk("c0", tags_at(step)) is some(other) and other < 0.1)
   }
 }
+
+test "a check that used to fail every time comes to be linked to a tag on 19 changes in 20" {
+  suite = numbered_checks(1)
+  var planner = Planner(settings)
+  for number in 0..1000 {
+    _ = gets_through(edit planner, [if number % 2 == 0 { "docs" } else { "src" }], suite, ["c0"])
+  }
+
+  for number in 0..2000 {
+    is_src = number % 20 > 0
+    tag = if is_src { "src" } else { "docs" }
+    _ = gets_through(edit planner, [tag], suite, broken_if(is_src, "c0"))
+  }
+
+  expect planner.risk("c0", ["src"]) is some(risk) and risk > 0.9
+}
