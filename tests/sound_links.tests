@@ -192,3 +192,27 @@ test "a check that used to fail every time comes to be linked to a tag on 19 cha
 
   expect planner.risk("c0", ["src"]) is some(risk) and risk > 0.9
 }
+
+// It takes about as long to learn however few of the changes lack the tag.
+test "whatever noise came before, a link to a busy tag is learned within 3,000 results" (
+  src_before: Share,
+  docs_before: Share,
+  spell: Few,
+  seed: Int,
+) {
+  suite = numbered_checks(1)
+  var planner = Planner(settings), rng = random.new(seed)
+  for _ in 0..300 {
+    for (tag, share) in [("docs", docs_before), ("src", src_before)] {
+      _ = gets_through(edit planner, [tag], suite, broken_if(rng.below(10) < share, "c0"))
+    }
+  }
+
+  for number in 0..3000 {
+    is_src = number % (spell + 1) > 0
+    tag = if is_src { "src" } else { "docs" }
+    _ = gets_through(edit planner, [tag], suite, broken_if(is_src, "c0"))
+  }
+
+  expect planner.risk("c0", ["src"]) is some(risk) and risk > 0.8
+}
