@@ -295,7 +295,9 @@ test "a change that skipped the check counts as no result without the tag" {
   before = copy history
   history.fail_after_skip("ui")
   expect history.strays == before.strays
-  expect history.links["db"].without_tag == before.links["db"].without_tag
+  expect history.links["db"].without_tag is some(now)
+    and before.links["db"].without_tag is some(then)
+    and now.runs() <= then.runs()
 }
 
 test "a faint link to the other changes doesn't take a real one with it" {

@@ -46,6 +46,9 @@ pub fn Link.add(edit self, is_failure: Bool, surest: F64) {
   if is_left_out and @all_with_tag is none { @all_with_tag = @with_tag }
   if edit @all_with_tag is some(all) { all.add(is_failure) }
   if not is_left_out { @with_tag.add(is_failure) }
+
+  // If most changes have the tag, the few that don't would take ages to outweigh the old results.
+  if edit @without_tag is some(without) { without.fade() }
 }
 
 // The highest strength among the links to these tags, once what luck could have added is taken off.

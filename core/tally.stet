@@ -8,6 +8,9 @@ const one = 1000
 // Each run takes away one part in this many, so a tally reflects about that many runs.
 const memory = 300
 
+// With no results to replace them, the old ones only fade to this many, so that the rate is kept.
+const least_runs = 30
+
 type Weight = Int where 0 <= it <= one * memory
 
 pub type Tally { run_weight: Weight, failure_weight: Weight } where failure_weight <= run_weight
@@ -29,6 +32,12 @@ pub fn Tally.add(edit self, is_failure: Bool) {
     run_weight: faded(@run_weight) + one,
     failure_weight: faded(@failure_weight) + if is_failure { one } else { 0 },
   }
+}
+
+// For a run that this tally doesn't count. Later results then count for more.
+pub fn Tally.fade(edit self) {
+  if @run_weight <= least_runs * one { return }
+  self = Tally { run_weight: faded(@run_weight), failure_weight: faded(@failure_weight) }
 }
 
 // The share of runs that failed. One more run is counted, so that an empty tally has a rate.
