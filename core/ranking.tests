@@ -192,3 +192,23 @@ test "the ranking agrees with a plain version" {
   room = left + rng.below(20)
   expect proposal(checks, split, room) == plain_proposal(checks, split, room)
 }
+
+type Twins = Int where 1 <= it <= 300
+type Shared = Int where 4 <= it <= 64
+type Percent = Int where 25 <= it <= 90
+type Micros = Int where 0 <= it <= 1000
+
+// One of the twins and the loner catch all that there is to catch, and there's room for those.
+test "no number of checks that always fail together shuts out one that fails alone" (
+  twins: Twins,
+  shared: Shared,
+  percents: (Percent, Percent),
+  micros: (Micros, Micros),
+  spare: Micros,
+) {
+  failed_in = List.filled_by(shared, at => Size(at + 1))
+  twin = Offer { micros: micros.0, risk: F64(percents.0) / 100.0, failed_in }
+  loner = Offer { micros: micros.1, risk: F64(percents.1) / 100.0, failed_in: [0] }
+  chosen = proposal(List.filled(twins, twin) + [loner], 0, twin.micros + loner.micros + spare)
+  expect chosen.has(twins) and chosen.size > 1
+}
