@@ -28,6 +28,7 @@ None.
 - A full run that lacks a result for a check that isn't blocked isn't measured.
 - What a required, new or overdue check needs is `needed`, unless it's one of those itself, and counts as within the budget.
 - In choosing what runs, a check's risk per second is its own risk, over its time and that of the needs that aren't in yet. The risk of those needs doesn't add to it.
+- What a check fails together with is judged by its latest 8 failures. If it has n of those, one that it shares with a check that's already in keeps one part in n + 1 of its worth, and that again for each further such check.
 - In a large, deep graph of needs, the ranking may go by costs that are out of date. The budget and the needs are still kept exactly.
 - A need that isn't among the checks is refused, and so is a cycle. Duplicate names and negative durations are reported first, and cycles last.
 - An entry shows each of its needs once, in the order that they were first named.

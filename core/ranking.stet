@@ -17,9 +17,11 @@ type Proposal {
   selection: Selection,
   worth: F64 = 0.0,
 
-  // For each past plan, the highest risk among the included checks that failed in it.
-  cover: Map<Size, F64> = Map(),
+  // For each past plan, the included checks that failed in it.
+  cover: Map<Size, Cover> = Map(),
 }
+
+type Cover { checks: Size = 0, highest_risk: F64 = 0.0 }
 
 // Brings in the optional checks that are most worth the time that's left, with what they need.
 // `optional` has each check that's still out, in the plan's order.
@@ -55,16 +57,21 @@ fn candidate_at(optional: [Candidate], at: Int) -> Candidate {
 
 // A check's risk, less the share of its failures that the included checks would have shown anyway.
 // One that's unlikely to fail after this change only stands in for that much of it, so an erratic
-// check's chance overlaps count for little. The share is out of one extra failure, so that
-// a single coincidence can't write a check off.
+// check's chance overlaps count for little.
 fn Proposal.worth_of(self, candidate: Candidate) -> F64 {
   latest = candidate.failed_in.last_items(judged_failures)
-  var covered = 0.0
+
+  // A single coincidence can't write a check off, so a shared failure keeps this much of its worth.
+  // That's taken again for each check that shared it, or enough of them would add up to any worth.
+  doubt = 1.0 / F64(latest.size + 1)
+  var worth = candidate.risk
   for plan in latest {
-    if @cover.get(plan) is some(risk) { covered += min(risk, candidate.risk) }
+    cover = @cover.get(plan) else continue
+    share = (1.0 - doubt.powi(cover.checks)) / F64(latest.size)
+    worth -= share * min(cover.highest_risk, candidate.risk)
   }
 
-  candidate.risk - covered / F64(latest.size + 1)
+  worth
 }
 
 // The check's own time is tried first, since that turns most away without a lookup.
@@ -88,8 +95,9 @@ fn Proposal.add(edit self, candidate: Candidate, optional: [Candidate]) -> List<
 
 fn Proposal.cover_failures_of(edit self, candidate: Candidate) {
   for plan in candidate.failed_in {
-    edit risk = @cover.get_or_insert(plan, 0.0)
-    risk = max(risk, candidate.risk)
+    edit cover = @cover.get_or_insert(plan, Cover {})
+    cover.checks += 1
+    cover.highest_risk = max(cover.highest_risk, candidate.risk)
   }
 }
 

@@ -97,17 +97,20 @@ type Picks { included: List<Int>, left: Int, worth: F64 = 0.0 }
 fn Picks.worth_of(self, checks: [Offer], at: Int) -> F64 {
   Offer { risk, failed_in, .. } = checks[at]
   latest = failed_in[max(failed_in.size - 8, 0)..]
-  var covered = 0.0
+  var worth = risk
   for plan in latest {
-    var stand_in = 0.0
+    var stand_in = 0.0, stand_ins = 0
     for other in @included {
-      if checks[other].failed_in.has(plan) { stand_in = max(stand_in, checks[other].risk) }
+      if not checks[other].failed_in.has(plan) { continue }
+      stand_in = max(stand_in, checks[other].risk)
+      stand_ins += 1
     }
 
-    covered += min(stand_in, risk)
+    kept = (1.0 / F64(latest.size + 1)).powi(stand_ins)
+    worth -= (1.0 - kept) / F64(latest.size) * min(stand_in, risk)
   }
 
-  risk - covered / F64(latest.size + 1)
+  worth
 }
 
 // The check and all that it needs, less those that are included, with the last need first.
