@@ -44,7 +44,12 @@ fn main() {
   for shape in Shape.all {
     suite = suite_of(shape)
     var slowest = 0s
-    for budget in [1h, 14h, 100h] { slowest = max(slowest, slowest_plan(suite, budget)) }
+    for budget in [1h, 14h, 100h] {
+      slowest = max(slowest, max(slowest_plan(suite, budget), plan_for_loners(suite, budget)))
+    }
+
+    // Far over what's asked for, so that a busy machine passes, and a step for each pair doesn't.
+    if slowest > 10s { panic("a plan took {slowest}") }
     Console.print("{shape.name}: plan {slowest}")
     block_and_save(suite)
   }
@@ -64,16 +69,36 @@ fn slowest_plan(suite: [Check], budget: Duration) -> Duration {
       ),
     )
 
-    start = Clock.monotonic()
-    plan = planner.plan([tag], suite)
-    slowest = max(slowest, Clock.monotonic() - start)
-    if plan.duration() > budget { panic("over budget") }
-    check_order(plan)
+    slowest = max(slowest, time_plan(edit planner, tag, suite))
   }
 
-  // Far over what's asked for, so that a busy machine passes, and a step for each pair doesn't.
-  if slowest > 10s { panic("a plan took {slowest}") }
   slowest
+}
+
+// Every check is at risk and has only failed alone, so none stands in for another.
+fn plan_for_loners(suite: [Check], budget: Duration) -> Duration {
+  var planner = Planner(Settings {
+    min_budget: budget,
+    max_budget: budget,
+    max_skips: suite.size,
+    full_run_every: none,
+  })
+
+  for check in suite {
+    alone = planner.plan(["all"], [Check { ..check, needs: [] }])
+    _ = planner.record(alone, Map.of_pairs([(check.name, Outcome.failed)]))
+  }
+
+  time_plan(edit planner, "all", suite)
+}
+
+fn time_plan(edit planner: Planner, tag: Text, suite: [Check]) -> Duration {
+  start = Clock.monotonic()
+  plan = planner.plan([tag], suite)
+  taken = Clock.monotonic() - start
+  if plan.duration() > plan.budget { panic("over budget") }
+  check_order(plan)
+  taken
 }
 
 fn check_order(plan: Plan) {
