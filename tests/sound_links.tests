@@ -216,3 +216,17 @@ test "whatever noise came before, a link to a busy tag is learned within 3,000 r
 
   expect planner.risk("c0", ["src"]) is some(risk) and risk > 0.8
 }
+
+test "stale links don't keep a new one from being learned, while a rival takes the budget" {
+  suite = numbered_checks(10)
+  var planner = Planner(settings), rng = random.new(each(0..3))
+  for number in 0..5500 {
+    module = rng.below(5)
+    is_early = number < 1500
+    broken = broken_if(is_early or (module == 0 and rng.below(5) < 2), "c0")
+      + broken_if(module > 0 and rng.below(5) == 0, "c1")
+    _ = gets_through(edit planner, ["m{module}"], suite, broken, full: is_early)
+  }
+
+  expect planner.risk("c0", ["m0"]) is some(risk) and risk > 0.3
+}
