@@ -45,6 +45,7 @@ None.
 - Urgency goes by a check's own duration, without its needs'. A required check with no result yet is as urgent as any other new one.
 - An order from `riskiest_first` is part of the plan. `Plan.load` refuses one that doesn't list each check to run just once, after its needs. It's `record` that refuses any other edit to it.
 - Old results fade over about 300 runs of the check, and not with time. A link to a tag that isn't touched doesn't fade. Results without a tag fade with the runs that have it too, but to no less than 30 runs' worth.
+- A result without a tag isn't counted toward that tag's noise if another link points to it, unless that link is no more than half as strong as the noise.
 - A failure doesn't strengthen a tag's link if another of the change's tags has a link that's over twice as strong, by more than luck would explain. It does once the weaker link would be as strong as that one, had it counted every failure.
 - When a check has `max_links` links, half of them, rounded up, are kept for the tags that it failed after most recently, and the rest for those with the most failures. So a change with more tags than that half may only link its last ones.
 - A check's links have pointed to every change if they did to each plan that it has a result from, and to the plan that was recorded just before each. Once that has held for its latest 64 failures, a link is taken for noise at a failure that's 50 times its strength in runs later, or 400 times if its tag is on both or neither of that change and the one before. What was seen without the check's other links is then forgotten. The link is back once the check has a result from, or just after, a change that lacks the tag and that no link points to.

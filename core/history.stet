@@ -123,23 +123,28 @@ pub fn History.learn(
   // The check's own runs can't show that its links point to everything, since they choose its runs.
   if not @is_linked_to(tags_before) { @note_unlinked_change(tags_before) }
   if is_failure and @has_blanket_links() { @doubt_weakest_links(tags, tags_before) }
-  is_linked = @is_linked_to(tags)
+  foretold = @strongest_link(tags)
   surest = if is_failure { surest_strength(@links, tags) } else { 0.0 }
+  if foretold == 0.0 {
+    @note_unlinked_change(tags)
+  } else if @has_blanket_links() {
+    @linked_runs += 1
+  }
 
   // A very wide change says little about any one tag, and would push out the links that do.
   if is_failure and tags.size <= max_links { @link_to(tags) }
 
   for tag, edit link in @links {
-    if tags.has(tag) { link.add(is_failure, surest) }
+    if tags.has(tag) {
+      link.add_with_tag(is_failure, surest)
+    } else {
+      link.add_without_tag(is_failure, foretold)
+    }
   }
 
   // A new link has the fewest failures, so it needs room of its own in which to prove itself.
   drop_weakest(edit @links, max_links, spared: if is_failure { max_links.ceil_div(2) } else { 0 })
-  if not is_linked {
-    @note_unlinked_run(tags, is_failure)
-  } else if @has_blanket_links() {
-    @linked_runs += 1
-  }
+  if foretold == 0.0 { @strays.add(is_failure) }
 }
 
 // Makes these tags' links the latest, and starts any that are missing.
@@ -177,14 +182,6 @@ fn History.note_unlinked_change(edit self, tags: Set<Text>) {
   @linked_runs = 0
   for tag, edit link in @links {
     if link.without_tag is none and not tags.has(tag) { link.without_tag = Tally() }
-  }
-}
-
-fn History.note_unlinked_run(edit self, tags: Set<Text>, is_failure: Bool) {
-  @note_unlinked_change(tags)
-  @strays.add(is_failure)
-  for tag, edit link in @links {
-    if not tags.has(tag) and edit link.without_tag is some(without) { without.add(is_failure) }
   }
 }
 

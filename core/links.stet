@@ -41,7 +41,7 @@ fn Link.strength_by(self, results: Tally) -> F64 {
 }
 
 // Counts a result of a change that has the tag. `surest` is from that change's links.
-pub fn Link.add(edit self, is_failure: Bool, surest: F64) {
+pub fn Link.add_with_tag(edit self, is_failure: Bool, surest: F64) {
   is_left_out = is_failure and @is_bystander(surest)
   if is_left_out and @all_with_tag is none { @all_with_tag = @with_tag }
   if edit @all_with_tag is some(all) { all.add(is_failure) }
@@ -49,6 +49,14 @@ pub fn Link.add(edit self, is_failure: Bool, surest: F64) {
 
   // If most changes have the tag, the few that don't would take ages to outweigh the old results.
   if edit @without_tag is some(without) { without.fade() }
+}
+
+// Counts a result of a change that lacks the tag, unless that change's own links foretold a
+// failure. Those well under the noise don't count, or they could keep it from being seen to end.
+pub fn Link.add_without_tag(edit self, is_failure: Bool, foretold: F64) {
+  if edit @without_tag is some(without) and foretold <= without.rate() / 2.0 {
+    without.add(is_failure)
+  }
 }
 
 // The highest strength among the links to these tags, once what luck could have added is taken off.

@@ -22,8 +22,8 @@ test "a link is a bystander only to one that's over twice as strong" {
 
 test "a bystander takes the blame once its tag is followed by more failures than the other" {
   var link = Link { with_tag: tally(0, 18), without_tag: Tally() }
-  for _ in 0..6 { link.add(true, surest: 0.22) }
+  for _ in 0..6 { link.add_with_tag(true, surest: 0.22) }
   expect link.with_tag == tally(0, 18)
-  link.add(true, surest: 0.22)
+  link.add_with_tag(true, surest: 0.22)
   expect link.with_tag.failures() == 1.0
 }
