@@ -55,6 +55,8 @@ A full run is only measured if every check has a result or is blocked. So if you
 
 Several plans may wait for results at once, and be recorded in any order. Both `plan` and `record` change the planner, so jobs that share a saved one should each load, call and save under a lock.
 
+**Overlapping plans run more and catch less,** since a plan that's still open counts as a skip. Checks fall overdue sooner, and take the time from those at risk. On the demo's 200 checks with a budget of 300 s, keeping 20 plans open took the mean run from 445 s to 823 s, and the misses from 9% to 29%. With 32 open, every plan ran every check. So **raise `max_skips` by the number of other plans that are open** at a time. That brought both back to 459 s and under 10%.
+
 | Setting | Default | Meaning |
 |-|-|-|
 | `min_budget`, `max_budget` | | The budget's bounds. It starts at the upper one. |
