@@ -19,6 +19,8 @@ None.
 13. A blocked check never counts as a pass or a failure, in a report or in what's learned.
 14. `riskiest_first` never changes which checks run, their reasons, the report or what's learned.
 15. A plan lists the same order for good, whatever is learned afterward, and however often it's saved and loaded.
+16. Whatever was learned before, a check that keeps failing after one tag, and passing without it, comes to have a high risk for that tag.
+17. A check that often fails at random, whatever the change, is discounted.
 
 ## Other rules
 - A miss is a broken change that no check within the budget caught. It's counted once, however many checks failed.
@@ -50,6 +52,7 @@ None.
 - When a check has `max_links` links, half of them, rounded up, are kept for the tags that it failed after most recently, and the rest for those with the most failures. So a change with more tags than that half may only link its last ones.
 - A check's links have pointed to every change if they did to each plan that it has a result from, and to the plan that was recorded just before each. Once that has held for its latest 64 failures, a link is taken for noise at a failure that's 50 times its strength in runs later, or 400 times if its tag is on both or neither of that change and the one before. What was seen without the check's other links is then forgotten. The link is back once the check has a result from, or just after, a change that lacks the tag and that no link points to.
 - Failing last time doesn't by itself put a check in the next plan.
+- A link that an earlier release took for noise isn't restored by loading. It's learned again as the check passes without the tag.
 - No check is suspect in a text that was saved before suspects were kept, whatever its past failures.
 - A plan that's never recorded stays open, at the cost of its number and fingerprint. Recording it with no results closes it.
 - A plan is known by its number and a 64-bit fingerprint of all that it holds. So another planner's plan is only accepted if it's the same as the open one in every part. A plan that was left open in a text saved before fingerprints were kept is known by its number alone.

@@ -32,7 +32,7 @@ fn main() {
 }
 ```
 
-demo/main.stet puts 4,000 changes to a made-up codebase through a planner. Build it with `stet build demo/main.stet -o tmp/demo`, and run `tmp/demo`. It starts out missing 40% of the broken changes, and ends missing 7%, in under a quarter of the time that all the checks take.
+demo/main.stet puts 4,000 changes to a made-up codebase through a planner. Build it with `stet build demo/main.stet -o tmp/demo`, and run `tmp/demo`. It starts out missing 37% of the broken changes, and ends missing 4%, in about a quarter of the time that all the checks take.
 
 ## Calls
 
@@ -47,7 +47,7 @@ demo/main.stet puts 4,000 changes to a made-up codebase through a planner. Build
 | `planner.miss_rate()`, `planner.budget()` | The measured misses, and the next plan's budget. |
 | `planner.risk(name, tags)` | How likely it thinks such a change is to break that check. |
 | `planner.retain(keep)` | Forgets the checks whose names `keep` rejects, such as those that were deleted or rewritten. They're new from then on, whatever the plans that are already open bring. |
-| `planner.save()`, `Planner.load(settings, text)` | To and from JSON. `plan.save()` and `Plan.load(text)` do the same for a plan. `Plan.load` refuses a text that breaks a plan's rules, such as a full run that skips a check, or a check to run whose need is skipped. |
+| `planner.save()`, `Planner.load(settings, text)` | To and from JSON. Earlier releases can't load the planner's text. `plan.save()` and `Plan.load(text)` do the same for a plan. `Plan.load` refuses a text that breaks a plan's rules, such as a full run that skips a check, or a check to run whose need is skipped. |
 
 An outcome is `passed`, `failed`, or `flaky` for a check that failed and then passed on a retry. Report `flaky` if you can, since a random failure that's reported as `failed` may count as a miss or a catch.
 
@@ -69,14 +69,28 @@ Several plans may wait for results at once, and be recorded in any order. Both `
 ## How it chooses
 
 1. Required, new and overdue checks go in, with all that they need, even if they overrun the budget.
-2. The time that's left goes to the checks with the most risk per second, counting the time of any needs that they'd bring in. Risk is how much more often a check fails after one of the change's tags than otherwise. Failures that no tag foretells count for a tenth, flaky results lower it, and so do past failures shared with a check that's already in.
+2. The time that's left goes to the checks with the most risk per second, counting the time of any needs that they'd bring in. Risk is how much more often a check fails after one of the change's tags than otherwise. Failures that no tag foretells count for a tenth, flaky results lower it, and so do past failures shared with a check that's already in. A risk under 0.005, after those discounts, counts for nothing in the choice, however quick the check is.
 3. Any time after that goes to the checks that have waited longest, and that fit with their needs.
 
 A full run makes the same choice, and then runs the rest too. It's `caught` if a check within the budget fails and isn't suspect. Otherwise it's `missed` if one of the rest fails. A miss raises the budget if the miss rate is over its target, and a catch lowers it if it isn't.
 
 A link is only learned by seeing the check fail, so prefer coarse tags, such as folders. Adding fine ones can do harm, since each file that's there for a failure looks guilty until it has been seen again. On a made-up codebase with a fixed budget, tagging files as well as modules raised the misses from 6% to 19%.
 
-A link takes about 100 bytes when saved. With 100,000 checks, of which a tenth had 100 links, a plan took 0.1 s and a record 0.2 s. When all of them had 100 links, as one wide change that breaks everything can cause, those took 0.4 s and 2 s, and the saved text was 1 GB. A lower `max_links` bounds that.
+A link takes about 100 bytes when saved, or 150 once one of its failures has been put down to another tag. With 100,000 checks, of which a tenth had 100 links, a plan took 0.1 s and a record 0.2 s. When all of them had 100 links, as one wide change that breaks everything can cause, those took 0.4 s and 2 s, and the saved text was 1 GB. A lower `max_links` bounds that.
+
+## Links and noise
+
+Results can't always tell a link from noise. A check that fails after every recent change may be erratic, or all of those changes may have had its tag. The rule is that **a link stands as long as some changes have no link to the check,** even if they skip it. Once the links have pointed to every change for 64 of its failures, the weakest are taken for noise, and then stronger ones, until some change is left with none. The failures then count for a tenth. Such a link is back as soon as the check runs on, or just after, a change that has neither its tag nor another link.
+
+The rule has limits, both ways:
+
+- A long enough spell of one tag looks like noise until it ends. That takes about 1,300 changes in a row if the check fails after 5% of them, and no fewer than about 320 at any rate. An erratic check takes as long to be discounted if every change has one tag.
+- If nearly every change has a tag, only the check's few results without it can show that it's erratic. If only full runs give those, that can take thousands of changes. So can learning a link for a check that used to be erratic.
+- A sound check that has links to every kind of change is taken for erratic.
+
+When several of a change's tags are linked, a failure is put down to the one that's much the strongest. That moves to another tag once it's followed by failure as often, as from a folder to one of its modules.
+
+Checks that always fail together count for little more than one of them, however many they are. But they're only seen to fail together when they run together. With room for just ten of a group of 100 beside another check, the group still crowded that check out of one plan in nine. With room for 20, it never did.
 
 ## Checks that need others
 
@@ -162,7 +176,7 @@ The proofs cover calls that return, and trust Stet's libraries, such as its JSON
 
 ## What's only tested
 
-- **That the choices are good.** That covers every number that `planner.risk` gives: which links are learned, how strong they get, and how failures that no tag foretells are counted. It also covers the discounts for checks that fail erratically or together, the ranking by risk per second, and steering the true miss rate toward its target. These are heuristics, tested on examples, against a plain version of the ranking and on the made-up codebase, and not on a real one. [REVIEWS.md](REVIEWS.md) has cases where a check's risk comes out far too low.
+- **That the choices are good.** That covers every number that `planner.risk` gives: which links are learned, how strong they get, and how failures that no tag foretells are counted. It also covers the discounts for checks that fail erratically or together, the ranking by risk per second, and steering the true miss rate toward its target. These are heuristics, tested on examples, on drawn histories and mixes of changes, against a plain version of the ranking and on the made-up codebase, and not on a real one.
 - That `riskiest_first` puts the most urgent checks first. The step that fits a ranking around the checks' needs is proved to put each as early as it can go. Making that ranking, and using that step's answer in the plan, are tested against a plain version, on drawn needs and results.
 - That a full run chooses just what an ordinary plan would have, which the miss rate rests on, and that full runs come as often as you set.
 - That a refusal names the right checks, such as one that's in the cycle.

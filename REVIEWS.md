@@ -1,5 +1,7 @@
 # Reviews
 
+Bugs 1 to 4 have since been fixed, and the owner accepts the gaps.
+
 ## 2027-01-09, of commit 7124472
 
 Two bugs, both in what's learned about links, which isn't proved. Neither breaks a rule on required checks, budgets or verdicts.
