@@ -1,6 +1,6 @@
 import random
 import worthwhile { Check, Finding, MissRate, Outcome, Planner, Settings }
-import ./helpers { decisions, make_catches, results_of, run_change }
+import ./helpers { decisions, make_catches, minute_checks, results_of, run_change }
 
 const suite: List<Check> = [
   Check { name: "build", duration: 1m, is_required: true },
@@ -68,6 +68,28 @@ test "one plan in twenty is a full run, however many are waiting for results" {
   }
 
   expect full_runs == 5
+}
+
+test "a full run that's asked for doesn't move or replace a scheduled one" {
+  asks_for_first = each(false, true)
+  var planner = Planner(Settings { min_budget: 1m, max_budget: 1m }), full_runs = List<Int>()
+  for number in 1..=60 {
+    plan = planner.plan([], minute_checks(["a"]), full: asks_for_first and number == 1)
+    if plan.is_full { full_runs.push(plan.number) }
+    _ = planner.record(plan, results_of(plan, []))
+  }
+
+  expect if asks_for_first { full_runs == [1, 13, 35, 43] } else { full_runs == [13, 35, 43] }
+}
+
+test "a check that's forgotten while a full run is open is still a miss, and stays new" {
+  checks = minute_checks(["a", "b"])
+  var planner = Planner(Settings { min_budget: 0s, max_budget: 0s, full_run_every: none })
+  _ = run_change(edit planner, [], checks, [])
+  plan = planner.plan([], checks, full: true)
+  planner.retain(name => name != "b")
+  expect planner.record(plan, results_of(plan, ["b"])).finding == :missed
+  expect planner.miss_rate() == MissRate { missed: 1, out_of: 1 } and planner.risk("b", []) is none
 }
 
 test "catches lower the budget, and misses raise it, as far as its bounds" {

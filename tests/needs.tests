@@ -1,7 +1,7 @@
 // A check may need others to pass before it can run.
 
 import worthwhile { Check, Finding, MissRate, Outcome, Plan, Planner, Report, Settings }
-import ./helpers { decisions, results_of, run_change }
+import ./helpers { decisions, minute_checks, results_of, run_change }
 
 const suite: List<Check> = [
   Check { name: "e2e", duration: 60s, needs: ["deploy"] },
@@ -36,6 +36,13 @@ test "checks run after their needs, and entries keep the given order" {
   expect decisions(plan) == [:new, :required, :new, :new, :new]
 }
 
+test "an entry has its needs once each, in the order that they were first named" {
+  var checks = minute_checks(["a", "b", "c"]), planner = Planner(settings_with(1m))
+  checks[0].needs = ["c", "b", "c"]
+  plan = planner.plan([], checks)
+  expect plan.entries[0].needs == ["c", "b"] and plan.to_run() == ["b", "c", "a"]
+}
+
 test "an unknown need and a cycle are refused, and change nothing" {
   var planner = Planner(settings_with(80s))
   before = planner.save()
@@ -44,6 +51,21 @@ test "an unknown need and a cycle are refused, and change nothing" {
   expect planner.plan([], suite_where("build", ["e2e"])) fails :cycle(name)
     and name is "build" | "e2e" | "deploy"
   expect planner.save() == before
+}
+
+test "a negative duration is reported first, then an unknown need, and a cycle last" {
+  var planner = Planner(settings_with(1m))
+  var checks: List<Check> = [
+    Check { name: "a", duration: 1m, needs: ["a"] },
+    Check { name: "b", duration: 1m, needs: ["x"] },
+    Check { name: "c", duration: -1s },
+  ]
+
+  expect planner.plan([], checks) fails :negative_duration("c")
+  checks[2].duration = 1m
+  expect planner.plan([], checks) fails :unknown_need("b", "x")
+  checks[1].needs = []
+  expect planner.plan([], checks) fails :cycle("a")
 }
 
 test "the check that's named is in the cycle, and not just held up by it" {

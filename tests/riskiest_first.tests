@@ -1,7 +1,7 @@
 // A plan can list the likeliest failures first.
 
 import worthwhile { Check, Plan, Planner, Settings }
-import ./helpers { decisions, results_of }
+import ./helpers { decisions, minute_checks, results_of, run_change }
 
 const suite: List<Check> = [
   Check { name: "lint", duration: 10s, is_required: true },
@@ -62,6 +62,14 @@ test "the order goes by the durations that are offered now, and ties by the give
   checks = [Check { ..suite[0], duration: lint }, Check { ..suite[1], duration: api }] + suite[2..]
   var planner = trained()
   expect db_plan(edit planner, checks).to_run() == ["api", "unit", "docs", "lint"]
+}
+
+test "a check that takes no time ties with one that takes a microsecond" {
+  (duration, order) = each((2us, "b a"), (1us, "a b"))
+  var planner = Planner(settings_with(1m))
+  _ = run_change(edit planner, ["db"], minute_checks(["a", "b"]), ["a", "b"])
+  checks = [Check { name: "a", duration }, Check { name: "b", duration: 0s }]
+  expect db_plan(edit planner, checks).to_run().join(" ") == order
 }
 
 test "a new check comes first, whether or not it's required" {

@@ -45,6 +45,21 @@ test "a loaded budget is brought to the nearer of its new bounds" {
   expect Planner.load(Settings { min_budget: 10s, max_budget: 1h }, saved).budget() == 2m
 }
 
+test "a check keeps the links over a lower max_links until its next result" {
+  suite = minute_checks(["a"])
+  var planner = Planner(Settings { min_budget: 1m, max_budget: 1m, full_run_every: none })
+  for _ in 0..100 { _ = run_change(edit planner, [], suite, []) }
+  for tag in ["x", "y", "z"] { _ = run_change(edit planner, [tag], suite, ["a"]) }
+  var loaded = Planner.load(Settings { ..planner.settings, max_links: 1 }, planner.save())
+  for tag in ["x", "y", "z"] {
+    expect loaded.risk("a", [tag]) is some(risk) and risk > 0.2 and planner.risk("a", [tag]) == risk
+  }
+
+  _ = run_change(edit loaded, [], suite, [])
+  expect loaded.risk("a", ["z"]) is some(kept) and kept > 0.2
+  for tag in ["x", "y"] { expect loaded.risk("a", [tag]) is some(risk) and risk < 0.01 }
+}
+
 test "a damaged text is refused" {
   saved = used_planner(minute_checks(["a", "b", "c"])).save()
   damaged: Text = each(
