@@ -2,7 +2,7 @@
 
 import json { Json }
 import ./checks { Outcome }
-import ./links { Link, drop_weakest, surest_strength }
+import ./links { Link, drop_least_failed, surest_strength }
 import ./suspects { FullResults, with_result }
 import ./tally { Tally }
 
@@ -122,7 +122,7 @@ pub fn History.learn(
 
   // The check's own runs can't show that its links point to everything, since they choose its runs.
   if not @is_linked_to(tags_before) { @note_unlinked_change(tags_before) }
-  if is_failure and @has_blanket_links() { @doubt_weakest_links(tags, tags_before) }
+  if is_failure and @has_blanket_links() { @take_weakest_for_noise(tags, tags_before) }
   foretold = @strongest_link(tags)
   surest = if is_failure { surest_strength(@links, tags) } else { 0.0 }
   if foretold == 0.0 {
@@ -143,7 +143,11 @@ pub fn History.learn(
   }
 
   // A new link has the fewest failures, so it needs room of its own in which to prove itself.
-  drop_weakest(edit @links, max_links, spared: if is_failure { max_links.ceil_div(2) } else { 0 })
+  drop_least_failed(
+    edit @links,
+    max_links,
+    spared: if is_failure { max_links.ceil_div(2) } else { 0 },
+  )
   if foretold == 0.0 { @strays.add(is_failure) }
 }
 
@@ -153,35 +157,35 @@ fn History.link_to(edit self, tags: Set<Text>) {
 
   known = @links.filter((tag, _) => tags.has(tag))
   @links.retain((tag, _) => not tags.has(tag))
-  for tag in tags {
-    @links[tag] = known.get(tag) else Link { with_tag: Tally(), without_tag: @strays }
-  }
+  for tag in tags { @links[tag] = known.get(tag) else Link(@strays) }
 }
 
 // The weakest go first, since a stronger link may be real, and they stop going once a change is
 // unlinked. What was seen without the others is out of date, and would outweigh what's seen next.
-fn History.doubt_weakest_links(edit self, tags: Set<Text>, tags_before: Set<Text>) {
-  doubted = @links.filter((tag, link) => {
+fn History.take_weakest_for_noise(edit self, tags: Set<Text>, tags_before: Set<Text>) {
+  weakest = @links.filter((tag, link) => {
     wait = if tags.has(tag) == tags_before.has(tag) { spell_runs } else { blanket_runs }
     0.0 < link.strength() * F64(wait) <= F64(@linked_runs)
   })
 
-  if doubted.is_empty() { return }
+  if weakest.is_empty() { return }
   @strays = Tally()
   for tag, edit link in @links {
-    if link.strength() > 0.0 {
-      link.without_tag = if doubted.has(tag) { none } else { Tally() }
+    if weakest.has(tag) {
+      link.take_for_noise()
+    } else if link.strength() > 0.0 {
+      link.forget_results_without_tag()
     }
   }
 }
 
-// The links do tell changes apart, so those to tags that this one lacks are no longer in doubt. The
+// The links do tell changes apart, so those to tags that this one lacks are brought back. The
 // check may have been skipped, so no result is counted.
 fn History.note_unlinked_change(edit self, tags: Set<Text>) {
   @stretch_start = @last_plan
   @linked_runs = 0
   for tag, edit link in @links {
-    if link.without_tag is none and not tags.has(tag) { link.without_tag = Tally() }
+    if not tags.has(tag) { link.bring_back() }
   }
 }
 

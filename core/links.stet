@@ -4,7 +4,7 @@ import json { Json }
 import ./tally { Tally }
 
 // A link is judged as if it had this many more runs, so that one failure isn't a certainty.
-const doubt = 2.0
+const extra_runs = 2.0
 
 // A link only counts the failures that are this many standard deviations over what's expected.
 const deviations = 2.0
@@ -13,22 +13,25 @@ const deviations = 2.0
 // their count is about one standard deviation for 10 links, and two for 100.
 const luck = 0.4
 
-pub data Link {
+pub type Link {
   // The check's results after the tag, from the failure that made the link on. Counting the earlier
   // passes too would take a tally for every pair of a check and a tag. It leaves out the failures
   // that the tag was a bystander to.
-  with_tag: Tally,
+  pub readonly with_tag: Tally,
 
   // Its stray results without the tag. If the tag's own failures were part of what's expected, a
-  // weak link to a busy tag would look like noise for good. It's none while the link is in
-  // doubt, and so counts for nothing.
-  without_tag: Tally?,
+  // weak link to a busy tag would look like noise for good. It's none while the link is taken for
+  // noise, which leaves it no strength.
+  pub readonly without_tag: Tally?,
 
   // The same as `with_tag`, with no failure left out. It's none until one has been.
   all_with_tag: Tally? = none,
 }
 
 pub Link is Json { omits_defaults = true }
+
+// A new link takes the check's stray results so far as what it has seen without the tag.
+pub fn Link.new(strays: Tally) -> Link { Link { with_tag: Tally(), without_tag: strays } }
 
 // How often the check fails after the tag, beyond what its failures elsewhere explain.
 pub fn Link.strength(self) -> F64 { @strength_by(@with_tag) }
@@ -37,7 +40,19 @@ fn Link.strength_by(self, results: Tally) -> F64 {
   without = @without_tag else return 0.0
   expected = results.runs() * without.rate()
   excess = results.failures() - expected - deviations * expected.sqrt()
-  max(excess, 0.0) / (results.runs() + doubt)
+  max(excess, 0.0) / (results.runs() + extra_runs)
+}
+
+// The link counts for nothing until it's brought back, but goes on counting the tag's results.
+pub fn Link.take_for_noise(edit self) { @without_tag = none }
+
+// Undoes `take_for_noise`, and leaves any other link alone.
+pub fn Link.bring_back(edit self) {
+  if @without_tag is none { @without_tag = Tally() }
+}
+
+pub fn Link.forget_results_without_tag(edit self) {
+  if @without_tag is not none { @without_tag = Tally() }
 }
 
 // Counts a result of a change that has the tag. `surest` is from that change's links.
@@ -61,12 +76,12 @@ pub fn Link.add_without_tag(edit self, is_failure: Bool, foretold: F64) {
 
 // The highest strength among the links to these tags, once what luck could have added is taken off.
 // Of a folder's many files, some are bound to be there for a failure or two, and that's no reason
-// to doubt the folder.
+// to take the blame from the folder.
 pub fn surest_strength(links: Map<Text, Link>, tags: Set<Text>) -> F64 {
   var surest = 0.0
   for tag, link in links {
     if not tags.has(tag) { continue }
-    deviation = link.with_tag.failures().sqrt() / (link.with_tag.runs() + doubt)
+    deviation = link.with_tag.failures().sqrt() / (link.with_tag.runs() + extra_runs)
     surest = max(surest, link.strength() - deviation * luck * F64(links.size).ln())
   }
 
@@ -83,7 +98,7 @@ fn Link.is_bystander(self, surest: F64) -> Bool {
 
 // Keeps at most `room` links, by dropping those with the fewest failures, oldest first. The latest
 // `spared` are kept however few they have.
-pub fn drop_weakest(edit links: Map<Text, Link>, room: Size, spared: Size) {
+pub fn drop_least_failed(edit links: Map<Text, Link>, room: Size, spared: Size) {
   require spared <= room
 
   claim links.size <= room
@@ -91,11 +106,11 @@ pub fn drop_weakest(edit links: Map<Text, Link>, room: Size, spared: Size) {
 
   if links.size <= room { return }
   all = links.entry_list()
-  ranked = all[..all.size - spared].sorted_by(link => link.value.with_tag.failures())
-  weakest = Set.of(ranked[..all.size - room].map(link => link.key))
-  links.retain((tag, _) => not weakest.has(tag))
+  by_failures = all[..all.size - spared].sorted_by(link => link.value.with_tag.failures())
+  dropped = Set.of(by_failures[..all.size - room].map(link => link.key))
+  links.retain((tag, _) => not dropped.has(tag))
 
-  // Each link that's left is further on in the ranking, or is spared.
-  spec kept = (ranked[all.size - room..] + all[all.size - spared..]).map(link => link.key)
+  // Each link that's left is further on in that order, or is spared.
+  spec kept = (by_failures[all.size - room..] + all[all.size - spared..]).map(link => link.key)
   proof pigeonhole(links.entry_list(), link => link.key, kept)
 }

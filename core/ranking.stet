@@ -63,11 +63,11 @@ fn Proposal.worth_of(self, candidate: Candidate) -> F64 {
 
   // A single coincidence can't write a check off, so a shared failure keeps this much of its worth.
   // That's taken again for each check that shared it, or enough of them would add up to any worth.
-  doubt = 1.0 / F64(latest.size + 1)
+  kept_share = 1.0 / F64(latest.size + 1)
   var worth = candidate.risk
   for plan in latest {
     cover = @cover.get(plan) else continue
-    share = (1.0 - doubt.powi(cover.checks)) / F64(latest.size)
+    share = (1.0 - kept_share.powi(cover.checks)) / F64(latest.size)
     worth -= share * min(cover.highest_risk, candidate.risk)
   }
 

@@ -104,7 +104,7 @@ test "noise is told from a link, however often the check runs now or used to" {
   expect linked.risk("a", ["src", "0"]) is some(real) and real > 0.15
 }
 
-test "a link isn't doubted for the runs that it brought about itself" {
+test "a link isn't taken for noise for the runs that it brought about itself" {
   suite = minute_checks(["queries"])
   var planner = settled_planner(suite, 1m)
   for _ in 0..200 {
