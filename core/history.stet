@@ -1,23 +1,24 @@
 // What has been learned about one check. Only results change it, so a skip teaches it nothing.
 
+part noise
+
 import json { Json }
 import ./checks { Outcome }
-import ./links { Link, drop_least_failed, surest_strength }
+import ./links {
+  Link, any_points_to, count_result, drop_least_failed, highest_strength, link_to, surest_strength,
+}
 import ./suspects { FullResults, with_result }
 import ./tally { Tally }
 
 // How much a failure that no tag foretold is worth. It's not nothing, since some are real.
 const stray_credit = 0.1
 
-// Once a check's links point to everything, each is taken for noise after this many runs times its
-// strength. It's longer if the tag has neither come nor gone, since a spell of work may yet end.
-const blanket_runs = 50
-const spell_runs = 400
-
-// A check that stands in for others fails far more often than they get to, so it has to remember
-// many more failures than they're judged by.
+// This has two jobs. A check that stands in for others fails far more often than they get to, so it
+// has to remember many more failures than the ranking judges them by. It's also how many failures
+// the links have to point to every change for, before any is taken for noise (noise.stet).
 const remembered_failures = 64
 
+// The fields are saved in this order, so moving one would change the saved text.
 pub type History {
   // The number of the latest plan that it has a result from.
   pub readonly last_plan: Size = 0,
@@ -34,19 +35,23 @@ pub type History {
   // Its results after changes that no link pointed to at the time. Their rate is its noise.
   strays: Tally = Tally(),
 
-  // A stretch in which a link has pointed to every change that the check has heard of: the plan
-  // before it, and how many runs there have been since its links became a blanket.
+  // The stretch in which a link has pointed to every change (noise.stet): the plan before it, and
+  // how many runs there have been since its links became a blanket.
   stretch_start: Size = 0,
-  linked_runs: Size = 0,
+  runs_under_blanket: Size = 0,
 
-  // Nothing reads this. It's here so that older texts load.
-  linked_full_runs: Size = 0,
+  // Earlier releases kept a count here. It's only loaded and saved again.
+  retired: Size = 0,
 
   // Its results, with the flaky ones as the failures. The other tallies don't count those.
   flakes: Tally = Tally(),
 }
 
-pub History is Json { stretch_start as "last_unlinked_plan" }
+pub History is Json {
+  stretch_start as "last_unlinked_plan"
+  runs_under_blanket as "linked_runs"
+  retired as "linked_full_runs"
+}
 
 pub fn History.new() -> History { History {} }
 
@@ -60,33 +65,12 @@ pub fn History.is_from_plans(self, latest: Size) -> Bool {
 // Estimates, from 0 to 1, the chance that a change to these tags breaks the check, less a discount
 // for failing erratically.
 pub fn History.risk(self, tags: Set<Text>) -> F64 {
-  chance = max(@strongest_link(tags), @strays.rate() * stray_credit)
+  chance = max(highest_strength(@links, tags), @strays.rate() * stray_credit)
   if chance == 0.0 { return 0.0 }
 
   // This is the share of the check's alarms that wouldn't go away on a retry.
   trust = chance / (chance + @flakes.rate())
   chance * trust
-}
-
-// Links aren't added up, since tags such as a file and its folder would count the same failures.
-fn History.strongest_link(self, tags: Set<Text>) -> F64 {
-  var strongest = 0.0
-  for tag, link in @links {
-    if tags.has(tag) { strongest = max(strongest, link.strength()) }
-  }
-
-  strongest
-}
-
-fn History.is_linked_to(self, tags: Set<Text>) -> Bool {
-  @links.any((tag, link) => link.strength() > 0.0 and tags.has(tag))
-}
-
-// Whether the links have pointed to every change, for all the failures that are remembered. Such
-// links foretell nothing, and a check that has turned erratic could hide behind them. Going by
-// failures lets a check that seldom fails keep its link through a long spell of one tag.
-fn History.has_blanket_links(self) -> Bool {
-  @failed_in.size >= remembered_failures and @failed_in.all(plan => plan > @stretch_start)
 }
 
 // Plans may be recorded in any order. `tags_before` are those of the plan that was recorded just
@@ -111,6 +95,24 @@ pub fn History.learn(
     (old @links).has(tag) or (outcome is :failed and tags.has(tag) and tags.size <= max_links)
   }
 
+  // The counts come first, since the links are judged by the latest failures, with this one.
+  is_failure = outcome is :failed
+  @update_counts(plan, outcome, is_full)
+
+  // Then the judging, so that a link foretells nothing if it has just been taken for noise.
+  @judge_links(tags, tags_before, is_failure)
+  foretold = highest_strength(@links, tags)
+  @extend_or_end_stretch(tags, foretold)
+
+  // Only then do the links learn, since a result mustn't be foretold by a link that it has made.
+  @update_links(tags, is_failure, foretold, max_links)
+
+  // A new link starts from the strays, and this result isn't one without its tag. So this is last.
+  if foretold == 0.0 { @strays.add(is_failure) }
+}
+
+// The counts that don't depend on the change's tags.
+fn History.update_counts(edit self, plan: Size, outcome: Outcome, is_full: Bool) {
   is_failure = outcome is :failed
   @last_plan = max(@last_plan, plan)
   @flakes.add(outcome is :flaky)
@@ -119,74 +121,28 @@ pub fn History.learn(
     @failed_in.push(plan)
     @failed_in.remove_range(0, max(@failed_in.size - remembered_failures, 0))
   }
+}
 
-  // The check's own runs can't show that its links point to everything, since they choose its runs.
-  if not @is_linked_to(tags_before) { @note_unlinked_change(tags_before) }
-  if is_failure and @has_blanket_links() { @take_weakest_for_noise(tags, tags_before) }
-  foretold = @strongest_link(tags)
+// Adds the links that a failure calls for, counts the result toward each link, and drops any that
+// there's no room for.
+fn History.update_links(
+  edit self,
+  tags: Set<Text>,
+  is_failure: Bool,
+  foretold: F64,
+  max_links: Size,
+) {
+  // The blame goes by the links as they stood, and adding any would change the allowance for luck.
   surest = if is_failure { surest_strength(@links, tags) } else { 0.0 }
-  if foretold == 0.0 {
-    @note_unlinked_change(tags)
-  } else if @has_blanket_links() {
-    @linked_runs += 1
-  }
 
   // A very wide change says little about any one tag, and would push out the links that do.
-  if is_failure and tags.size <= max_links { @link_to(tags) }
+  if is_failure and tags.size <= max_links { link_to(edit @links, tags, @strays) }
+  count_result(edit @links, tags, is_failure, foretold, surest)
 
-  for tag, edit link in @links {
-    if tags.has(tag) {
-      link.add_with_tag(is_failure, surest)
-    } else {
-      link.add_without_tag(is_failure, foretold)
-    }
-  }
-
-  // A new link has the fewest failures, so it needs room of its own in which to prove itself.
-  drop_least_failed(
-    edit @links,
-    max_links,
-    spared: if is_failure { max_links.ceil_div(2) } else { 0 },
-  )
-  if foretold == 0.0 { @strays.add(is_failure) }
-}
-
-// Makes these tags' links the latest, and starts any that are missing.
-fn History.link_to(edit self, tags: Set<Text>) {
-  claim every tag, _ in @links { (old @links).has(tag) or tags.has(tag) }
-
-  known = @links.filter((tag, _) => tags.has(tag))
-  @links.retain((tag, _) => not tags.has(tag))
-  for tag in tags { @links[tag] = known.get(tag) else Link(@strays) }
-}
-
-// The weakest go first, since a stronger link may be real, and they stop going once a change is
-// unlinked. What was seen without the others is out of date, and would outweigh what's seen next.
-fn History.take_weakest_for_noise(edit self, tags: Set<Text>, tags_before: Set<Text>) {
-  weakest = @links.filter((tag, link) => {
-    wait = if tags.has(tag) == tags_before.has(tag) { spell_runs } else { blanket_runs }
-    0.0 < link.strength() * F64(wait) <= F64(@linked_runs)
-  })
-
-  if weakest.is_empty() { return }
-  @strays = Tally()
-  for tag, edit link in @links {
-    if weakest.has(tag) {
-      link.take_for_noise()
-    } else if link.strength() > 0.0 {
-      link.forget_results_without_tag()
-    }
-  }
-}
-
-// The links do tell changes apart, so those to tags that this one lacks are brought back. The
-// check may have been skipped, so no result is counted.
-fn History.note_unlinked_change(edit self, tags: Set<Text>) {
-  @stretch_start = @last_plan
-  @linked_runs = 0
-  for tag, edit link in @links {
-    if not tags.has(tag) { link.bring_back() }
-  }
+  // This goes by failures, so it waits until this one is counted. A new link still has the fewest,
+  // so it needs room of its own in which to prove itself.
+  spared = if is_failure { max_links.ceil_div(2) } else { 0 }
+  drop_least_failed(edit @links, max_links, spared)
 }
 
 // What a result has to do to a history.

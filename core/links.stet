@@ -1,4 +1,4 @@
-// What ties one check's failures to one tag.
+// A link ties one check's failures to one tag.
 
 import json { Json }
 import ./tally { Tally }
@@ -31,7 +31,7 @@ pub type Link {
 pub Link is Json { omits_defaults = true }
 
 // A new link takes the check's stray results so far as what it has seen without the tag.
-pub fn Link.new(strays: Tally) -> Link { Link { with_tag: Tally(), without_tag: strays } }
+fn Link.new(strays: Tally) -> Link { Link { with_tag: Tally(), without_tag: strays } }
 
 // How often the check fails after the tag, beyond what its failures elsewhere explain.
 pub fn Link.strength(self) -> F64 { @strength_by(@with_tag) }
@@ -56,7 +56,7 @@ pub fn Link.forget_results_without_tag(edit self) {
 }
 
 // Counts a result of a change that has the tag. `surest` is from that change's links.
-pub fn Link.add_with_tag(edit self, is_failure: Bool, surest: F64) {
+fn Link.add_with_tag(edit self, is_failure: Bool, surest: F64) {
   is_left_out = is_failure and @is_bystander(surest)
   if is_left_out and @all_with_tag is none { @all_with_tag = @with_tag }
   if edit @all_with_tag is some(all) { all.add(is_failure) }
@@ -68,10 +68,36 @@ pub fn Link.add_with_tag(edit self, is_failure: Bool, surest: F64) {
 
 // Counts a result of a change that lacks the tag, unless that change's own links foretold a
 // failure. Those well under the noise don't count, or they could keep it from being seen to end.
-pub fn Link.add_without_tag(edit self, is_failure: Bool, foretold: F64) {
+fn Link.add_without_tag(edit self, is_failure: Bool, foretold: F64) {
   if edit @without_tag is some(without) and foretold <= without.rate() / 2.0 {
     without.add(is_failure)
   }
+}
+
+// Whether a failure is much better explained by the surest link among the change's tags. The
+// failures that were left out have a say, or a link that once fell behind could never catch up.
+fn Link.is_bystander(self, surest: F64) -> Bool {
+  @with_tag.runs() > 0.0
+    and @strength() < surest / 2.0
+    and @strength_by(@all_with_tag else @with_tag) < surest
+}
+
+// The rest work on all of one check's links, which are keyed by their tags.
+
+// Whether a link points to a change with these tags, as it does if it's to one of them and has any
+// strength.
+pub fn any_points_to(links: Map<Text, Link>, tags: Set<Text>) -> Bool {
+  links.any((tag, link) => link.strength() > 0.0 and tags.has(tag))
+}
+
+// Links aren't added up, since tags such as a file and its folder would count the same failures.
+pub fn highest_strength(links: Map<Text, Link>, tags: Set<Text>) -> F64 {
+  var highest = 0.0
+  for tag, link in links {
+    if tags.has(tag) { highest = max(highest, link.strength()) }
+  }
+
+  highest
 }
 
 // The highest strength among the links to these tags, once what luck could have added is taken off.
@@ -88,12 +114,31 @@ pub fn surest_strength(links: Map<Text, Link>, tags: Set<Text>) -> F64 {
   surest
 }
 
-// Whether a failure is much better explained by the surest link among the change's tags. The
-// failures that were left out have a say, or a link that once fell behind could never catch up.
-fn Link.is_bystander(self, surest: F64) -> Bool {
-  @with_tag.runs() > 0.0
-    and @strength() < surest / 2.0
-    and @strength_by(@all_with_tag else @with_tag) < surest
+// Makes these tags' links the latest, and starts any that are missing.
+pub fn link_to(edit links: Map<Text, Link>, tags: Set<Text>, strays: Tally) {
+  claim every tag, _ in links { (old links).has(tag) or tags.has(tag) }
+
+  known = links.filter((tag, _) => tags.has(tag))
+  links.retain((tag, _) => not tags.has(tag))
+  for tag in tags { links[tag] = known.get(tag) else Link(strays) }
+}
+
+// Counts a result toward each link, and so shares out the blame for a failure. `foretold` and
+// `surest` are the highest and the surest strength of this change's links, from before the result.
+pub fn count_result(
+  edit links: Map<Text, Link>,
+  tags: Set<Text>,
+  is_failure: Bool,
+  foretold: F64,
+  surest: F64,
+) {
+  for tag, edit link in links {
+    if tags.has(tag) {
+      link.add_with_tag(is_failure, surest)
+    } else {
+      link.add_without_tag(is_failure, foretold)
+    }
+  }
 }
 
 // Keeps at most `room` links, by dropping those with the fewest failures, oldest first. The latest
