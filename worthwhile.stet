@@ -6,6 +6,8 @@ pub module
 
 must only panic explicitly
 
+part parts/saved_plan
+
 import json { Json }
 import time
 import ./core/checks
@@ -13,7 +15,8 @@ import ./core/fill { can_choose, fill, fills_budget, time_left }
 import ./core/fingerprint { Fingerprint }
 import ./core/gauge { Gauge }
 import ./core/history { History }
-import ./core/needs { Needs, Tangle, can_be_ordered, is_needed, meets_needs, ordered_alike }
+import ./core/needs { Needs, can_be_ordered, is_needed, meets_needs, ordered_alike }
+import ./core/problem { problem_of }
 import ./core/ranking { Candidate, propose }
 import ./core/reports { is_report_on, report_on }
 import ./core/schedule { is_full_run_due }
@@ -31,42 +34,10 @@ pub type Finding = reports.Finding
 pub type MissRate = gauge.MissRate
 pub type Outcome = checks.Outcome
 pub type Percent = settings.Percent
+pub type Problem = problem.Problem
 pub type Report = reports.Report
 pub type Settings = settings.Settings
 pub type Verdict = reports.Verdict
-
-// Why a call was refused. It has changed nothing.
-pub type Problem =
-  | duplicate_check(Text)
-  | negative_duration(Text)
-  | unknown_need(check: Text, need: Text)
-  | cycle(Text)  // One of the checks that are in it.
-  | unknown_check(Text)
-  | plan_not_open(Int)
-  | damaged(Text)
-
-Problem is Shown {
-  fn text(self) -> Text {
-    match self {
-      :duplicate_check(name) => "two checks are named \"{name}\""
-      :negative_duration(name) => "the check \"{name}\" has a negative duration"
-      :unknown_need(check, need) =>
-        "the check \"{check}\" needs \"{need}\", which isn't among the checks"
-      :cycle(name) => "the check \"{name}\" needs itself, directly or through others"
-      :unknown_check(name) => "there's a result for \"{name}\", which isn't in the plan"
-      :plan_not_open(number) =>
-        "plan {number} is already recorded, or isn't one that this planner made"
-      :damaged(reason) => "the saved text can't be read: {reason}"
-    }
-  }
-}
-
-fn problem_of(tangle: Tangle) -> Problem {
-  match tangle {
-    :unknown(check, need) => :unknown_need(check, need)
-    :cycle(name) => :cycle(name)
-  }
-}
 
 // What to run after one change. The claims hold of a plan that's loaded as well as one that's made.
 pub type Plan {
@@ -92,23 +63,6 @@ pub type Plan {
   claim can_be_ordered(@entries) and meets_needs(@entries)
   claim if @order is some(names) { is_run_order(@entries, names) }
 
-// A plan as it's written. Reading a Plan itself would test its claims as they're worded, by
-// comparing every pair of names.
-type SavedPlan {
-  number: Size,
-  tags: List<Text>,
-  budget: time.Seconds,
-  is_full: Bool,
-  entries: List<Entry>,
-  order: List<Text>? = none,
-}
-
-// A plan with no order of its own is written just as it was before plans had them.
-SavedPlan is Json {
-  is_saved = true
-  omits_defaults = true
-}
-
 // Returns the plan as JSON, for when its results will be recorded by another process.
 pub fn Plan.save(self) -> Text {
   Plan { number, tags, budget, is_full, entries, order } = self
@@ -121,48 +75,6 @@ pub fn Plan.load(saved: [u8]) -> Plan fails Problem {
   if plan.flaw() is some(reason) { fail :damaged(reason) }
   SavedPlan { number, tags, budget, is_full, entries, order } = take plan
   Plan { number, tags, budget, is_full, entries, order }
-}
-
-// Why this can't be a plan, if it can't.
-fn SavedPlan.flaw(self) -> Text? {
-  if @number == 0 { return "plans are numbered from 1" }
-  if Set.of(@tags).size < @tags.size { return "it has a tag twice" }
-  if Set.of(@entries.map(entry => entry.name)).size < @entries.size {
-    return "it has two checks with one name"
-  }
-
-  if @budget < 0s or @entries.any(entry => entry.duration < 0s) { return "it has a negative time" }
-  if @is_full and @entries.any(entry => entry.decision is :skipped) {
-    return "it's a full run, but skips a check"
-  }
-
-  if not @is_full and @entries.any(entry => entry.decision is :audited) {
-    return "it audits a check, but isn't a full run"
-  }
-
-  left = time_left(@entries, @budget)
-  if left < 0 and @entries.any(entry => entry.decision is :chosen) {
-    return "its chosen checks overrun its budget"
-  }
-
-  needs = Needs(@entries) catch e { return "{problem_of(e)}" }
-  if not needs.are_met_in(@entries) {
-    return if @is_full {
-      "a check within its budget needs an audited one"
-    } else {
-      "it runs a check, but skips one that it needs"
-    }
-  }
-
-  for at in 0..@entries.size {
-    if can_choose(@entries, needs, at, left) { return "it leaves out a check that fits its budget" }
-  }
-
-  if @order is some(names) and not can_run_in(@entries, names) {
-    return "its order doesn't list just the checks to run, once each and after their needs"
-  }
-
-  none
 }
 
 // The names of the checks to run, each after its needs. Unless the plan was made with
@@ -210,33 +122,6 @@ pub fn Plan.duration(self) -> Duration {
   }
 
   total
-}
-
-// Tells this plan from any other of the same number.
-fn Plan.fingerprint(self) -> Text {
-  var print = Fingerprint()
-  print.add_number(@budget.micros())
-  print.add_number(Int(@is_full))
-  print.add_number(@tags.size)
-  for tag in @tags { print.add_text(tag) }
-  for entry in @entries {
-    print.add_text(entry.name)
-    print.add_number(entry.duration.micros())
-    print.add_text(entry.decision.name)
-
-    // A check with no needs adds nothing, so that older plans keep their fingerprints. The count is
-    // negative, so that it can't be taken for the size of the next check's name.
-    if not entry.needs.is_empty() { print.add_number(-entry.needs.size) }
-    for need in entry.needs { print.add_text(need) }
-  }
-
-  // Nor does a plan with no order. The mark can't be taken for a size, or for a count of needs.
-  if @order is some(names) {
-    print.add_number(Int.min_value())
-    for name in names { print.add_text(name) }
-  }
-
-  print.hex()
 }
 
 pub type Planner {
