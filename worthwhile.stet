@@ -6,7 +6,7 @@ pub module
 
 must only panic explicitly
 
-part parts/saved_plan
+part parts/choosing, parts/saved_plan, parts/terms
 
 import json { Json }
 import time
@@ -458,168 +458,4 @@ fn Planner.report_for(
 fn Planner.is_waiting_for(self, plan: Plan) -> Bool {
   own = @fingerprints.get(plan.number) else return @open_plans.has(plan.number)
   own == plan.fingerprint()
-}
-
-fn validate(all_checks: [Check]) fails Problem {
-  claim succeeds == are_well_formed(all_checks)
-
-  var names = Set<Text>()
-  for at, check in all_checks {
-    invariant every name in names {
-      any earlier in 0..at { all_checks[earlier].name == name }
-    }
-
-    if check.duration < 0s { fail :negative_duration(check.name) }
-    if names.has(check.name) { fail :duplicate_check(check.name) }
-    names.add(check.name)
-  }
-}
-
-fn Planner.decide(self, tags: Set<Text>, all_checks: [Check], is_full: Bool) -> List<Entry>
-    fails Problem {
-  proved require are_well_formed(all_checks)
-  claim succeeds == have_sound_needs(all_checks)
-  claim if succeeds { @is_sound(result, all_checks, is_full) }
-
-  left_out: Decision = if is_full { :audited } else { :skipped }
-  var entries = all_checks.map(check => Entry {
-    name: check.name,
-    duration: check.duration,
-    decision: @obligation(check) else left_out,
-    needs: if check.needs.size > 1 { Set.of(check.needs).keys() } else { check.needs },
-  })
-
-  proof ordered_alike(entries, as_entries(all_checks))
-  spec given = entries
-  needs = Needs(entries) catch e { fail problem_of(e) }
-  needs.mark_needed(edit entries)
-  order = @preferences(entries, needs, tags)
-  fill(edit entries, needs, @budget(), order)
-  proof ordered_alike(given, entries)
-  entries
-}
-
-// Returns the order in which checks are offered the time that's left. First come those that are
-// worth it for this change. Then come all of them, longest wait first, so that few fall overdue.
-// Each comes just after the needs that it brings in, and is left out unless they all fit.
-fn Planner.preferences(self, entries: [Entry], needs: Needs, tags: Set<Text>) -> List<Int> {
-  var mandatory = List<Candidate>(), optional = List<Candidate>()
-  var last_plans = List.filled(entries.size, 0)
-  for at, entry in entries {
-    past = @histories.get(entry.name) else continue
-    last_plans[at] = past.last_plan
-    micros = entry.duration.micros()
-    candidate = Candidate { at, micros, risk: past.risk(tags), failed_in: past.failed_in }
-    if entry.decision.is_left_out { optional.push(candidate) } else { mandatory.push(candidate) }
-  }
-
-  var by_wait = List.filled_by(entries.size, at => at)
-  by_wait.sort_by_int(at => last_plans[at])
-  var selection =
-    propose(mandatory, optional, Selection(entries, needs, time_left(entries, @budget())))
-  for at in by_wait { _ = selection.bring(at) }
-  selection.positions
-}
-
-// Why the next plan has to include the check, if it does.
-fn Planner.obligation(self, check: Check) -> Decision? {
-  if check.is_required { return :required }
-  past = @histories.get(check.name) else return :new
-  if @plans_made - past.last_plan >= @settings.max_skips { :overdue } else { none }
-}
-
-// The claims above are written in these terms.
-
-spec fn are_valid(all_checks: [Check]) -> Bool {
-  are_well_formed(all_checks) and have_sound_needs(all_checks)
-}
-
-// Every need is among the checks, and there's no cycle.
-internal spec fn have_sound_needs(all_checks: [Check]) -> Bool {
-  can_be_ordered(as_entries(all_checks))
-}
-
-spec fn as_entries(all_checks: [Check]) -> [Entry] {
-  all_checks.map(check => Entry {
-    name: check.name,
-    duration: check.duration,
-    decision: :new,
-    needs: check.needs,
-  })
-}
-
-spec fn are_well_formed(all_checks: [Check]) -> Bool {
-  every at, check in all_checks {
-    check.duration >= 0s and every earlier in 0..at { all_checks[earlier].name != check.name }
-  }
-}
-
-// All of this check's needs are listed, and that's so of no earlier check that's still to be.
-spec fn is_next(entries: [Entry], listed: [Text], name: Str) -> Bool {
-  every at, entry in entries {
-    if entry.name == name {
-      (every need in entry.needs { listed.has(need) }) and every earlier in 0..at {
-        other = entries[earlier]
-        other.decision is :skipped
-          or listed.has(other.name)
-          or any need in other.needs { not listed.has(need) }
-      }
-    }
-  }
-}
-
-// No plan but this one has been opened, closed or exchanged for another.
-spec fn Planner.keeps_other_plans(self, before: Planner, number: Size) -> Bool {
-  every other: Size {
-    other == number
-      or (@open_plans.has(other) == before.open_plans.has(other)
-        and @fingerprints.get(other) == before.fingerprints.get(other))
-  }
-}
-
-internal spec fn Planner.remembers_alike(self, before: Planner, name: Str) -> Bool {
-  identical(@histories.get(name), before.histories.get(name))
-}
-
-// Leaving the check out of the next plan would still put it within max_skips plans of a result.
-spec fn Planner.may_leave_out(self, check: Check) -> Bool {
-  not check.is_required
-    and @histories.get(check.name) is some(past)
-    and @plans_made + 1 <= past.last_plan + @settings.max_skips
-}
-
-// What has to be true of the next plan's entries.
-spec fn Planner.is_sound(self, entries: [Entry], all_checks: [Check], is_full: Bool) -> Bool {
-  entries.size == all_checks.size
-    and fills_budget(entries, @budget())
-    and can_be_ordered(entries)
-    and meets_needs(entries)
-    and every at, check in all_checks {
-      entry = entries[at]
-      entry.name == check.name
-        and entry.duration == check.duration
-        and (entry.decision is :required | :new | :overdue) == not @may_leave_out(check)
-        and entry.needs.all_distinct(need => need)
-        and (every need: Text { entry.needs.has(need) == check.needs.has(need) })
-        and (entry.decision is :needed)
-          == (@may_leave_out(check) and is_needed(entries, check.name))
-        and (entry.decision is :required) == check.is_required
-        and (entry.decision is :new) == not (check.is_required or @histories.has(check.name))
-        and entry.decision != if is_full { :skipped } else { :audited }
-    }
-}
-
-// A history after one more result. It's only for claims, which can't call a method that edits.
-fn learned(
-  before: History,
-  number: Size,
-  tags: [Text],
-  tags_before: Set<Text>,
-  outcome: Outcome,
-  max_links: Size,
-  is_full: Bool,
-) -> History {
-  var after = copy before
-  after.learn(number, Set.of(tags), tags_before, outcome, max_links, is_full)
-  after
 }

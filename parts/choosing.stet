@@ -1,0 +1,71 @@
+// Decides what a plan does with each check.
+
+part of worthwhile
+
+fn validate(all_checks: [Check]) fails Problem {
+  claim succeeds == are_well_formed(all_checks)
+
+  var names = Set<Text>()
+  for at, check in all_checks {
+    invariant every name in names {
+      any earlier in 0..at { all_checks[earlier].name == name }
+    }
+
+    if check.duration < 0s { fail :negative_duration(check.name) }
+    if names.has(check.name) { fail :duplicate_check(check.name) }
+    names.add(check.name)
+  }
+}
+
+fn Planner.decide(self, tags: Set<Text>, all_checks: [Check], is_full: Bool) -> List<Entry>
+    fails Problem {
+  proved require are_well_formed(all_checks)
+  claim succeeds == have_sound_needs(all_checks)
+  claim if succeeds { @is_sound(result, all_checks, is_full) }
+
+  left_out: Decision = if is_full { :audited } else { :skipped }
+  var entries = all_checks.map(check => Entry {
+    name: check.name,
+    duration: check.duration,
+    decision: @obligation(check) else left_out,
+    needs: if check.needs.size > 1 { Set.of(check.needs).keys() } else { check.needs },
+  })
+
+  proof ordered_alike(entries, as_entries(all_checks))
+  spec given = entries
+  needs = Needs(entries) catch e { fail problem_of(e) }
+  needs.mark_needed(edit entries)
+  order = @preferences(entries, needs, tags)
+  fill(edit entries, needs, @budget(), order)
+  proof ordered_alike(given, entries)
+  entries
+}
+
+// Why the next plan has to include the check, if it does.
+fn Planner.obligation(self, check: Check) -> Decision? {
+  if check.is_required { return :required }
+  past = @histories.get(check.name) else return :new
+  if @plans_made - past.last_plan >= @settings.max_skips { :overdue } else { none }
+}
+
+// Returns the order in which checks are offered the time that's left. First come those that are
+// worth it for this change. Then come all of them, longest wait first, so that few fall overdue.
+// Each comes just after the needs that it brings in, and is left out unless they all fit.
+fn Planner.preferences(self, entries: [Entry], needs: Needs, tags: Set<Text>) -> List<Int> {
+  var mandatory = List<Candidate>(), optional = List<Candidate>()
+  var last_plans = List.filled(entries.size, 0)
+  for at, entry in entries {
+    past = @histories.get(entry.name) else continue
+    last_plans[at] = past.last_plan
+    micros = entry.duration.micros()
+    candidate = Candidate { at, micros, risk: past.risk(tags), failed_in: past.failed_in }
+    if entry.decision.is_left_out { optional.push(candidate) } else { mandatory.push(candidate) }
+  }
+
+  var by_wait = List.filled_by(entries.size, at => at)
+  by_wait.sort_by_int(at => last_plans[at])
+  var selection =
+    propose(mandatory, optional, Selection(entries, needs, time_left(entries, @budget())))
+  for at in by_wait { _ = selection.bring(at) }
+  selection.positions
+}
