@@ -6,7 +6,7 @@ pub module
 
 must only panic explicitly
 
-part parts/choosing, parts/saved_plan, parts/terms
+part parts/choosing, parts/saved_plan, parts/state, parts/terms
 
 import json { Json }
 import time
@@ -124,104 +124,42 @@ pub fn Plan.duration(self) -> Duration {
   total
 }
 
-pub type Planner {
-  pub readonly settings: Settings,
-  plans_made: Size = 0,
-
-  // The numbers of the plans that haven't been recorded yet.
-  open_plans: Set<Size> = Set(),
-
-  // One for each open plan, except any that was made before fingerprints were kept.
-  fingerprints: Map<Size, Text> = Map(),
-
-  // A check has a history from its first result on.
-  histories: Map<Text, History> = Map(),
-
-  // The first plan that was offered each check since it was last forgotten. A check whose history
-  // was saved before these were kept has none.
-  first_plans: Map<Text, Size> = Map(),
-
-  // The tags of the plan that was recorded last.
-  last_tags: Set<Text> = Set(),
-  gauge: Gauge,
-}
-  claim @settings.min_budget <= @gauge.budget <= @settings.max_budget
-  claim @gauge.misses.size <= @settings.miss_window
-  claim every number in @open_plans { 1 <= number <= @plans_made }
-  claim every number, _ in @fingerprints { @open_plans.has(number) }
-  claim every _, past in @histories { past.is_from_plans(@plans_made) }
-  claim every _, number in @first_plans { number <= @plans_made }
+// Makes plans, and learns from their results.
+pub type Planner { pub readonly settings: Settings, state: State }
+  claim @settings.min_budget <= @state.gauge.budget <= @settings.max_budget
+  claim @state.gauge.misses.size <= @settings.miss_window
   claim every method { @settings == old @settings }
 
-pub fn Planner.new(settings: Settings) -> Planner { Planner { settings, gauge: Gauge(settings) } }
-
-// All of a planner but its settings. A result from a plan that's yet to be made would keep its
-// check from falling overdue, and a history with no result would keep it from being new, so such a
-// text is refused.
-type Saved {
-  plans_made: Size,
-  open_plans: Set<Size>,
-  fingerprints: Map<Size, Text> = Map(),
-  histories: Map<Text, History>,
-  first_plans: Map<Text, Size> = Map(),
-  last_tags: Set<Text> = Set(),
-  gauge: Gauge,
-}
-  claim every number in @open_plans { 1 <= number <= @plans_made }
-  claim every number, _ in @fingerprints { @open_plans.has(number) }
-  claim every _, past in @histories { past.is_from_plans(@plans_made) }
-  claim every _, number in @first_plans { number <= @plans_made }
-
-Saved is Json { is_saved = true }
+pub fn Planner.new(settings: Settings) -> Planner { Planner { settings, state: State(settings) } }
 
 // Returns all that has been learned, as JSON. Save after each plan as well as after each record.
-pub fn Planner.save(self) -> Text {
-  json.encode(Saved {
-    plans_made: @plans_made,
-    open_plans: @open_plans,
-    fingerprints: @fingerprints,
-    histories: @histories,
-    first_plans: @first_plans,
-    last_tags: @last_tags,
-    gauge: @gauge,
-  })
-}
+pub fn Planner.save(self) -> Text { json.encode(@state) }
 
 // Carries on from a saved planner. The settings needn't be the ones that it had.
 pub fn Planner.load(settings: Settings, saved: [u8]) -> Planner fails Problem {
-  state = json.decode_strict<Saved>(saved) catch e { fail :damaged("{e}") }
-  Saved { plans_made, open_plans, fingerprints, histories, first_plans, last_tags, gauge } =
-    take state
-  fitted = gauge.fitted_to(settings)
-  Planner {
-    settings,
-    plans_made,
-    open_plans,
-    fingerprints,
-    histories,
-    first_plans,
-    last_tags,
-    gauge: fitted,
-  }
+  var state = json.decode_strict<State>(saved) catch e { fail :damaged("{e}") }
+  state.gauge = state.gauge.fitted_to(settings)
+  Planner { settings, state }
 }
 
 // The budget that the next plan gets.
 pub fn Planner.budget(self) -> Duration {
   claim @settings.min_budget <= result <= @settings.max_budget
 
-  @gauge.budget
+  @state.gauge.budget
 }
 
 pub fn Planner.miss_rate(self) -> MissRate {
-  claim result.missed == @gauge.misses.count_of(true) and result.out_of == @gauge.misses.size
+  claim result.missed == @state.gauge.misses.count_of(true)
+    and result.out_of == @state.gauge.misses.size
 
-  @gauge.miss_rate()
+  @state.gauge.miss_rate()
 }
 
 // Estimates, from 0 to 1, the chance that a change to these tags breaks a check, less a discount
 // for failing erratically. Returns none if the check is new.
 pub fn Planner.risk(self, name: Str, tags: [Text]) -> F64? {
-  past = try @histories.get(name)
+  past = try @state.histories.get(name)
   past.risk(Set.of(tags))
 }
 
@@ -238,15 +176,17 @@ pub fn Planner.plan(
 ) -> Plan fails Problem {
   claim fails == not are_valid(all_checks)
   claim if fails { identical(self, old self) }
-  claim identical(@histories, old @histories) and identical(@gauge, old @gauge)
+  claim identical(@state.histories, old @state.histories)
+    and identical(@state.gauge, old @state.gauge)
   claim if succeeds {
-    result.number == @plans_made == old @plans_made + 1
-      and @open_plans.has(result.number)
-      and @fingerprints.get(result.number) == result.fingerprint()
+    result.number == @state.plans_made == old @state.plans_made + 1
+      and @state.open_plans.has(result.number)
+      and @state.fingerprints.get(result.number) == result.fingerprint()
       and @keeps_other_plans(old self, result.number)
       and result.budget == @budget()
       and (old self).is_sound(result.entries, all_checks, result.is_full)
-      and result.is_full == (full or is_full_run_due(old @plans_made, @settings.full_run_every))
+      and result.is_full
+        == (full or is_full_run_due(old @state.plans_made, @settings.full_run_every))
       and every tag: Text { result.tags.has(tag) == tags.has(tag) }
       and every check in all_checks { @learns_from(result.number, check.name) }
   }
@@ -259,24 +199,28 @@ pub fn Planner.plan(
   }
 
   claim every number: Size, name: Text {
-    number > old @plans_made or @learns_from(number, name) == (old self).learns_from(number, name)
+    number > old @state.plans_made
+      or @learns_from(number, name) == (old self).learns_from(number, name)
   }
 
   validate(all_checks)
-  is_full = full or is_full_run_due(@plans_made, @settings.full_run_every)
+  is_full = full or is_full_run_due(@state.plans_made, @settings.full_run_every)
   tag_set = Set.of(tags)
   entries = @decide(tag_set, all_checks, is_full)
   order = if riskiest_first {
     some(
-      most_urgent_first(entries, entries.map(entry => @histories.get(entry.name)?.risk(tag_set)))
+      most_urgent_first(
+        entries,
+        entries.map(entry => @state.histories.get(entry.name)?.risk(tag_set)),
+      )
     )
   } else {
     none
   }
 
-  @plans_made += 1
+  @state.plans_made += 1
   made = Plan {
-    number: @plans_made,
+    number: @state.plans_made,
     tags: tag_set.keys(),
     budget: @budget(),
     is_full,
@@ -284,10 +228,12 @@ pub fn Planner.plan(
     order,
   }
 
-  @open_plans.add(made.number)
-  @fingerprints[made.number] = made.fingerprint()
+  @state.open_plans.add(made.number)
+  @state.fingerprints[made.number] = made.fingerprint()
   for check in all_checks {
-    if not @histories.has(check.name) { _ = @first_plans.get_or_insert(check.name, made.number) }
+    if not @state.histories.has(check.name) {
+      _ = @state.first_plans.get_or_insert(check.name, made.number)
+    }
   }
 
   made
@@ -297,12 +243,12 @@ pub fn Planner.plan(
 // didn't run. To abandon a plan, record it with no results.
 pub fn Planner.record(edit self, plan: Plan, results: Map<Text, Outcome>) -> Report fails Problem {
   claim fails
-    == (not (old @open_plans).has(plan.number)
-      or ((old @fingerprints).get(plan.number) is some(own) and own != plan.fingerprint())
+    == (not (old @state.open_plans).has(plan.number)
+      or ((old @state.fingerprints).get(plan.number) is some(own) and own != plan.fingerprint())
       or any name, _ in results { not plan.entries.any(entry => entry.name == name) })
 
-  claim if fails { identical(self, old self) } else { not @open_plans.has(plan.number) }
-  claim @plans_made == old @plans_made and @keeps_other_plans(old self, plan.number)
+  claim if fails { identical(self, old self) } else { not @state.open_plans.has(plan.number) }
+  claim @state.plans_made == old @state.plans_made and @keeps_other_plans(old self, plan.number)
   claim if succeeds {
     is_report_on(
       result,
@@ -313,23 +259,26 @@ pub fn Planner.record(edit self, plan: Plan, results: Map<Text, Outcome>) -> Rep
     )
   }
 
-  claim if succeeds { @gauge.follows(old @gauge, result.finding, @settings) }
+  claim if succeeds {
+    @state.gauge.follows(old @state.gauge, result.finding, @settings)
+  }
+
   claim if not plan.is_full {
     @budget() == (old self).budget() and @miss_rate() == (old self).miss_rate()
   }
 
   claim every name: Text {
     (results.has(name) and (old self).learns_from(plan.number, name))
-      or identical(@histories.get(name), (old @histories).get(name))
+      or identical(@state.histories.get(name), (old @state.histories).get(name))
   }
 
   // Each result is learned from exactly once, unless its check has since been forgotten.
-  claim identical(@first_plans, old @first_plans)
+  claim identical(@state.first_plans, old @state.first_plans)
   claim if succeeds {
     every name, outcome in results {
-      before = (old @histories).get(name) else History()
+      before = (old @state.histories).get(name) else History()
       if (old self).learns_from(plan.number, name) {
-        @histories.get(name) is some(past)
+        @state.histories.get(name) is some(past)
           and past.follows(before, plan.number, outcome, @settings.max_links, plan.is_full)
       }
     }
@@ -342,18 +291,18 @@ pub fn Planner.record(edit self, plan: Plan, results: Map<Text, Outcome>) -> Rep
 
   claim if succeeds {
     every name, outcome in results {
-      before = (old @histories).get(name) else History()
+      before = (old @state.histories).get(name) else History()
       if (old self).learns_from(plan.number, name) {
         after = learned(
           before,
           plan.number,
           plan.tags,
-          old @last_tags,
+          old @state.last_tags,
           outcome,
           @settings.max_links,
           plan.is_full,
         )
-        identical(@histories.get(name), some(after))
+        identical(@state.histories.get(name), some(after))
       }
     }
   }
@@ -371,8 +320,8 @@ pub fn Planner.record(edit self, plan: Plan, results: Map<Text, Outcome>) -> Rep
   }
 
   // A result only vouches for the plan that it came from, however late it arrives.
-  claim every name, past in @histories {
-    past.last_plan <= max(plan.number, (old @histories).get(name)?.last_plan else 0)
+  claim every name, past in @state.histories {
+    past.last_plan <= max(plan.number, (old @state.histories).get(name)?.last_plan else 0)
   }
 
   if not @is_waiting_for(plan) { fail :plan_not_open(plan.number) }
@@ -383,26 +332,26 @@ pub fn Planner.record(edit self, plan: Plan, results: Map<Text, Outcome>) -> Rep
 
   // This comes before the learning, since a run isn't judged by the suspects that it makes.
   report = @report_for(plan.entries, plan.is_full, results)
-  _ = @open_plans.swap_remove(plan.number)
-  _ = @fingerprints.swap_remove(plan.number)
+  _ = @state.open_plans.swap_remove(plan.number)
+  _ = @state.fingerprints.swap_remove(plan.number)
   tags = Set.of(plan.tags)
   for name, outcome in results {
     invariant every other: Text {
       if _rest.has(other)
           or not (results.has(other) and (old self).learns_from(plan.number, other)) {
-        identical(@histories.get(other), (old @histories).get(other))
+        identical(@state.histories.get(other), (old @state.histories).get(other))
       }
     }
 
-    invariant every _, past in @histories { past.is_from_plans(@plans_made) }
+    invariant every _, past in @state.histories { past.is_from_plans(@state.plans_made) }
 
     // Without this, the proof takes a long search.
     invariant every done, seen in results {
       _rest.has(done)
         or not (old self).learns_from(plan.number, done)
-        or (@histories.get(done) is some(past)
+        or (@state.histories.get(done) is some(past)
           and past.follows(
-            (old @histories).get(done) else History(),
+            (old @state.histories).get(done) else History(),
             plan.number,
             seen,
             @settings.max_links,
@@ -411,51 +360,34 @@ pub fn Planner.record(edit self, plan: Plan, results: Map<Text, Outcome>) -> Rep
     }
 
     if not @learns_from(plan.number, name) { continue }
-    edit history = @histories.get_or_insert(name, History())
-    history.learn(plan.number, tags, @last_tags, outcome, @settings.max_links, plan.is_full)
+    edit history = @state.histories.get_or_insert(name, History())
+    history.learn(plan.number, tags, @state.last_tags, outcome, @settings.max_links, plan.is_full)
   }
 
-  @last_tags = tags
-  @gauge.observe(report.finding, @settings)
+  @state.last_tags = tags
+  @state.gauge.observe(report.finding, @settings)
   report
 }
 
 // Forgets each check whose name isn't kept, such as one that was deleted or rewritten. If it's
 // passed in again, it's new, and plans that were made before now teach nothing about it.
 pub fn Planner.retain(edit self, keep: fn(Str) -> Bool) {
-  claim identical(self, Planner { ..old self, histories: @histories, first_plans: @first_plans })
-  claim every name, past in @histories { identical(some(past), (old @histories).get(name)) }
-  claim every name, _ in old @histories { @histories.has(name) == keep(name) }
-  claim every name: Text {
-    @first_plans.get(name) == if keep(name) { (old @first_plans).get(name) } else { none }
+  claim identical(@state, State {
+    ..old @state,
+    histories: @state.histories,
+    first_plans: @state.first_plans,
+  })
+
+  claim every name, past in @state.histories {
+    identical(some(past), (old @state.histories).get(name))
   }
 
-  @histories.retain((name, _) => keep(name))
-  @first_plans.retain((name, _) => keep(name))
-}
+  claim every name, _ in old @state.histories { @state.histories.has(name) == keep(name) }
+  claim every name: Text {
+    @state.first_plans.get(name)
+      == if keep(name) { (old @state.first_plans).get(name) } else { none }
+  }
 
-// Whether the check that this plan was offered is the one that now has the name.
-fn Planner.learns_from(self, plan: Size, name: Str) -> Bool {
-  first = @first_plans.get(name) else return @histories.has(name)
-  first <= plan
-}
-
-internal fn Planner.full_results(self, name: Str) -> FullResults {
-  @histories.get(name)?.full_results else 0
-}
-
-fn Planner.report_for(
-  self,
-  entries: [Entry],
-  is_full: Bool,
-  results: Map<Text, Outcome>,
-) -> Report {
-  proved require entries.all_distinct(entry => entry.name) and can_be_ordered(entries)
-
-  report_on(entries, is_full, results, name => are_suspect(@full_results(name)))
-}
-
-fn Planner.is_waiting_for(self, plan: Plan) -> Bool {
-  own = @fingerprints.get(plan.number) else return @open_plans.has(plan.number)
-  own == plan.fingerprint()
+  @state.histories.retain((name, _) => keep(name))
+  @state.first_plans.retain((name, _) => keep(name))
 }

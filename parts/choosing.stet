@@ -44,8 +44,8 @@ fn Planner.decide(self, tags: Set<Text>, all_checks: [Check], is_full: Bool) -> 
 // Why the next plan has to include the check, if it does.
 fn Planner.obligation(self, check: Check) -> Decision? {
   if check.is_required { return :required }
-  past = @histories.get(check.name) else return :new
-  if @plans_made - past.last_plan >= @settings.max_skips { :overdue } else { none }
+  past = @state.histories.get(check.name) else return :new
+  if @state.plans_made - past.last_plan >= @settings.max_skips { :overdue } else { none }
 }
 
 // Returns the order in which checks are offered the time that's left. First come those that are
@@ -55,7 +55,7 @@ fn Planner.preferences(self, entries: [Entry], needs: Needs, tags: Set<Text>) ->
   var mandatory = List<Candidate>(), optional = List<Candidate>()
   var last_plans = List.filled(entries.size, 0)
   for at, entry in entries {
-    past = @histories.get(entry.name) else continue
+    past = @state.histories.get(entry.name) else continue
     last_plans[at] = past.last_plan
     micros = entry.duration.micros()
     candidate = Candidate { at, micros, risk: past.risk(tags), failed_in: past.failed_in }

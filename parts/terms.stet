@@ -44,20 +44,20 @@ spec fn is_next(entries: [Entry], listed: [Text], name: Str) -> Bool {
 spec fn Planner.keeps_other_plans(self, before: Planner, number: Size) -> Bool {
   every other: Size {
     other == number
-      or (@open_plans.has(other) == before.open_plans.has(other)
-        and @fingerprints.get(other) == before.fingerprints.get(other))
+      or (@state.open_plans.has(other) == before.state.open_plans.has(other)
+        and @state.fingerprints.get(other) == before.state.fingerprints.get(other))
   }
 }
 
 internal spec fn Planner.remembers_alike(self, before: Planner, name: Str) -> Bool {
-  identical(@histories.get(name), before.histories.get(name))
+  identical(@state.histories.get(name), before.state.histories.get(name))
 }
 
 // Leaving the check out of the next plan would still put it within max_skips plans of a result.
 spec fn Planner.may_leave_out(self, check: Check) -> Bool {
   not check.is_required
-    and @histories.get(check.name) is some(past)
-    and @plans_made + 1 <= past.last_plan + @settings.max_skips
+    and @state.histories.get(check.name) is some(past)
+    and @state.plans_made + 1 <= past.last_plan + @settings.max_skips
 }
 
 // What has to be true of the next plan's entries.
@@ -76,7 +76,7 @@ spec fn Planner.is_sound(self, entries: [Entry], all_checks: [Check], is_full: B
         and (entry.decision is :needed)
           == (@may_leave_out(check) and is_needed(entries, check.name))
         and (entry.decision is :required) == check.is_required
-        and (entry.decision is :new) == not (check.is_required or @histories.has(check.name))
+        and (entry.decision is :new) == not (check.is_required or @state.histories.has(check.name))
         and entry.decision != if is_full { :skipped } else { :audited }
     }
 }
