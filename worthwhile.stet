@@ -22,7 +22,7 @@ import ./core/reports { is_report_on, report_on }
 import ./core/schedule { is_full_run_due }
 import ./core/selection { Selection }
 import ./core/settings
-import ./core/suspects { FullResults, are_suspect, with_result }
+import ./core/suspects { FullResults, are_suspect }
 import ./core/urgency { can_run_in, is_run_order, most_urgent_first }
 
 pub type Count = settings.Count
@@ -80,12 +80,6 @@ pub fn Plan.load(saved: [u8]) -> Plan fails Problem {
 // The names of the checks to run, each after its needs. Unless the plan was made with
 // `riskiest_first`, each is the earliest given whose needs are all listed before it.
 pub fn Plan.to_run(self) -> List<Text> {
-  claim every entry in @entries { entry.decision is :skipped or result.has(entry.name) }
-  claim every name in result {
-    any entry in @entries { entry.name == name and entry.decision is not :skipped }
-  }
-
-  claim result.all_distinct(name => name)
   claim is_run_order(@entries, result)
   claim if @order is some(kept) {
     result == kept
@@ -182,13 +176,13 @@ pub fn Planner.plan(
     result.number == @state.plans_made == old @state.plans_made + 1
       and @state.open_plans.has(result.number)
       and @state.fingerprints.get(result.number) == result.fingerprint()
-      and @keeps_other_plans(old self, result.number)
+      and @state.keeps_other_plans(old @state, result.number)
       and result.budget == @budget()
       and (old self).is_sound(result.entries, all_checks, result.is_full)
       and result.is_full
         == (full or is_full_run_due(old @state.plans_made, @settings.full_run_every))
       and every tag: Text { result.tags.has(tag) == tags.has(tag) }
-      and every check in all_checks { @learns_from(result.number, check.name) }
+      and every check in all_checks { @state.learns_from(result.number, check.name) }
   }
 
   // The option gives the plan an order, and has no say in its entries or its tags.
@@ -200,7 +194,7 @@ pub fn Planner.plan(
 
   claim every number: Size, name: Text {
     number > old @state.plans_made
-      or @learns_from(number, name) == (old self).learns_from(number, name)
+      or @state.learns_from(number, name) == (old @state).learns_from(number, name)
   }
 
   validate(all_checks)
@@ -219,69 +213,27 @@ pub fn Planner.plan(
   }
 
   @state.plans_made += 1
-  made = Plan {
-    number: @state.plans_made,
-    tags: tag_set.keys(),
-    budget: @budget(),
-    is_full,
-    entries,
-    order,
-  }
-
-  @state.open_plans.add(made.number)
-  @state.fingerprints[made.number] = made.fingerprint()
-  for check in all_checks {
-    if not @state.histories.has(check.name) {
-      _ = @state.first_plans.get_or_insert(check.name, made.number)
-    }
-  }
-
+  number = @state.plans_made
+  made = Plan { number, tags: tag_set.keys(), budget: @budget(), is_full, entries, order }
+  @state.open(made)
   made
 }
 
 // Learns from a plan's results, which are keyed by the checks' names. Leave out any check that
 // didn't run. To abandon a plan, record it with no results.
 pub fn Planner.record(edit self, plan: Plan, results: Map<Text, Outcome>) -> Report fails Problem {
+  spec before = old @state
+
   claim fails
-    == (not (old @state.open_plans).has(plan.number)
-      or ((old @state.fingerprints).get(plan.number) is some(own) and own != plan.fingerprint())
+    == (not before.open_plans.has(plan.number)
+      or (before.fingerprints.get(plan.number) is some(own) and own != plan.fingerprint())
       or any name, _ in results { not plan.entries.any(entry => entry.name == name) })
-
-  claim if fails { identical(self, old self) } else { not @state.open_plans.has(plan.number) }
-  claim @state.plans_made == old @state.plans_made and @keeps_other_plans(old self, plan.number)
+  claim if fails { identical(self, old self) }
   claim if succeeds {
-    is_report_on(
-      result,
-      plan.entries,
-      plan.is_full,
-      results,
-      name => are_suspect((old self).full_results(name)),
-    )
-  }
-
-  claim if succeeds {
-    @state.gauge.follows(old @state.gauge, result.finding, @settings)
-  }
-
-  claim if not plan.is_full {
-    @budget() == (old self).budget() and @miss_rate() == (old self).miss_rate()
-  }
-
-  claim every name: Text {
-    (results.has(name) and (old self).learns_from(plan.number, name))
-      or identical(@state.histories.get(name), (old @state.histories).get(name))
-  }
-
-  // Each result is learned from exactly once, unless its check has since been forgotten.
-  claim identical(@state.first_plans, old @state.first_plans)
-  claim if succeeds {
-    every name, outcome in results {
-      before = (old @state.histories).get(name) else History()
-      if (old self).learns_from(plan.number, name) {
-        @state.histories.get(name) is some(past)
-          and past.follows(before, plan.number, outcome, @settings.max_links, plan.is_full)
-      }
-    }
+    @state.has_closed(before, plan.number)
+      and (old self).is_right_report(result, plan, results)
+      and @state.gauge.follows(before.gauge, result.finding, @settings)
+      and @state.has_learned(before, plan, results, @settings.max_links)
   }
 
   // Neither the report nor what's learned depends on the plan's order.
@@ -291,40 +243,16 @@ pub fn Planner.record(edit self, plan: Plan, results: Map<Text, Outcome>) -> Rep
 
   claim if succeeds {
     every name, outcome in results {
-      before = (old @state.histories).get(name) else History()
-      if (old self).learns_from(plan.number, name) {
-        after = learned(
-          before,
-          plan.number,
-          plan.tags,
-          old @state.last_tags,
-          outcome,
-          @settings.max_links,
-          plan.is_full,
+      if before.learns_from(plan.number, name) {
+        after = before.history_after(
+          name, outcome, plan.number, plan.tags, plan.is_full, @settings.max_links,
         )
         identical(@state.histories.get(name), some(after))
       }
     }
   }
 
-  // Only a result that's learned from a full run counts toward suspicion, or against it.
-  claim every name: Text {
-    before = (old self).full_results(name)
-    counts = succeeds and plan.is_full and (old self).learns_from(plan.number, name)
-    @full_results(name)
-      == if counts and results.get(name) is some(outcome) {
-        with_result(before, outcome is :failed)
-      } else {
-        before
-      }
-  }
-
-  // A result only vouches for the plan that it came from, however late it arrives.
-  claim every name, past in @state.histories {
-    past.last_plan <= max(plan.number, (old @state.histories).get(name)?.last_plan else 0)
-  }
-
-  if not @is_waiting_for(plan) { fail :plan_not_open(plan.number) }
+  if not @state.is_waiting_for(plan) { fail :plan_not_open(plan.number) }
   names = Set.of(plan.entries.map(entry => entry.name))
   for name, _ in results {
     if not names.has(name) { fail :unknown_check(name) }
@@ -332,39 +260,8 @@ pub fn Planner.record(edit self, plan: Plan, results: Map<Text, Outcome>) -> Rep
 
   // This comes before the learning, since a run isn't judged by the suspects that it makes.
   report = @report_for(plan.entries, plan.is_full, results)
-  _ = @state.open_plans.swap_remove(plan.number)
-  _ = @state.fingerprints.swap_remove(plan.number)
-  tags = Set.of(plan.tags)
-  for name, outcome in results {
-    invariant every other: Text {
-      if _rest.has(other)
-          or not (results.has(other) and (old self).learns_from(plan.number, other)) {
-        identical(@state.histories.get(other), (old @state.histories).get(other))
-      }
-    }
-
-    invariant every _, past in @state.histories { past.is_from_plans(@state.plans_made) }
-
-    // Without this, the proof takes a long search.
-    invariant every done, seen in results {
-      _rest.has(done)
-        or not (old self).learns_from(plan.number, done)
-        or (@state.histories.get(done) is some(past)
-          and past.follows(
-            (old @state.histories).get(done) else History(),
-            plan.number,
-            seen,
-            @settings.max_links,
-            plan.is_full,
-          ))
-    }
-
-    if not @learns_from(plan.number, name) { continue }
-    edit history = @state.histories.get_or_insert(name, History())
-    history.learn(plan.number, tags, @state.last_tags, outcome, @settings.max_links, plan.is_full)
-  }
-
-  @state.last_tags = tags
+  @state.close(plan)
+  @state.learn(plan, results, @settings.max_links)
   @state.gauge.observe(report.finding, @settings)
   report
 }

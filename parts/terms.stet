@@ -41,12 +41,58 @@ spec fn is_next(entries: [Entry], listed: [Text], name: Str) -> Bool {
 }
 
 // No plan but this one has been opened, closed or exchanged for another.
-spec fn Planner.keeps_other_plans(self, before: Planner, number: Size) -> Bool {
+spec fn State.keeps_other_plans(self, before: State, number: Size) -> Bool {
   every other: Size {
     other == number
-      or (@state.open_plans.has(other) == before.state.open_plans.has(other)
-        and @state.fingerprints.get(other) == before.state.fingerprints.get(other))
+      or (@open_plans.has(other) == before.open_plans.has(other)
+        and @fingerprints.get(other) == before.fingerprints.get(other))
   }
+}
+
+// This plan is no longer open, and all else that's known of plans is as it was.
+spec fn State.has_closed(self, before: State, number: Size) -> Bool {
+  not @open_plans.has(number)
+    and @keeps_other_plans(before, number)
+    and @plans_made == before.plans_made
+    and identical(@first_plans, before.first_plans)
+}
+
+// The report is right, going by the checks that this planner holds suspect.
+spec fn Planner.is_right_report(
+  self,
+  report: Report,
+  plan: Plan,
+  results: Map<Text, Outcome>,
+) -> Bool {
+  is_report_on(
+    report,
+    plan.entries,
+    plan.is_full,
+    results,
+    name => are_suspect(@full_results(name)),
+  )
+}
+
+// Each result has been learned from exactly once, unless its check was forgotten after the plan was
+// made. Nothing has changed about any other check.
+spec fn State.has_learned(
+  self,
+  before: State,
+  plan: Plan,
+  results: Map<Text, Outcome>,
+  max_links: Size,
+) -> Bool {
+  (every name: Text {
+    (results.has(name) and before.learns_from(plan.number, name))
+      or identical(@histories.get(name), before.histories.get(name))
+  })
+    and every name, outcome in results {
+      earlier = before.histories.get(name) else History()
+      if before.learns_from(plan.number, name) {
+        @histories.get(name) is some(past)
+          and past.follows(earlier, plan.number, outcome, max_links, plan.is_full)
+      }
+    }
 }
 
 internal spec fn Planner.remembers_alike(self, before: Planner, name: Str) -> Bool {
@@ -81,17 +127,18 @@ spec fn Planner.is_sound(self, entries: [Entry], all_checks: [Check], is_full: B
     }
 }
 
-// A history after one more result. It's only for claims, which can't call a method that edits.
-fn learned(
-  before: History,
+// A check's history after one more result. Claims can't call a method that edits, so they call
+// this.
+fn State.history_after(
+  self,
+  name: Str,
+  outcome: Outcome,
   number: Size,
   tags: [Text],
-  tags_before: Set<Text>,
-  outcome: Outcome,
-  max_links: Size,
   is_full: Bool,
+  max_links: Size,
 ) -> History {
-  var after = copy before
-  after.learn(number, Set.of(tags), tags_before, outcome, max_links, is_full)
+  var after = copy (@histories.get(name) else History())
+  after.learn(number, Set.of(tags), @last_tags, outcome, max_links, is_full)
   after
 }
