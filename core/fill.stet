@@ -1,5 +1,5 @@
-// Spends the time that mandatory checks leave over. Whatever ranks the checks only proposes an
-// order, and this decides what runs.
+// Spends the time that mandatory checks leave over. The ranking only gives its preferences, and
+// this decides what runs.
 
 import ./checks { Entry }
 import ./needs { Needs, are_needs_of, meets_needs }
@@ -25,9 +25,9 @@ pub fn time_left(entries: [Entry], budget: Duration) -> i128 {
   left
 }
 
-// Goes through the positions in order, and then through every check. Chooses each that was left
+// Goes through the preferred positions, and then through every check. Chooses each that was left
 // out, still fits, and has all its needs in.
-pub fn fill(edit entries: List<Entry>, needs: Needs, budget: Duration, order: [Int]) {
+pub fn fill(edit entries: List<Entry>, needs: Needs, budget: Duration, preferences: [Int]) {
   proved require every entry in entries { entry.duration >= 0s }
   proved require are_needs_of(needs.direct, entries) and meets_needs(entries)
 
@@ -38,7 +38,7 @@ pub fn fill(edit entries: List<Entry>, needs: Needs, budget: Duration, order: [I
   }
 
   var left = time_left(entries, budget)
-  for at in order {
+  for at in preferences {
     invariant only_chose(old entries, entries) and meets_needs(entries)
     invariant left == budget.micros() - time_taken(entries)
       and (entries == old entries or left >= 0)
@@ -66,7 +66,7 @@ fn offer(edit entries: List<Entry>, needs: Needs, at: Int, edit left: i128) {
   proved require are_needs_of(needs.direct, entries) and meets_needs(entries)
   claim meets_needs(entries) and left + time_taken(entries) == old left + time_taken(old entries)
 
-  if not 0 <= at < entries.size { panic("an order only has the entries' positions") }
+  if not 0 <= at < entries.size { panic("a preference is an entry's position") }
   if can_choose(entries, needs, at, left) {
     left -= entries[at].duration.micros()
     entries[at].decision = :chosen

@@ -1,13 +1,13 @@
 import ./checks { Decision }
 
-fn filled(checks: [(Duration, Decision)], budget: Duration, order: [Int]) -> List<Decision> {
+fn filled(checks: [(Duration, Decision)], budget: Duration, preferences: [Int]) -> List<Decision> {
   var entries = List.filled_by(checks.size, at => Entry {
     name: "{at}",
     duration: checks[at].0,
     decision: checks[at].1,
   })
 
-  fill(edit entries, Needs.of_plan(entries), budget, order)
+  fill(edit entries, Needs.of_plan(entries), budget, preferences)
   entries.map(entry => entry.decision)
 }
 
@@ -30,7 +30,7 @@ test "the longest durations add up without overflow" {
   expect time_left(entries, longest) == i128(longest.micros()) * -19
 }
 
-test "a check waits for its needs, whatever order is proposed" {
+test "a check waits for its needs, whatever is preferred" {
   (budget, decision) = each((5s, Decision.skipped), (6s, Decision.chosen))
   var entries: List<Entry> = [
     Entry { name: "unit", duration: 1s, decision: :skipped, needs: ["build"] },

@@ -19,7 +19,7 @@ pub type Needs {
   // Where each check is in that order.
   pub readonly places: List<Int>,
 }
-  claim are_positions(@direct) and is_order(@direct, @order, @places)
+  claim are_positions(@direct) and are_placed_after_needs(@direct, @order, @places)
   claim every place in @places { place != unlisted }
   claim takes_earliest(@direct, @order, @places)
 
@@ -31,14 +31,14 @@ pub fn Needs.new(entries: [Entry]) -> Needs fails Tangle {
   direct = look_up(entries)
   (order, places) = in_order(direct)
   if places.find(unlisted) is some(stuck) {
-    prove every ranks: List<Int> { not is_ranking(entries, ranks) } by {
-      no_ranking(entries, direct, places, ranks, stuck)
+    prove every levels: List<Int> { not are_levels(entries, levels) } by {
+      no_levels(entries, direct, places, levels, stuck)
     }
 
     fail :cycle(entries[on_a_cycle(direct, places, stuck)].name)
   }
 
-  prove is_ranking(entries, places)
+  prove are_levels(entries, places)
   Needs { direct, order, places }
 }
 
@@ -147,7 +147,8 @@ fn is_earlier(a: Int, b: Int) -> Bool { a < b }
 // that's listed. The woken ones are all earlier than those that haven't been looked at.
 pub fn in_order(direct: [List<Int>]) -> (List<Int>, List<Int>) {
   proved require are_positions(direct)
-  claim is_order(direct, result.0, result.1) and takes_earliest(direct, result.0, result.1)
+  claim are_placed_after_needs(direct, result.0, result.1)
+    and takes_earliest(direct, result.0, result.1)
   claim are_held_up(direct, result.1)
 
   var order = List<Int>(), places = List.filled(direct.size, unlisted)
@@ -155,7 +156,7 @@ pub fn in_order(direct: [List<Int>]) -> (List<Int>, List<Int>) {
   var woken = Heap<Int>(), unseen = 0
   while unseen < direct.size or not woken.is_empty() {
     invariant 0 <= unseen <= direct.size and needs_met.size == direct.size
-    invariant is_order(direct, order, places)
+    invariant are_placed_after_needs(direct, order, places)
     invariant is_heap(woken.items(), is_earlier)
     invariant every other in woken.items() { 0 <= other < unseen }
     invariant every _, others in waiting {
@@ -241,7 +242,7 @@ fn on_a_cycle(direct: [List<Int>], places: [Int], stuck: Int) -> Int {
 // Every need is among the checks, and there's no cycle.
 pub spec fn can_be_ordered(entries: [Entry]) -> Bool {
   opaque
-  are_known(entries) and any ranks: List<Int> { is_ranking(entries, ranks) }
+  are_known(entries) and any levels: List<Int> { are_levels(entries, levels) }
 }
 
 pub spec fn are_known(entries: [Entry]) -> Bool {
@@ -252,11 +253,11 @@ pub spec fn are_known(entries: [Entry]) -> Bool {
   }
 }
 
-// Each check has a number, which is higher than those of its needs.
-pub spec fn is_ranking(entries: [Entry], ranks: [Int]) -> Bool {
-  ranks.size == entries.size and every at, entry in entries {
-    ranks[at] >= 0 and every need, other in entries {
-      if entry.needs.has(other.name) { ranks[need] < ranks[at] }
+// Each check has a level, which is higher than those of its needs.
+pub spec fn are_levels(entries: [Entry], levels: [Int]) -> Bool {
+  levels.size == entries.size and every at, entry in entries {
+    levels[at] >= 0 and every need, other in entries {
+      if entry.needs.has(other.name) { levels[need] < levels[at] }
     }
   }
 }
@@ -298,7 +299,7 @@ pub spec fn are_positions(direct: [List<Int>]) -> Bool {
 }
 
 // The order and the places agree, and each check that's listed comes after its needs.
-pub spec fn is_order(direct: [List<Int>], order: [Int], places: [Int]) -> Bool {
+pub spec fn are_placed_after_needs(direct: [List<Int>], order: [Int], places: [Int]) -> Bool {
   places.size == direct.size
     and (every step, at in order { 0 <= at < places.size and places[at] == step })
     and every at, place in places {
@@ -334,21 +335,21 @@ pub proof fn ordered_alike(these: [Entry], those: [Entry]) {
   claim can_be_ordered(these) == can_be_ordered(those)
 }
 
-// If each unlisted check needs another, their ranks would have to fall for ever.
-proof fn no_ranking(
+// If each unlisted check needs another, their levels would have to fall for ever.
+proof fn no_levels(
   entries: [Entry],
   direct: [List<Int>],
   places: [Int],
-  ranks: [Int],
+  levels: [Int],
   stuck: Int,
 ) {
   require are_positions(direct) and are_needs_of(direct, entries) and places.size == direct.size
   require are_held_up(direct, places) and 0 <= stuck < places.size and places[stuck] == unlisted
-  claim not is_ranking(entries, ranks)
-  decreases if is_ranking(entries, ranks) { ranks[stuck] } else { 0 }
+  claim not are_levels(entries, levels)
+  decreases if are_levels(entries, levels) { levels[stuck] } else { 0 }
 
-  if is_ranking(entries, ranks)
+  if are_levels(entries, levels)
       and direct[stuck].first_where(need => places[need] == unlisted) is some(need) {
-    no_ranking(entries, direct, places, ranks, need)
+    no_levels(entries, direct, places, levels, need)
   }
 }

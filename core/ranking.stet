@@ -1,4 +1,5 @@
-// Proposes which optional checks to run. It's a heuristic, and a plan's rules don't rest on it.
+// The ranking, which proposes the optional checks that are worth most for their time. It's a
+// heuristic, and a plan's rules don't rest on it. parts/choosing.stet says where it fits in.
 
 import ./selection { Selection }
 

@@ -148,7 +148,7 @@ fn blocked_among(entries: [Entry], results: Map<Text, Outcome>) -> Set<Text> {
 // A full run that was cut short isn't measured even if a check failed. Runs that stop at their
 // first failure would otherwise count only when they were caught. A blocked check doesn't cut it
 // short, or a broken build that the budget left out would never count as a miss.
-pub fn finding_of(
+fn finding_of(
   entries: [Entry],
   is_full: Bool,
   results: Map<Text, Outcome>,
@@ -171,7 +171,7 @@ pub fn finding_of(
   if failures.any(entry => entry.decision.is_left_out) { :missed } else { :inconclusive }
 }
 
-pub fn names_where(entries: [Entry], matches: pure fn(Entry) -> Bool) -> List<Text> {
+fn names_where(entries: [Entry], matches: pure fn(Entry) -> Bool) -> List<Text> {
   entries.filter(entry => matches(entry)).map(entry => entry.name)
 }
 

@@ -1,5 +1,5 @@
-// Tries out a choice of optional checks, each with all that it needs. It's only used to propose an
-// order, so a plan's rules don't rest on it.
+// Tries out a choice of optional checks, each with all that it needs. It's only used to work out
+// preferences for `fill`, so a plan's rules don't rest on it.
 
 import ./checks { Entry }
 import ./needs { Needs }

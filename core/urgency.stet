@@ -1,9 +1,12 @@
 // Puts the checks that a plan runs in order, so that the likeliest failures come first.
+//
+// The "lineup" is those checks' positions, from the least urgent to the most, whatever their needs.
+// A check's "slot" is its index in the lineup.
 
 import ./checks { Entry }
 import ./needs {
-  Needs, are_held_up, are_known, are_needs_of, are_positions, can_be_ordered, in_order, is_order,
-  meets_needs, takes_earliest, unlisted,
+  Needs, are_held_up, are_known, are_needs_of, are_placed_after_needs, are_positions,
+  can_be_ordered, in_order, meets_needs, takes_earliest, unlisted,
 }
 
 // The names of the checks to run. The most urgent is as early as its needs allow, then the next
@@ -16,15 +19,15 @@ pub fn most_urgent_first(entries: [Entry], risks: [F64?]) -> List<Text> {
   claim is_run_order(entries, result)
 
   needs = Needs.of_plan(entries)
-  ranked = by_urgency(entries, risks)
-  order = soonest_order(needs, ranked)
+  lineup = least_urgent_first(entries, risks)
+  order = soonest_order(needs, lineup)
   names = order.map(at => entries[at].name)
-  proof named(entries, needs.direct, ranked, order, names)
+  proof named(entries, needs.direct, lineup, order, names)
   names
 }
 
 // The positions of the checks to run, from the least urgent to the most.
-fn by_urgency(entries: [Entry], risks: [F64?]) -> List<Int> {
+fn least_urgent_first(entries: [Entry], risks: [F64?]) -> List<Int> {
   proved require risks.size == entries.size
   claim result.all_distinct(at => at)
   claim every at: Int {
@@ -32,10 +35,10 @@ fn by_urgency(entries: [Entry], risks: [F64?]) -> List<Int> {
   }
 
   urgencies = List.filled_by(entries.size, at => urgency(risks[at], entries[at].duration))
-  var ranked = List.filled_by(entries.size, at => at).filter(at => entries[at].decision.runs)
-  ranked.reverse()  // The sort is stable, and among equals the latest given is the least urgent.
-  ranked.sort_by(at => urgencies[at])
-  ranked
+  var lineup = List.filled_by(entries.size, at => at).filter(at => entries[at].decision.runs)
+  lineup.reverse()  // The sort is stable, and among equals the latest given is the least urgent.
+  lineup.sort_by(at => urgencies[at])
+  lineup
 }
 
 fn urgency(risk: F64?, duration: Duration) -> F64 {
@@ -46,54 +49,54 @@ fn urgency(risk: F64?, duration: Duration) -> F64 {
 // Works from the end, where it keeps putting the least urgent check that none of the rest needs.
 // Taking the most urgent that's ready, from the start, would leave an urgent check waiting for as
 // long as its build isn't urgent.
-fn soonest_order(needs: Needs, ranked: [Int]) -> List<Int> {
-  proved require is_closed(needs.direct, ranked)
-  claim is_schedule(needs.direct, ranked, result)
+fn soonest_order(needs: Needs, lineup: [Int]) -> List<Int> {
+  proved require is_closed(needs.direct, lineup)
+  claim is_run_order_by_position(needs.direct, lineup, result)
   claim every other: List<Int> {
-    if is_schedule(needs.direct, ranked, other) { is_no_sooner(ranked, other, result) }
+    if is_run_order_by_position(needs.direct, lineup, other) { is_no_sooner(lineup, other, result) }
   }
 
-  dependents = dependents_by_rank(needs, ranked)
+  dependents = dependents_by_slot(needs, lineup)
   (backward, places) = in_order(dependents)
-  prove every rank in 0..ranked.size { places[rank] != unlisted } by {
-    is_listed(needs, ranked, dependents, places, rank)
+  prove every slot in 0..lineup.size { places[slot] != unlisted } by {
+    is_listed(needs, lineup, dependents, places, slot)
   }
 
-  order = backward.reversed().map(rank => ranked[rank])
-  proof mirrored(needs.direct, ranked, dependents, backward, places, order)
+  order = backward.reversed().map(slot => lineup[slot])
+  proof mirrored(needs.direct, lineup, dependents, backward, places, order)
   prove every other: List<Int> {
-    if is_schedule(needs.direct, ranked, other) { is_no_sooner(ranked, other, order) }
+    if is_run_order_by_position(needs.direct, lineup, other) { is_no_sooner(lineup, other, order) }
   } by {
-    none_is_sooner(needs.direct, ranked, order, other)
+    none_is_sooner(needs.direct, lineup, order, other)
   }
 
   order
 }
 
-// For each ranked check, the ranks of those that need it directly.
-fn dependents_by_rank(needs: Needs, ranked: [Int]) -> List<List<Int>> {
-  proved require is_closed(needs.direct, ranked)
-  claim are_dependents(result, needs.direct, ranked)
+// For each check in the lineup, the slots of those that need it directly.
+fn dependents_by_slot(needs: Needs, lineup: [Int]) -> List<List<Int>> {
+  proved require is_closed(needs.direct, lineup)
+  claim are_dependents(result, needs.direct, lineup)
 
-  var ranks = List.filled(needs.direct.size, unlisted)
-  for rank, at in ranked {
-    invariant every done in 0..rank { ranks[ranked[done]] == done }
+  var slots = List.filled(needs.direct.size, unlisted)
+  for slot, at in lineup {
+    invariant every done in 0..slot { slots[lineup[done]] == done }
 
-    ranks[at] = rank
+    slots[at] = slot
   }
 
-  var dependents = List.filled(ranked.size, List<Int>())
-  for rank, at in ranked {
+  var dependents = List.filled(lineup.size, List<Int>())
+  for slot, at in lineup {
     for count, need in needs.direct[at] {
-      invariant dependents.size == ranked.size and every own, others in dependents {
+      invariant dependents.size == lineup.size and every own, others in dependents {
         every other: Int {
           others.has(other)
-            == ((0 <= other < rank and needs.direct[ranked[other]].has(ranked[own]))
-              or (other == rank and needs.direct[at][..count].has(ranked[own])))
+            == ((0 <= other < slot and needs.direct[lineup[other]].has(lineup[own]))
+              or (other == slot and needs.direct[at][..count].has(lineup[own])))
         }
       }
 
-      dependents[ranks[need]].push(rank)
+      dependents[slots[need]].push(slot)
     }
   }
 
@@ -162,37 +165,38 @@ spec fn is_closed(direct: [List<Int>], checks: [Int]) -> Bool {
   }
 }
 
-// The order has just the ranked checks, once each and after their needs.
-spec fn is_schedule(direct: [List<Int>], ranked: [Int], order: [Int]) -> Bool {
+// This is `is_run_order` for positions: the order has just the checks in the lineup, once each and
+// after their needs.
+spec fn is_run_order_by_position(direct: [List<Int>], lineup: [Int], order: [Int]) -> Bool {
   order.all_distinct(at => at)
-    and (every at in ranked { order.has(at) })
+    and (every at in lineup { order.has(at) })
     and every step, at in order {
-      ranked.has(at)
+      lineup.has(at)
         and 0 <= at < direct.size
         and every need in direct[at] { order[..step].has(need) }
     }
 }
 
 // The other order has no check sooner than this one does, unless it moves one that's more urgent.
-spec fn is_no_sooner(ranked: [Int], other: [Int], order: [Int]) -> Bool {
-  every rank, at in ranked {
+spec fn is_no_sooner(lineup: [Int], other: [Int], order: [Int]) -> Bool {
+  every slot, at in lineup {
     every step in 0..order.size {
       if order[step] == at and other.first_items(step).has(at) {
         any moved, urgent in order {
-          ranked[rank + 1..].has(urgent) and other.get(moved) != urgent
+          lineup[slot + 1..].has(urgent) and other.get(moved) != urgent
         }
       }
     }
   }
 }
 
-spec fn are_dependents(dependents: [List<Int>], direct: [List<Int>], ranked: [Int]) -> Bool {
-  dependents.size == ranked.size and every own, others in dependents {
+spec fn are_dependents(dependents: [List<Int>], direct: [List<Int>], lineup: [Int]) -> Bool {
+  dependents.size == lineup.size and every own, others in dependents {
     every other: Int {
       others.has(other)
-        == (0 <= other < ranked.size
-          and direct.get(ranked[other]) is some(its)
-          and its.has(ranked[own]))
+        == (0 <= other < lineup.size
+          and direct.get(lineup[other]) is some(its)
+          and its.has(lineup[own]))
     }
   }
 }
@@ -200,83 +204,85 @@ spec fn are_dependents(dependents: [List<Int>], direct: [List<Int>], ranked: [In
 // Each check that's before this step is more urgent than the one at it, or is needed by then.
 spec fn waits_for_cause(
   direct: [List<Int>],
-  ranked: [Int],
+  lineup: [Int],
   order: [Int],
-  rank: Int,
+  slot: Int,
   step: Int,
 ) -> Bool {
-  0 <= rank < ranked.size and 0 <= step < order.size and every earlier in 0..step {
-    ranked[rank + 1..].has(order[earlier]) or any later in earlier + 1..step + 1 {
+  0 <= slot < lineup.size and 0 <= step < order.size and every earlier in 0..step {
+    lineup[slot + 1..].has(order[earlier]) or any later in earlier + 1..step + 1 {
       direct.get(order[later]) is some(its) and its.has(order[earlier])
     }
   }
 }
 
 // If a check were left out, so would be one that needs it, and so on for ever.
-proof fn is_listed(needs: Needs, ranked: [Int], dependents: [List<Int>], places: [Int], rank: Int) {
-  require is_closed(needs.direct, ranked) and are_dependents(dependents, needs.direct, ranked)
-  require are_positions(dependents) and places.size == ranked.size
-  require are_held_up(dependents, places) and 0 <= rank < ranked.size
-  claim places[rank] != unlisted
-  decreases needs.order.size - needs.places[ranked[rank]]
+proof fn is_listed(needs: Needs, lineup: [Int], dependents: [List<Int>], places: [Int], slot: Int) {
+  require is_closed(needs.direct, lineup) and are_dependents(dependents, needs.direct, lineup)
+  require are_positions(dependents) and places.size == lineup.size
+  require are_held_up(dependents, places) and 0 <= slot < lineup.size
+  claim places[slot] != unlisted
+  decreases needs.order.size - needs.places[lineup[slot]]
 
-  if dependents[rank].first_where(other => places[other] == unlisted) is some(other) {
-    is_listed(needs, ranked, dependents, places, other)
+  if dependents[slot].first_where(other => places[other] == unlisted) is some(other) {
+    is_listed(needs, lineup, dependents, places, other)
   }
 }
 
 // What `in_order` claims of the dependents, read from the other end.
 proof fn mirrored(
   direct: [List<Int>],
-  ranked: [Int],
+  lineup: [Int],
   dependents: [List<Int>],
   backward: [Int],
   places: [Int],
   order: [Int],
 ) {
-  require is_closed(direct, ranked) and are_dependents(dependents, direct, ranked)
-  require is_order(dependents, backward, places) and takes_earliest(dependents, backward, places)
+  require is_closed(direct, lineup) and are_dependents(dependents, direct, lineup)
+  require are_placed_after_needs(dependents, backward, places)
+    and takes_earliest(dependents, backward, places)
   require every place in places { place != unlisted }
   require order.size == backward.size
-    and every step, at in order { at == ranked[backward[order.size - 1 - step]] }
-  claim is_schedule(direct, ranked, order)
-  claim every rank, at in ranked {
+    and every step, at in order { at == lineup[backward[order.size - 1 - step]] }
+  claim is_run_order_by_position(direct, lineup, order)
+  claim every slot, at in lineup {
     every step in 0..order.size {
-      order[step] != at or waits_for_cause(direct, ranked, order, rank, step)
+      order[step] != at or waits_for_cause(direct, lineup, order, slot, step)
     }
   }
 
-  prove every rank, at in ranked { order[order.size - 1 - places[rank]] == at }
-  prove every rank in 0..ranked.size, other in 0..ranked.size {
-    if direct[ranked[other]].has(ranked[rank]) {
-      dependents[rank].has(other) and places[other] < places[rank]
+  prove every slot, at in lineup { order[order.size - 1 - places[slot]] == at }
+  prove every slot in 0..lineup.size, other in 0..lineup.size {
+    if direct[lineup[other]].has(lineup[slot]) {
+      dependents[slot].has(other) and places[other] < places[slot]
     }
   }
 }
 
 // To have a check sooner, with the more urgent ones where they were, another order would have to
 // fit it and all that's before it into one step fewer.
-proof fn none_is_sooner(direct: [List<Int>], ranked: [Int], order: [Int], other: [Int]) {
-  require is_schedule(direct, ranked, order) and is_schedule(direct, ranked, other)
-  require every rank, at in ranked {
+proof fn none_is_sooner(direct: [List<Int>], lineup: [Int], order: [Int], other: [Int]) {
+  require is_run_order_by_position(direct, lineup, order)
+    and is_run_order_by_position(direct, lineup, other)
+  require every slot, at in lineup {
     every step in 0..order.size {
-      order[step] != at or waits_for_cause(direct, ranked, order, rank, step)
+      order[step] != at or waits_for_cause(direct, lineup, order, slot, step)
     }
   }
 
-  claim is_no_sooner(ranked, other, order)
+  claim is_no_sooner(lineup, other, order)
 
-  prove every rank in 0..ranked.size, step in 0..order.size {
-    if order[step] == ranked[rank] and other.first_items(step).has(order[step]) {
+  prove every slot in 0..lineup.size, step in 0..order.size {
+    if order[step] == lineup[slot] and other.first_items(step).has(order[step]) {
       any moved, urgent in order {
-        ranked[rank + 1..].has(urgent) and other.get(moved) != urgent
+        lineup[slot + 1..].has(urgent) and other.get(moved) != urgent
       }
     }
   } by {
     if every moved, urgent in order {
-      not ranked[rank + 1..].has(urgent) or other.get(moved) == urgent
+      not lineup[slot + 1..].has(urgent) or other.get(moved) == urgent
     } {
-      all_are_sooner(direct, ranked, order, other, rank, step, 0)
+      all_are_sooner(direct, lineup, order, other, slot, step, 0)
       pigeonhole(order[..step + 1], at => at, other.first_items(step))
     }
   }
@@ -284,32 +290,33 @@ proof fn none_is_sooner(direct: [List<Int>], ranked: [Int], order: [Int], other:
 
 proof fn all_are_sooner(
   direct: [List<Int>],
-  ranked: [Int],
+  lineup: [Int],
   order: [Int],
   other: [Int],
-  rank: Int,
+  slot: Int,
   step: Int,
   first: Int,
 ) {
-  require is_schedule(direct, ranked, other) and waits_for_cause(direct, ranked, order, rank, step)
+  require is_run_order_by_position(direct, lineup, other)
+    and waits_for_cause(direct, lineup, order, slot, step)
   require 0 <= first <= step and other.first_items(step).has(order[step])
   require every moved, urgent in order {
-    not ranked[rank + 1..].has(urgent) or other.get(moved) == urgent
+    not lineup[slot + 1..].has(urgent) or other.get(moved) == urgent
   }
 
   claim every earlier in first..step + 1 { other.first_items(step).has(order[earlier]) }
   decreases step - first
 
   if first < step {
-    all_are_sooner(direct, ranked, order, other, rank, step, first + 1)
+    all_are_sooner(direct, lineup, order, other, slot, step, first + 1)
   }
 }
 
-proof fn named(entries: [Entry], direct: [List<Int>], ranked: [Int], order: [Int], names: [Text]) {
+proof fn named(entries: [Entry], direct: [List<Int>], lineup: [Int], order: [Int], names: [Text]) {
   require entries.all_distinct(entry => entry.name) and are_known(entries)
-  require are_needs_of(direct, entries) and is_schedule(direct, ranked, order)
+  require are_needs_of(direct, entries) and is_run_order_by_position(direct, lineup, order)
   require every at: Int {
-    ranked.has(at) == (0 <= at < entries.size and entries[at].decision.runs)
+    lineup.has(at) == (0 <= at < entries.size and entries[at].decision.runs)
   }
 
   require names.size == order.size and every step, at in order { names[step] == entries[at].name }

@@ -56,8 +56,8 @@ test "of all possible orders, it's the one with the most urgent earliest, then t
   rng.shuffle(edit entries)
   risks = entries.map(_ => some(F64(rng.below(5)) / 4.0))
 
-  ranked = List.filled_by(entries.size, at => at).sorted_by(at => (-(risks[at] else 0.0), at))
-  best =
-    all_orders(entries, []).min_by(order => ranked.map(at => order.find(entries[at].name) else 0))
+  by_urgency = List.filled_by(entries.size, at => at).sorted_by(at => (-(risks[at] else 0.0), at))
+  best = all_orders(entries, [])
+    .min_by(order => by_urgency.map(at => order.find(entries[at].name) else 0))
   expect most_urgent_first(entries, risks) == best
 }

@@ -1,4 +1,16 @@
 // Decides what a plan does with each check.
+//
+// The mandatory checks go in first, with their needs. Four things share out the time that's left:
+// - `preferences`, below, lists the optional checks to offer it to. It asks `propose` for those
+//   that are worth running, and then adds the others, longest wait first.
+// - `propose` (core/ranking.stet) is the ranking, which goes by worth per second.
+// - A `Selection` (core/selection.stet) is the draft that those two add checks to. It works out
+//   what a check would cost with its needs, and only takes one that fits.
+// - `fill` (core/fill.stet) goes through the preferences, and decides. The other three only advise
+//   it, so it alone is proved to keep to the budget and the needs.
+//
+// None of them says in what order the checks run. That's for core/needs.stet, or with
+// `riskiest_first`, core/urgency.stet.
 
 part of worthwhile
 
@@ -35,8 +47,8 @@ fn Planner.decide(self, tags: Set<Text>, all_checks: [Check], is_full: Bool) -> 
   spec given = entries
   needs = Needs(entries) catch e { fail problem_of(e) }
   needs.mark_needed(edit entries)
-  order = @preferences(entries, needs, tags)
-  fill(edit entries, needs, @budget(), order)
+  preferences = @preferences(entries, needs, tags)
+  fill(edit entries, needs, @budget(), preferences)
   proof ordered_alike(given, entries)
   entries
 }
@@ -48,7 +60,7 @@ fn Planner.obligation(self, check: Check) -> Decision? {
   if @state.plans_made - past.last_plan >= @settings.max_skips { :overdue } else { none }
 }
 
-// Returns the order in which checks are offered the time that's left. First come those that are
+// The positions of the checks to offer the time that's left to, in turn. First come those that are
 // worth it for this change. Then come all of them, longest wait first, so that few fall overdue.
 // Each comes just after the needs that it brings in, and is left out unless they all fit.
 fn Planner.preferences(self, entries: [Entry], needs: Needs, tags: Set<Text>) -> List<Int> {

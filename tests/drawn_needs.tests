@@ -9,13 +9,14 @@ const names: List<Text> = ["a", "b", "c", "d", "e", "f", "g"]
 
 // Needs mostly lead one way through a shuffle, so that there's a cycle only now and then.
 fn draw_checks(edit rng: random.Rng) -> List<Check> {
-  var ranked = copy names
-  rng.shuffle(edit ranked)
-  var checks = List.filled_by(ranked.size, at => Check {
-    name: ranked[at],
+  var shuffled = copy names
+  rng.shuffle(edit shuffled)
+  var checks = List.filled_by(shuffled.size, at => Check {
+    name: shuffled[at],
     duration: 1m * rng.below(4),
     is_required: rng.below(12) == 0,
-    needs: ranked[..at].filter(_ => rng.below(4) == 0) + ranked.filter(_ => rng.below(100) == 0),
+    needs: shuffled[..at].filter(_ => rng.below(4) == 0)
+      + shuffled.filter(_ => rng.below(100) == 0),
   })
 
   rng.shuffle(edit checks)
