@@ -2,7 +2,6 @@
 
 import random
 import worthwhile { Check, Entry, Outcome, Plan, Planner, Settings }
-
 import ./helpers { results_of }
 
 const names: List<Text> = ["a", "b", "c", "d", "e", "f", "g"]

@@ -1,7 +1,7 @@
 // A planner only records the plans that it made, just as it made them.
 
 import worthwhile { Check, Plan, Planner, Settings }
-import ./helpers { minute_checks, results_of, run_change }
+import ./helpers { minute_checks, results_of, warm_planner }
 
 const settings = Settings { min_budget: 1m, max_budget: 2m, full_run_every: none }
 
@@ -33,8 +33,7 @@ test "of two jobs that planned from one saved text, only the one that was saved 
 test "a plan that was edited into another possible plan is refused" {
   suite = [Check { name: "a", duration: 1m, is_required: true }, Check { name: "b", duration: 1m }]
 
-  var planner = Planner(settings)
-  _ = run_change(edit planner, [], suite, [])
+  var planner = warm_planner(settings, suite)
   plan = planner.plan(["db", "ui"], suite)
   _ = planner.plan(["docs"], suite)
   (was, now) = each(

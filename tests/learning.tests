@@ -1,36 +1,25 @@
 import random
 import worthwhile { Check, Count, Decision, Outcome, Planner, Settings }
-import ./helpers { decisions, make_catches, minute_checks, results_of, run_change }
-
-// A planner that has seen every check pass many times.
-fn settled_planner(suite: [Check], budget: Duration) -> Planner {
-  var planner = Planner(Settings { min_budget: budget, max_budget: budget, full_run_every: none })
-  for _ in 0..100 { teach(edit planner, [], suite, []) }
-  planner
-}
-
-fn teach(edit planner: Planner, tags: [Text], suite: [Check], broken: [Text]) {
-  plan = planner.plan(tags, suite, full: true)
-  _ = planner.record(plan, results_of(plan, broken))
+import ./helpers {
+  decisions, fixed_budget, make_catches, minute_checks, run_change, settled_planner,
 }
 
 test "the budget goes to the checks that have failed after the same tags" {
   suite = minute_checks(["idle", "queries", "screens"])
-  var planner = settled_planner(suite, 1m)
-  teach(edit planner, ["db"], suite, ["queries"])
-  teach(edit planner, ["ui"], suite, ["screens"])
+  var planner = settled_planner(fixed_budget(1m), suite)
+  _ = run_change(edit planner, ["db"], suite, ["queries"], full: true)
+  _ = run_change(edit planner, ["ui"], suite, ["screens"], full: true)
   expect planner.plan(["db"], suite).to_run() == ["queries"]
   expect planner.plan(["ui", "ui", "unheard of"], suite).to_run() == ["screens"]
 }
 
 test "skipping a check doesn't make it look safer" {
   suite = minute_checks(["queries"])
-  var planner = settled_planner(suite, 0s)
-  teach(edit planner, ["db"], suite, ["queries"])
+  var planner = settled_planner(fixed_budget(0s), suite)
+  _ = run_change(edit planner, ["db"], suite, ["queries"], full: true)
   risk = planner.risk("queries", ["db"])
   for _ in 0..20 {
-    plan = planner.plan(["db"], suite)
-    expect planner.record(plan, results_of(plan, [])).skipped == ["queries"]
+    expect run_change(edit planner, ["db"], suite, []).skipped == ["queries"]
   }
 
   expect planner.risk("queries", ["db"]) == risk and risk is some(chance) and chance > 0.2
@@ -39,13 +28,13 @@ test "skipping a check doesn't make it look safer" {
 
 test "a check that fails erratically loses to one that fails less often, for a reason" {
   suite = minute_checks(["erratic", "queries"])
-  var planner = settled_planner(suite, 1m)
+  var planner = settled_planner(fixed_budget(1m), suite)
   for change in 0..210 {
     is_db = change % 5 == 0
     var broken = List<Text>()
     if change % 7 < 4 { broken.push("erratic") }
     if is_db and change % 3 == 0 { broken.push("queries") }
-    teach(edit planner, [if is_db { "db" } else { "ui" }], suite, broken)
+    _ = run_change(edit planner, [if is_db { "db" } else { "ui" }], suite, broken, full: true)
   }
 
   expect planner.plan(["db"], suite).to_run() == ["queries"]
@@ -53,15 +42,15 @@ test "a check that fails erratically loses to one that fails less often, for a r
 
 test "an erratic check is discounted even if every change has a tag in common" {
   suite = minute_checks(["erratic", "queries", "screens"])
-  var planner = settled_planner(suite, 1m)
+  var planner = settled_planner(fixed_budget(1m), suite)
   for change in 0..3000 {
     is_db = change % 2 == 0
     var broken = List<Text>()
     if change % 7 < 2 { broken.push("erratic") }
     if is_db and change % 11 < 8 { broken.push("queries") }
     if not is_db and change % 13 < 2 { broken.push("screens") }
-    plan = planner.plan(["src", if is_db { "db" } else { "ui" }], suite, full: change % 19 == 0)
-    _ = planner.record(plan, results_of(plan, broken))
+    tags: List<Text> = ["src", if is_db { "db" } else { "ui" }]
+    _ = run_change(edit planner, tags, suite, broken, full: change % 19 == 0)
   }
 
   expect planner.plan(["src", "ui"], suite).to_run() == ["screens"]
@@ -93,7 +82,7 @@ test "noise is told from a link, however often the check runs now or used to" {
     each((some(20), 1), (some(20), 2), (some(20), 8), (none, 1))
   var erratic = Planner(Settings { min_budget: 1m, max_budget: 1m, full_run_every })
   if each(false, true) {
-    teach(edit erratic, ["src"], minute_checks(["a"]), ["a"])
+    _ = run_change(edit erratic, ["src"], minute_checks(["a"]), ["a"], full: true)
     live(edit erratic, seed, runs: 500, gap: 20, after_zero: 0, after_others: 0)
   }
 
@@ -106,7 +95,7 @@ test "noise is told from a link, however often the check runs now or used to" {
 
 test "a link isn't taken for noise for the runs that it brought about itself" {
   suite = minute_checks(["queries"])
-  var planner = settled_planner(suite, 1m)
+  var planner = settled_planner(fixed_budget(1m), suite)
   for _ in 0..200 {
     _ = run_change(edit planner, ["db"], suite, ["queries"])
     _ = run_change(edit planner, ["ui"], [], [])
@@ -117,33 +106,28 @@ test "a link isn't taken for noise for the runs that it brought about itself" {
 
 test "checks that always fail together leave room for one that fails by itself" {
   suite = minute_checks(["twin 1", "twin 2", "twin 3", "loner"])
-  var planner = settled_planner(suite, 2m)
-  for _ in 0..8 {
-    for _ in 0..2 {
-      teach(edit planner, ["db"], suite, ["twin 1", "twin 2", "twin 3"])
-    }
-
-    teach(edit planner, ["db"], suite, ["loner"])
-    for _ in 0..3 { teach(edit planner, ["ui"], suite, []) }
-  }
-
+  var planner = settled_planner(fixed_budget(2m), suite)
+  teach_twins(edit planner, suite, ["twin 1", "twin 2", "twin 3"])
   expect planner.plan(["db"], suite).to_run() == ["twin 1", "loner"]
 }
 
 // After "db", the twins fail together twice as often as the loner fails by itself.
-fn teach_twins(edit planner: Planner, suite: [Check]) {
+fn teach_twins(edit planner: Planner, suite: [Check], twins: [Text]) {
   for _ in 0..8 {
-    for _ in 0..2 { teach(edit planner, ["db"], suite, ["twin 1", "twin 2"]) }
-    teach(edit planner, ["db"], suite, ["loner"])
-    for _ in 0..3 { teach(edit planner, ["ui"], suite, []) }
+    for _ in 0..2 {
+      _ = run_change(edit planner, ["db"], suite, twins, full: true)
+    }
+
+    _ = run_change(edit planner, ["db"], suite, ["loner"], full: true)
+    for _ in 0..3 { _ = run_change(edit planner, ["ui"], suite, [], full: true) }
   }
 }
 
 test "a required check stands in for those that fail with it" {
   var suite = minute_checks(["twin 1", "twin 2", "loner"])
   suite[0].is_required = true
-  var planner = settled_planner(suite, 2m)
-  teach_twins(edit planner, suite)
+  var planner = settled_planner(fixed_budget(2m), suite)
+  teach_twins(edit planner, suite, ["twin 1", "twin 2"])
   left_out: Decision = each(:skipped, :audited)
   expect decisions(planner.plan(["db"], suite, full: left_out is :audited))
     == [:required, left_out, :chosen]
@@ -153,9 +137,9 @@ test "an overdue check stands in for those that fail with it" {
   // The first twin is the slower, so the ranking wouldn't have started with it.
   var suite = minute_checks(["twin 1", "twin 2", "loner"])
   suite[0].duration = 2m
-  var planner = settled_planner(suite, 3m)
-  teach_twins(edit planner, suite)
-  for _ in 0..30 { teach(edit planner, [], suite[1..], []) }
+  var planner = settled_planner(fixed_budget(3m), suite)
+  teach_twins(edit planner, suite, ["twin 1", "twin 2"])
+  for _ in 0..30 { _ = run_change(edit planner, [], suite[1..], [], full: true) }
   expect decisions(planner.plan(["db"], suite)) == [:overdue, :skipped, :chosen]
 }
 
@@ -167,19 +151,25 @@ test "a check that's too long for the time that's left stands in for no other" {
     Check { name: "loner", duration: 1m },
   ]
 
-  var planner = settled_planner(suite, 10m)
-  for _ in 0..4 { teach(edit planner, ["db"], suite, ["twin 1"]) }
-  teach_twins(edit planner, suite)
+  var planner = settled_planner(fixed_budget(10m), suite)
+  for _ in 0..4 {
+    _ = run_change(edit planner, ["db"], suite, ["twin 1"], full: true)
+  }
+
+  teach_twins(edit planner, suite, ["twin 1", "twin 2"])
   build = Check { name: "build", duration: 9m, is_required: each(false, true) }
   expect planner.plan(["db"], [build] + suite).to_run() == ["build", "twin 2"]
 }
 
 test "the ranking is for the budget of the moment, and not its upper bound" {
   suite = [Check { name: "quick", duration: 1s }, Check { name: "slow", duration: 1m }]
-  var planner = Planner(Settings { min_budget: 1m, max_budget: 2m, full_run_every: none })
-  for _ in 0..100 { teach(edit planner, [], suite, []) }
-  teach(edit planner, ["db"], suite, ["quick"])
-  for _ in 0..20 { teach(edit planner, ["db"], suite, ["slow"]) }
+  var planner =
+    settled_planner(Settings { min_budget: 1m, max_budget: 2m, full_run_every: none }, suite)
+  _ = run_change(edit planner, ["db"], suite, ["quick"], full: true)
+  for _ in 0..20 {
+    _ = run_change(edit planner, ["db"], suite, ["slow"], full: true)
+  }
+
   make_catches(edit planner, 16)
 
   // With room for both, the quick one would go first, and then leave none for the riskier.
@@ -193,11 +183,11 @@ test "the time goes to the most risk per second" {
     Check { name: "quick 2", duration: 30m },
   ]
 
-  var planner = settled_planner(suite, 1h)
+  var planner = settled_planner(fixed_budget(1h), suite)
   for _ in 0..10 {
     for broken in ["quick 1", "quick 2", "slow", "quick 1", "slow", "quick 2", "slow"] {
-      teach(edit planner, ["db"], suite, [broken])
-      teach(edit planner, ["ui"], suite, [])
+      _ = run_change(edit planner, ["db"], suite, [broken], full: true)
+      _ = run_change(edit planner, ["ui"], suite, [], full: true)
     }
   }
 
@@ -206,16 +196,19 @@ test "the time goes to the most risk per second" {
 
 test "a new check doesn't keep those after it from being ranked" {
   suite = minute_checks(["added", "idle", "queries"])
-  var planner = settled_planner(suite[1..], 2m)
-  teach(edit planner, ["db"], suite[1..], ["queries"])
+  var planner = settled_planner(fixed_budget(2m), suite[1..])
+  _ = run_change(edit planner, ["db"], suite[1..], ["queries"], full: true)
   expect decisions(planner.plan(["db"], suite)) == [:new, :skipped, :chosen]
 }
 
 test "any of a change's tags brings in the checks that it's linked to" {
   suite = minute_checks(["idle", "queries"])
-  var planner = settled_planner(suite, 1m)
-  teach(edit planner, ["docs", "db"], suite, ["queries"])
-  for _ in 0..20 { teach(edit planner, ["docs"], suite, []) }
+  var planner = settled_planner(fixed_budget(1m), suite)
+  _ = run_change(edit planner, ["docs", "db"], suite, ["queries"], full: true)
+  for _ in 0..20 {
+    _ = run_change(edit planner, ["docs"], suite, [], full: true)
+  }
+
   expect planner.risk("queries", ["docs", "db"]) == planner.risk("queries", ["db"])
   expect planner.plan(["unheard of", "db"], suite).to_run() == ["queries"]
 }
@@ -233,26 +226,28 @@ test "max_links sets the widest change that adds links, and how many are kept" {
 
   suite = minute_checks(["queries"])
   tags = List.filled_by(most + 1, at => "file {at}")
-  var planner = Planner(settings)
-  for _ in 0..100 { teach(edit planner, [], suite, []) }
-  teach(edit planner, tags, suite, ["queries"])
+  var planner = settled_planner(settings, suite)
+  _ = run_change(edit planner, tags, suite, ["queries"], full: true)
   expect not tags.any(tag => is_linked(planner, tag))
 
-  teach(edit planner, tags[..most], suite, ["queries"])
+  _ = run_change(edit planner, tags[..most], suite, ["queries"], full: true)
   expect tags.filter(tag => is_linked(planner, tag)) == tags[..most]
 
-  teach(edit planner, tags[most..], suite, ["queries"])
+  _ = run_change(edit planner, tags[most..], suite, ["queries"], full: true)
   expect tags.filter(tag => is_linked(planner, tag)) == tags[1..]
 }
 
 test "a wide change that fails twice doesn't stop the check from learning for good" {
   suite = minute_checks(["idle", "queries"])
-  var planner = settled_planner(suite, 1m)
+  var planner = settled_planner(fixed_budget(1m), suite)
   files = List.filled_by(100, at => "file {at}")
-  for _ in 0..2 { teach(edit planner, files, suite, ["queries"]) }
+  for _ in 0..2 {
+    _ = run_change(edit planner, files, suite, ["queries"], full: true)
+  }
+
   for _ in 0..10 {
-    teach(edit planner, ["db"], suite, ["queries"])
-    for _ in 0..4 { teach(edit planner, ["ui"], suite, []) }
+    _ = run_change(edit planner, ["db"], suite, ["queries"], full: true)
+    for _ in 0..4 { _ = run_change(edit planner, ["ui"], suite, [], full: true) }
   }
 
   expect planner.risk("queries", ["db"]) is some(risk) and risk > 0.5

@@ -1,7 +1,7 @@
 // A check may need others to pass before it can run.
 
-import worthwhile { Check, Finding, MissRate, Outcome, Plan, Planner, Report, Settings }
-import ./helpers { decisions, minute_checks, results_of, run_change }
+import worthwhile { Check, Finding, MissRate, Outcome, Plan, Planner, Report }
+import ./helpers { decisions, fixed_budget, minute_checks, results_of, run_change, warm_planner }
 
 const suite: List<Check> = [
   Check { name: "e2e", duration: 60s, needs: ["deploy"] },
@@ -11,16 +11,6 @@ const suite: List<Check> = [
   Check { name: "build", duration: 50s },
 ]
 
-fn settings_with(budget: Duration) -> Settings {
-  Settings { min_budget: budget, max_budget: budget, max_skips: 1000, full_run_every: none }
-}
-
-fn warm_planner(budget: Duration = 80s) -> Planner {
-  var planner = Planner(settings_with(budget))
-  _ = run_change(edit planner, [], suite, [])
-  planner
-}
-
 fn with_e2e_required() -> List<Check> { [Check { ..suite[0], is_required: true }] + suite[1..] }
 
 fn suite_where(name: Str, needs: List<Text>) -> List<Check> {
@@ -28,7 +18,7 @@ fn suite_where(name: Str, needs: List<Text>) -> List<Check> {
 }
 
 test "checks run after their needs, and entries keep the given order" {
-  var planner = Planner(settings_with(80s))
+  var planner = Planner(fixed_budget(80s))
   plan = planner.plan([], each(suite, suite_where("unit", ["build", "build"])))
   expect plan.to_run() == ["lint", "build", "deploy", "e2e", "unit"] and plan.duration() == 240s
   expect plan.entries.map(entry => entry.name) == ["e2e", "lint", "deploy", "unit", "build"]
@@ -37,14 +27,14 @@ test "checks run after their needs, and entries keep the given order" {
 }
 
 test "an entry has its needs once each, in the order that they were first named" {
-  var checks = minute_checks(["a", "b", "c"]), planner = Planner(settings_with(1m))
+  var checks = minute_checks(["a", "b", "c"]), planner = Planner(fixed_budget(1m))
   checks[0].needs = ["c", "b", "c"]
   plan = planner.plan([], checks)
   expect plan.entries[0].needs == ["c", "b"] and plan.to_run() == ["b", "c", "a"]
 }
 
 test "an unknown need and a cycle are refused, and change nothing" {
-  var planner = Planner(settings_with(80s))
+  var planner = Planner(fixed_budget(80s))
   before = planner.save()
   expect planner.plan([], suite_where("unit", ["compile"])) fails :unknown_need("unit", "compile")
   expect planner.plan([], suite_where("lint", ["lint"])) fails :cycle("lint")
@@ -54,7 +44,7 @@ test "an unknown need and a cycle are refused, and change nothing" {
 }
 
 test "a negative duration is reported first, then an unknown need, and a cycle last" {
-  var planner = Planner(settings_with(1m))
+  var planner = Planner(fixed_budget(1m))
   var checks: List<Check> = [
     Check { name: "a", duration: 1m, needs: ["a"] },
     Check { name: "b", duration: 1m, needs: ["x"] },
@@ -69,43 +59,42 @@ test "a negative duration is reported first, then an unknown need, and a cycle l
 }
 
 test "the check that's named is in the cycle, and not just held up by it" {
-  var planner = Planner(settings_with(80s))
+  var planner = Planner(fixed_budget(80s))
   expect planner.plan([], suite_where("build", ["lint", "unit"])) fails :cycle(name)
     and name is "build" | "unit"
 }
 
 test "all that a required check needs is mandatory, even over the budget" {
-  var planner = warm_planner()
+  var planner = warm_planner(fixed_budget(80s), suite)
   plan = planner.plan([], with_e2e_required())
   expect plan.to_run() == ["lint", "build", "deploy", "e2e"] and plan.duration() == 220s
   expect decisions(plan) == [:required, :required, :needed, :skipped, :needed]
 }
 
 test "a need that's mandatory anyway keeps its own reason" {
-  var planner = warm_planner()
+  var planner = warm_planner(fixed_budget(80s), suite)
   planner.retain(name => name != "build")
   expect decisions(planner.plan([], with_e2e_required()))
     == [:required, :required, :needed, :skipped, :new]
 }
 
 test "all that a new check needs is mandatory" {
-  var planner = warm_planner()
+  var planner = warm_planner(fixed_budget(80s), suite)
   planner.retain(name => name != "e2e")
   expect decisions(planner.plan([], suite)) == [:new, :required, :needed, :skipped, :needed]
 }
 
 test "all that an overdue check needs is mandatory" {
-  var planner = Planner(Settings { ..settings_with(0s), max_skips: 1 })
-  _ = run_change(edit planner, [], suite, [])
+  var planner = warm_planner(fixed_budget(0s, max_skips: 1), suite)
   _ = run_change(edit planner, [], with_e2e_required(), [])
   expect decisions(planner.plan([], suite)) == [:skipped, :required, :skipped, :overdue, :needed]
 }
 
 test "a needed check's failure is a catch, until it's suspect" {
-  var planner = warm_planner()
+  var planner = warm_planner(fixed_budget(80s), suite)
   for finding in [Finding.caught, :caught, :caught, :inconclusive] {
-    plan = planner.plan([], with_e2e_required(), full: true)
-    expect planner.record(plan, results_of(plan, ["build"])).finding == finding
+    report = run_change(edit planner, [], with_e2e_required(), ["build"], full: true)
+    expect report.finding == finding
   }
 }
 
@@ -118,27 +107,27 @@ test "an optional check is only chosen with all that it needs" {
     (240s, "lint build deploy e2e unit", 240s),
   )
 
-  var planner = warm_planner(budget)
+  var planner = warm_planner(fixed_budget(budget), suite)
   plan = planner.plan([], suite)
   expect plan.to_run().join(" ") == names and plan.duration() == duration
   expect plan.entries.all(entry => entry.name == "lint" or entry.decision is :chosen | :skipped)
 }
 
 test "a full run makes the ordinary choice first" {
-  var planner = warm_planner()
+  var planner = warm_planner(fixed_budget(80s), suite)
   plan = planner.plan([], suite, full: true)
   expect decisions(plan) == [:audited, :required, :audited, :chosen, :chosen]
   expect plan.to_run() == ["lint", "build", "deploy", "e2e", "unit"]
 }
 
 test "needs may differ from one plan to the next" {
-  var planner = warm_planner(59s)
+  var planner = warm_planner(fixed_budget(59s), suite)
   expect planner.plan([], suite_where("unit", [])).to_run() == ["lint", "unit"]
   expect planner.plan([], suite).to_run() == ["lint"]
 }
 
 test "a saved plan keeps its needs and its order" {
-  var planner = warm_planner()
+  var planner = warm_planner(fixed_budget(80s), suite)
   plan = planner.plan([], with_e2e_required())
   loaded = Plan.load(plan.save())
   expect loaded.entries == plan.entries and loaded.to_run() == ["lint", "build", "deploy", "e2e"]
@@ -146,7 +135,7 @@ test "a saved plan keeps its needs and its order" {
 }
 
 test "a plan that leaves out a quick check for want of its need is loaded" {
-  var planner = warm_planner(59s)
+  var planner = warm_planner(fixed_budget(59s), suite)
   expect Plan.load(planner.plan([], suite, full: each(false, true)).save()).budget == 59s
 }
 
@@ -167,13 +156,13 @@ test "a plan whose needs can't be met is refused" {
     ),
   )
 
-  var planner = warm_planner()
+  var planner = warm_planner(fixed_budget(80s), suite)
   saved = planner.plan([], with_e2e_required(), full).save()
   expect Plan.load(saved.replace(build, now)) fails :damaged(text) and text == reason
 }
 
 test "a plan whose needs were edited can't be recorded" {
-  var planner = warm_planner()
+  var planner = warm_planner(fixed_budget(80s), suite)
   saved = planner.plan([], with_e2e_required()).save()
   now = each("", `,"needs":["lint"]`, `,"needs":["build","lint"]`, `,"needs":["build","build"]`)
   edited = Plan.load(saved.replace(`"skipped","needs":["build"]`, `"skipped"` + now))
@@ -189,7 +178,7 @@ const older_plan = `{"number":1,"tags":[],"budget":80,"is_full":false,"entries":
   + `{"name":"build","duration":50,"decision":"new"}]}`
 
 test "a plan from before there were needs is recorded, and is saved as it was" {
-  var planner = Planner.load(settings_with(80s), older_planner)
+  var planner = Planner.load(fixed_budget(80s), older_planner)
   plan = Plan.load(older_plan)
   expect plan.save() == older_plan
   expect planner.record(plan, results_of(plan, [])).verdict == :all_passed
@@ -202,12 +191,10 @@ test "a risky test is worth its build, even if the build has never failed" {
     Check { name: "unit", duration: 20s, needs: ["build"] },
   ]
 
-  var planner = Planner(settings_with(70s))
+  var planner = Planner(fixed_budget(70s))
   for _ in 0..10 {
-    clean = planner.plan([], checks, full: true)
-    _ = planner.record(clean, results_of(clean, []))
-    broken = planner.plan(["db"], checks, full: true)
-    _ = planner.record(broken, results_of(broken, ["unit"]))
+    _ = run_change(edit planner, [], checks, [], full: true)
+    _ = run_change(edit planner, ["db"], checks, ["unit"], full: true)
   }
 
   expect planner.plan(["db"], checks).to_run() == ["build", "unit"]
@@ -219,7 +206,7 @@ fn record_full_run(edit planner: Planner, results: List<(Text, Outcome)>) -> Rep
 }
 
 test "a failure blocks all that need it, and nothing is learned about those" {
-  var planner = Planner(settings_with(80s))
+  var planner = Planner(fixed_budget(80s))
   plan = planner.plan([], suite)
   report = planner.record(plan, Map.of_pairs([("lint", Outcome.passed), ("build", Outcome.failed)]))
   expect report.verdict == :failed and report.failed == ["build"] and report.passed == ["lint"]
@@ -228,7 +215,7 @@ test "a failure blocks all that need it, and nothing is learned about those" {
 }
 
 test "a flaky need blocks nothing" {
-  var planner = Planner(settings_with(80s))
+  var planner = Planner(fixed_budget(80s))
   plan = planner.plan([], suite)
   report = planner.record(plan, Map.of_pairs([("lint", Outcome.passed), ("build", Outcome.flaky)]))
   expect report.verdict == :incomplete
@@ -236,7 +223,7 @@ test "a flaky need blocks nothing" {
 }
 
 test "a result is accepted whatever became of the check's needs" {
-  var planner = Planner(settings_with(80s))
+  var planner = Planner(fixed_budget(80s))
   results: List<(Text, Outcome)> = [("lint", :passed), ("build", :failed), ("deploy", :passed)]
   report = planner.record(planner.plan([], suite), Map.of_pairs(results))
   expect report.blocked == ["unit"] and report.unreported == ["e2e"]
@@ -244,21 +231,20 @@ test "a result is accepted whatever became of the check's needs" {
 }
 
 test "a skipped check isn't blocked" {
-  var planner = warm_planner()
+  var planner = warm_planner(fixed_budget(80s), suite)
   report = planner.record(planner.plan([], suite), Map.of_pairs([("build", Outcome.failed)]))
   expect report.skipped == ["e2e", "deploy"] and report.blocked == ["unit"]
 }
 
 test "an overdue check stays overdue while it's blocked" {
-  var planner = Planner(Settings { ..settings_with(0s), max_skips: 1 })
-  _ = run_change(edit planner, [], suite, [])
+  var planner = warm_planner(fixed_budget(0s, max_skips: 1), suite)
   _ = run_change(edit planner, [], suite, [])
   _ = planner.record(planner.plan([], suite), Map.of_pairs([("build", Outcome.failed)]))
   expect decisions(planner.plan([], suite)) == [:overdue, :required, :overdue, :overdue, :needed]
 }
 
 test "an audited failure that blocks a check is a miss" {
-  var planner = warm_planner()
+  var planner = warm_planner(fixed_budget(80s), suite)
   report = record_full_run(edit planner, [
     ("lint", :passed),
     ("build", :passed),
@@ -270,7 +256,7 @@ test "an audited failure that blocks a check is a miss" {
 }
 
 test "a chosen build that blocks the rest is a catch, until it's suspect" {
-  var planner = warm_planner()
+  var planner = warm_planner(fixed_budget(80s), suite)
   results: List<(Text, Outcome)> = [("lint", :passed), ("build", :failed)]
   for run in 1..=3 {
     expect record_full_run(edit planner, results).finding == :caught
@@ -282,7 +268,7 @@ test "a chosen build that blocks the rest is a catch, until it's suspect" {
 }
 
 test "a full run isn't measured if a check that isn't blocked has no result" {
-  var planner = warm_planner()
+  var planner = warm_planner(fixed_budget(80s), suite)
   report = record_full_run(edit planner, [("build", :failed)])
   expect report.finding == :not_measured and report.unreported == ["lint"]
   expect planner.miss_rate().out_of == 0

@@ -1,12 +1,8 @@
 import worthwhile { Check, Outcome, Planner, Problem, Settings, Verdict }
-import ./helpers { decisions, minute_checks, results_of, run_change }
-
-fn planner_with(budget: Duration, max_skips: Size = 30) -> Planner {
-  Planner(Settings { min_budget: budget, max_budget: budget, max_skips, full_run_every: none })
-}
+import ./helpers { decisions, fixed_budget, minute_checks, results_of, run_change, warm_planner }
 
 test "required and new checks run even with no budget" {
-  var planner = planner_with(0s)
+  var planner = Planner(fixed_budget(0s))
   suite = [
     Check { name: "build", duration: 1m, is_required: true },
     Check { name: "a", duration: 2m },
@@ -18,9 +14,8 @@ test "required and new checks run even with no budget" {
 }
 
 test "a check that was skipped too often stays in every plan until it has a result" {
-  var planner = planner_with(0s, max_skips: 2)
   suite = minute_checks(["a"])
-  _ = run_change(edit planner, [], suite, [])
+  var planner = warm_planner(fixed_budget(0s, max_skips: 2), suite)
   for _ in 0..2 {
     expect run_change(edit planner, [], suite, []).skipped == ["a"]
   }
@@ -33,7 +28,7 @@ test "a check that was skipped too often stays in every plan until it has a resu
 }
 
 test "a late result doesn't excuse the skips that came after its plan" {
-  var planner = planner_with(0s, max_skips: 2)
+  var planner = Planner(fixed_budget(0s, max_skips: 2))
   suite = minute_checks(["a"])
   slow = planner.plan([], suite)
   _ = run_change(edit planner, [], suite, [])
@@ -43,24 +38,22 @@ test "a late result doesn't excuse the skips that came after its plan" {
 }
 
 test "spare time goes to the checks that have waited longest" {
-  var planner = planner_with(1m)
   suite = minute_checks(["a", "b", "c"])
-  _ = run_change(edit planner, [], suite, [])
+  var planner = warm_planner(fixed_budget(1m), suite)
   for name in ["a", "b", "c", "a"] {
     expect run_change(edit planner, [], suite, []).passed == [name]
   }
 }
 
 test "a forgotten check is new again" {
-  var planner = planner_with(0s)
   suite = minute_checks(["a", "b"])
-  _ = run_change(edit planner, [], suite, [])
+  var planner = warm_planner(fixed_budget(0s), suite)
   planner.retain(name => name != "b")
   expect decisions(planner.plan([], suite)) == [:skipped, :new]
 }
 
 test "a rewritten check stays new, even if a plan from before then brings a result for it" {
-  var planner = planner_with(0s)
+  var planner = Planner(fixed_budget(0s))
   suite = minute_checks(["a", "b"])
   if each(false, true) { _ = run_change(edit planner, [], suite, []) }
   earlier = planner.plan([], suite, full: true)
@@ -70,7 +63,7 @@ test "a rewritten check stays new, even if a plan from before then brings a resu
 }
 
 test "a late failure of a check's old version isn't held against the new one" {
-  var planner = planner_with(0s)
+  var planner = Planner(fixed_budget(0s))
   suite = minute_checks(["a"])
   earlier = planner.plan(["db"], suite)
   planner.retain(_ => false)
@@ -80,19 +73,19 @@ test "a late failure of a check's old version isn't held against the new one" {
 }
 
 test "an empty list of checks makes an empty plan" {
-  var planner = planner_with(1m)
+  var planner = Planner(fixed_budget(1m))
   expect planner.plan(["a"], []).to_run().is_empty()
 }
 
 test "bad checks are refused" {
-  var planner = planner_with(1m)
+  var planner = Planner(fixed_budget(1m))
   expect planner.plan([], minute_checks(["a", "b", "a"])) fails :duplicate_check("a")
   expect planner.plan([], [Check { name: "a", duration: -1s }]) fails :negative_duration("a")
   expect planner.plan([], []).number == 1
 }
 
 test "a plan is recorded once, and only with its own checks" {
-  var planner = planner_with(1m)
+  var planner = Planner(fixed_budget(1m))
   plan = planner.plan([], minute_checks(["a"]))
   expect planner.record(plan, Map.of_pairs([("b", Outcome.passed)])) fails :unknown_check("b")
   expect planner.record(plan, results_of(plan, [])).verdict == :all_passed
@@ -114,16 +107,15 @@ test "a refusal says what was wrong" {
 }
 
 test "a plan that skips every check isn't a pass" {
-  var planner = planner_with(5m)
   suite = [Check { name: "a", duration: 10m }, Check { name: "b", duration: 10m }]
-  _ = run_change(edit planner, [], suite, [])
+  var planner = warm_planner(fixed_budget(5m), suite)
   report = run_change(edit planner, [], suite, [])
   expect report.skipped == ["a", "b"] and report.passed.is_empty()
   expect report.verdict == :nothing_ran
 }
 
 test "a plan with no checks isn't a pass" {
-  var planner = planner_with(5m)
+  var planner = Planner(fixed_budget(5m))
   plan = planner.plan([], [], full: each(false, true))
   expect planner.record(plan, Map()).verdict == :nothing_ran
 }
@@ -137,8 +129,7 @@ test "the verdict is only nothing_ran if there was nothing to run and no result"
     slow,
   ]
 
-  var planner = Planner(settings)
-  _ = run_change(edit planner, [], suite, [])
+  var planner = warm_planner(settings, suite)
   report = planner.record(planner.plan([], [slow]), Map())
   expect report.verdict == :nothing_ran and report.skipped == ["slow"]
   expect planner.record(planner.plan([], suite), Map()).verdict == :incomplete

@@ -1,7 +1,7 @@
 // A plan can list the likeliest failures first.
 
-import worthwhile { Check, Plan, Planner, Settings }
-import ./helpers { decisions, minute_checks, results_of, run_change }
+import worthwhile { Check, Plan, Planner }
+import ./helpers { decisions, fixed_budget, minute_checks, results_of, run_change }
 
 const suite: List<Check> = [
   Check { name: "lint", duration: 10s, is_required: true },
@@ -10,21 +10,12 @@ const suite: List<Check> = [
   Check { name: "unit", duration: 20s },
 ]
 
-fn settings_with(budget: Duration) -> Settings {
-  Settings { min_budget: budget, max_budget: budget, max_skips: 1000, full_run_every: none }
-}
-
-fn run_in_full(edit planner: Planner, tags: [Text], broken: [Text]) {
-  plan = planner.plan(tags, suite, full: true)
-  _ = planner.record(plan, results_of(plan, broken))
-}
-
 fn trained(budget: Duration = 80s) -> Planner {
-  var planner = Planner(settings_with(budget))
+  var planner = Planner(fixed_budget(budget))
   for _ in 0..10 {
-    run_in_full(edit planner, [], [])
-    run_in_full(edit planner, ["db"], ["api", "unit"])
-    run_in_full(edit planner, ["text"], ["docs"])
+    _ = run_change(edit planner, [], suite, [], full: true)
+    _ = run_change(edit planner, ["db"], suite, ["api", "unit"], full: true)
+    _ = run_change(edit planner, ["text"], suite, ["docs"], full: true)
   }
 
   planner
@@ -35,7 +26,7 @@ fn db_plan(edit planner: Planner, checks: [Check] = suite) -> Plan {
 }
 
 test "checks that are all new, or have never failed, keep the given order" {
-  var planner = Planner(settings_with(80s))
+  var planner = Planner(fixed_budget(80s))
   first = db_plan(edit planner)
   expect first.to_run() == ["lint", "api", "docs", "unit"]
   _ = planner.record(first, results_of(first, []))
@@ -66,7 +57,7 @@ test "the order goes by the durations that are offered now, and ties by the give
 
 test "a check that takes no time ties with one that takes a microsecond" {
   (duration, order) = each((2us, "b a"), (1us, "a b"))
-  var planner = Planner(settings_with(1m))
+  var planner = Planner(fixed_budget(1m))
   _ = run_change(edit planner, ["db"], minute_checks(["a", "b"]), ["a", "b"])
   checks = [Check { name: "a", duration }, Check { name: "b", duration: 0s }]
   expect db_plan(edit planner, checks).to_run().join(" ") == order
@@ -121,7 +112,7 @@ const older_plan = `{"number":2,"tags":["db"],"budget":80,"is_full":false,"entri
   + `{"name":"unit","duration":20,"decision":"needed"}]}`
 
 test "a plan from before the option keeps its order and its text, and is recorded" {
-  var planner = Planner.load(settings_with(80s), older_planner)
+  var planner = Planner.load(fixed_budget(80s), older_planner)
   plan = Plan.load(older_plan)
   expect plan.to_run() == ["lint", "unit", "api"] and plan.save() == older_plan
   expect planner.record(plan, results_of(plan, [])).verdict == :all_passed

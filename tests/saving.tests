@@ -1,5 +1,5 @@
 import worthwhile { Check, Finding, MissRate, Outcome, Plan, Planner, Settings }
-import ./helpers { make_catches, minute_checks, results_of, run_change }
+import ./helpers { fixed_budget, make_catches, minute_checks, results_of, run_change }
 
 const settings = Settings { min_budget: 1m, max_budget: 2m, full_run_every: 2 }
 
@@ -47,10 +47,10 @@ test "a loaded budget is brought to the nearer of its new bounds" {
 
 test "a check keeps the links over a lower max_links until its next result" {
   suite = minute_checks(["a"])
-  var planner = Planner(Settings { min_budget: 1m, max_budget: 1m, full_run_every: none })
+  var planner = Planner(fixed_budget(1m))
   for _ in 0..100 { _ = run_change(edit planner, [], suite, []) }
   for tag in ["x", "y", "z"] { _ = run_change(edit planner, [tag], suite, ["a"]) }
-  var loaded = Planner.load(Settings { ..planner.settings, max_links: 1 }, planner.save())
+  var loaded = Planner.load(Settings { ..fixed_budget(1m), max_links: 1 }, planner.save())
   for tag in ["x", "y", "z"] {
     expect loaded.risk("a", [tag]) is some(risk) and risk > 0.2 and planner.risk("a", [tag]) == risk
   }
@@ -172,8 +172,7 @@ test "no check is suspect in an earlier release's text, however often it has fai
 
   var planner = Planner.load(settings, text)
   for finding in [Finding.caught, :caught, :caught, :inconclusive] {
-    plan = planner.plan([], minute_checks(["a"]), full: true)
-    expect planner.record(plan, results_of(plan, ["a"])).finding == finding
+    expect run_change(edit planner, [], minute_checks(["a"]), ["a"], full: true).finding == finding
   }
 }
 

@@ -2,7 +2,9 @@
 
 import random
 import worthwhile { Count, Planner, Settings }
-import ./helpers { broken_if, gets_through, minute_checks, numbered_checks, results_of }
+import ./helpers {
+  broken_if, fixed_budget, got_through, minute_checks, numbered_checks, results_of, run_change,
+}
 
 const settings = Settings { min_budget: 1m, max_budget: 1m }
 
@@ -16,7 +18,8 @@ test "a sound check keeps its link when four changes in five have the tag" {
     tag = if is_src { "src" } else { "docs" }
     broken = broken_if(is_src and src_changes % 20 == 0, "c5")
     full = starts_with_full_runs and number < 2000
-    if gets_through(edit planner, [tag], suite, broken, full) and number >= 2000 { missed += 1 }
+    report = run_change(edit planner, [tag], suite, broken, full)
+    if got_through(report, broken) and number >= 2000 { missed += 1 }
   }
 
   expect planner.risk("c5", ["src"]) is some(risk) and 0.03 < risk < 0.08
@@ -31,7 +34,8 @@ test "a sound check keeps its link through long spells of work on its module" {
     module = number / 200 % 5
     broken = broken_if(number % 20 == 19, "c{module}")
     full = number < 2000
-    if gets_through(edit planner, ["m{module}"], suite, broken, full) and not full { missed += 1 }
+    report = run_change(edit planner, ["m{module}"], suite, broken, full)
+    if got_through(report, broken) and not full { missed += 1 }
   }
 
   expect missed <= 25
@@ -40,16 +44,17 @@ test "a sound check keeps its link through long spells of work on its module" {
 test "a nightly full run with all of the day's tags doesn't make sound checks look erratic" {
   suite = numbered_checks(5)
   modules = List.filled_by(5, at => "m{at}")
-  var planner = Planner(Settings { ..settings, full_run_every: none }), missed = 0
+  var planner = Planner(fixed_budget(1m)), missed = 0
   for day in 0..200 {
     for round in 0..4 {
       for at, module in modules {
         broken = broken_if(round % 2 == 0, "c{at}")
-        if gets_through(edit planner, [module], suite, broken) and day >= 10 { missed += 1 }
+        report = run_change(edit planner, [module], suite, broken)
+        if got_through(report, broken) and day >= 10 { missed += 1 }
       }
     }
 
-    _ = gets_through(edit planner, modules, suite, [], full: true)
+    _ = run_change(edit planner, modules, suite, [], full: true)
   }
 
   for at, module in modules {
@@ -87,7 +92,7 @@ test "a check that only fails after one tag has that risk, in any mix of changes
     }
 
     if audit is :with_every_tag {
-      _ = gets_through(edit planner, ["ui", "db"], suite, [], full: true)
+      _ = run_change(edit planner, ["ui", "db"], suite, [], full: true)
       runs += 1
     }
 
@@ -96,7 +101,7 @@ test "a check that only fails after one tag has that risk, in any mix of changes
       runs += 1
       broken = broken_if(changes % period == 0, "c0")
       failures += broken.size
-      _ = gets_through(edit planner, ["db"], suite, broken)
+      _ = run_change(edit planner, ["db"], suite, broken)
     }
   }
 
@@ -112,7 +117,7 @@ test "a check that fails at random is discounted, even if every change is tagged
     List.filled_by(5, at => if has_modules { ["src", "m{at}"] } else { ["src"] })
   for number in 0..2000 {
     broken = broken_if(rng.below(100) < 30, "c0")
-    _ = gets_through(edit planner, changes[number % 5], numbered_checks(1), broken)
+    _ = run_change(edit planner, changes[number % 5], numbered_checks(1), broken)
   }
 
   for tags in changes { expect planner.risk("c0", tags) is some(risk) and risk < 0.1 }
@@ -134,7 +139,7 @@ test "a module's link is learned, though its whole folder used to get the blame"
       _ = planner.record(plan, results_of(plan, broken))
     }
 
-    _ = gets_through(edit planner, ["docs"], suite, [], full: true)
+    _ = run_change(edit planner, ["docs"], suite, [], full: true)
   }
 
   expect planner.risk("e2e", ["src", "m0"]) is some(risk) and risk > 0.9
@@ -156,7 +161,7 @@ fn Era.teach(self, edit planner: Planner, edit rng: random.Rng) {
   for _ in 0..@rounds {
     for step, share in @shares {
       broken = broken_if(rng.below(10) < share, "c0")
-      _ = gets_through(edit planner, tags_at(step), numbered_checks(1), broken)
+      _ = run_change(edit planner, tags_at(step), numbered_checks(1), broken)
     }
   }
 }
@@ -181,13 +186,13 @@ test "a check that used to fail every time comes to be linked to a tag on 19 cha
   suite = numbered_checks(1)
   var planner = Planner(settings)
   for number in 0..1000 {
-    _ = gets_through(edit planner, [if number % 2 == 0 { "docs" } else { "src" }], suite, ["c0"])
+    _ = run_change(edit planner, [if number % 2 == 0 { "docs" } else { "src" }], suite, ["c0"])
   }
 
   for number in 0..2000 {
     is_src = number % 20 > 0
     tag = if is_src { "src" } else { "docs" }
-    _ = gets_through(edit planner, [tag], suite, broken_if(is_src, "c0"))
+    _ = run_change(edit planner, [tag], suite, broken_if(is_src, "c0"))
   }
 
   expect planner.risk("c0", ["src"]) is some(risk) and risk > 0.9
@@ -204,14 +209,14 @@ test "whatever noise came before, a link to a busy tag is learned within 3,000 r
   var planner = Planner(settings), rng = random.new(seed)
   for _ in 0..300 {
     for (tag, share) in [("docs", docs_before), ("src", src_before)] {
-      _ = gets_through(edit planner, [tag], suite, broken_if(rng.below(10) < share, "c0"))
+      _ = run_change(edit planner, [tag], suite, broken_if(rng.below(10) < share, "c0"))
     }
   }
 
   for number in 0..3000 {
     is_src = number % (spell + 1) > 0
     tag = if is_src { "src" } else { "docs" }
-    _ = gets_through(edit planner, [tag], suite, broken_if(is_src, "c0"))
+    _ = run_change(edit planner, [tag], suite, broken_if(is_src, "c0"))
   }
 
   expect planner.risk("c0", ["src"]) is some(risk) and risk > 0.8
@@ -225,7 +230,7 @@ test "stale links don't keep a new one from being learned, while a rival takes t
     is_early = number < 1500
     broken = broken_if(is_early or (module == 0 and rng.below(5) < 2), "c0")
       + broken_if(module > 0 and rng.below(5) == 0, "c1")
-    _ = gets_through(edit planner, ["m{module}"], suite, broken, full: is_early)
+    _ = run_change(edit planner, ["m{module}"], suite, broken, full: is_early)
   }
 
   expect planner.risk("c0", ["m0"]) is some(risk) and risk > 0.3

@@ -1,7 +1,7 @@
 // A check that keeps failing in full runs is suspect, and its failures make no catches.
 
 import worthwhile { Check, Finding, MissRate, Outcome, Plan, Planner, Report, Settings }
-import ./helpers { results_of, run_change }
+import ./helpers { results_of, run_change, warm_planner }
 
 const settings = Settings {
   min_budget: 60s,
@@ -16,17 +16,6 @@ const suite: List<Check> = [
   Check { name: "slow", duration: 1h },
 ]
 
-fn at_start() -> Planner {
-  var planner = Planner(settings)
-  _ = run_change(edit planner, [], suite, [])
-  planner
-}
-
-fn full_run(edit planner: Planner, broken: [Text]) -> Report {
-  plan = planner.plan([], suite, full: true)
-  planner.record(plan, results_of(plan, broken))
-}
-
 // The misses, the runs that they're out of, and the budget.
 fn reading(planner: Planner) -> (Int, Int, Duration) {
   MissRate { missed, out_of } = planner.miss_rate()
@@ -35,15 +24,18 @@ fn reading(planner: Planner) -> (Int, Int, Duration) {
 
 // Three failures of smoke, which are catches, make it suspect.
 fn after_three() -> Planner {
-  var planner = at_start()
-  for _ in 0..3 { expect full_run(edit planner, ["smoke"]).finding == :caught }
+  var planner = warm_planner(settings, suite)
+  for _ in 0..3 {
+    expect run_change(edit planner, [], suite, ["smoke"], full: true).finding == :caught
+  }
+
   expect reading(planner) == (0, 3, 190s)
   planner
 }
 
 test "a suspect check's failure moves neither the miss rate nor the budget" {
   var planner = after_three()
-  report = full_run(edit planner, ["smoke"])
+  report = run_change(edit planner, [], suite, ["smoke"], full: true)
   expect report.verdict == :failed and report.failed == ["smoke"]
   expect report.finding == :inconclusive and report.set_aside == ["smoke"]
   expect reading(planner) == (0, 3, 190s)
@@ -51,13 +43,13 @@ test "a suspect check's failure moves neither the miss rate nor the budget" {
 
 test "a suspect check's failure doesn't hide a miss" {
   var planner = after_three()
-  report = full_run(edit planner, ["smoke", "slow"])
+  report = run_change(edit planner, [], suite, ["smoke", "slow"], full: true)
   expect report.finding == :missed and report.set_aside == ["smoke"]
   expect reading(planner) == (1, 4, 220s)
 }
 
 test "a check is still suspect if the planner is saved and loaded between all the calls" {
-  var saved = at_start().save(), reports = List<Report>()
+  var saved = warm_planner(settings, suite).save(), reports = List<Report>()
   for run in 0..4 {
     var planner = Planner.load(settings, saved)
     plan = Plan.load(planner.plan([], suite, full: true).save())
@@ -74,7 +66,7 @@ test "a check is still suspect if the planner is saved and loaded between all th
 
 test "a sound check still makes a catch beside a suspect one" {
   var planner = after_three()
-  report = full_run(edit planner, ["smoke", "unit", "slow"])
+  report = run_change(edit planner, [], suite, ["smoke", "unit", "slow"], full: true)
   expect report.finding == :caught and report.set_aside == ["smoke"]
   expect reading(planner) == (0, 4, 180s)
 }
@@ -83,29 +75,29 @@ test "a failure counts until 20 more results have come from full runs" {
   (clean_runs, finding, expected) =
     each((17, Finding.inconclusive, (0, 3, 190s)), (18, Finding.caught, (0, 4, 180s)))
   var planner = after_three()
-  for _ in 0..clean_runs { _ = full_run(edit planner, []) }
-  expect full_run(edit planner, ["smoke"]).finding == finding
+  for _ in 0..clean_runs { _ = run_change(edit planner, [], suite, [], full: true) }
+  expect run_change(edit planner, [], suite, ["smoke"], full: true).finding == finding
   expect reading(planner) == expected
 }
 
 test "failures in ordinary plans don't make a check suspect" {
-  var planner = at_start()
+  var planner = warm_planner(settings, suite)
   for _ in 0..5 { _ = run_change(edit planner, [], suite, ["smoke"]) }
-  expect full_run(edit planner, ["smoke"]).finding == :caught
+  expect run_change(edit planner, [], suite, ["smoke"], full: true).finding == :caught
   expect reading(planner) == (0, 1, 210s)
 }
 
 test "a forgotten check is no longer suspect" {
   var planner = after_three()
   planner.retain(name => name != "smoke")
-  report = full_run(edit planner, ["smoke"])
+  report = run_change(edit planner, [], suite, ["smoke"], full: true)
   expect report.finding == :caught and report.set_aside.is_empty()
 }
 
 test "an audited check's failure is a miss, even if it's suspect" {
-  var planner = at_start()
+  var planner = warm_planner(settings, suite)
   for _ in 0..5 {
-    report = full_run(edit planner, ["slow"])
+    report = run_change(edit planner, [], suite, ["slow"], full: true)
     expect report.finding == :missed and report.set_aside.is_empty()
   }
 
@@ -113,14 +105,14 @@ test "an audited check's failure is a miss, even if it's suspect" {
 }
 
 test "full runs that were cut short can make a check suspect" {
-  var planner = at_start()
+  var planner = warm_planner(settings, suite)
   for _ in 0..3 {
     plan = planner.plan([], suite, full: true)
     report = planner.record(plan, Map.of_pairs([("smoke", Outcome.failed)]))
     expect report.finding == :not_measured and report.set_aside.is_empty()
   }
 
-  expect full_run(edit planner, ["smoke"]).finding == :inconclusive
+  expect run_change(edit planner, [], suite, ["smoke"], full: true).finding == :inconclusive
   expect reading(planner) == (0, 0, 220s)
 }
 
@@ -133,22 +125,25 @@ test "a flaky result is no failure, but takes the place of an old one" {
     _ = planner.record(plan, results)
   }
 
-  expect full_run(edit planner, ["smoke"]).finding == :caught
+  expect run_change(edit planner, [], suite, ["smoke"], full: true).finding == :caught
 }
 
 test "failures of a check's old version don't make the new one suspect" {
-  var planner = at_start()
+  var planner = warm_planner(settings, suite)
   earlier = List.filled_by(3, _ => planner.plan([], suite, full: true))
   planner.retain(name => name != "smoke")
   _ = run_change(edit planner, [], suite, [])
   for plan in earlier { _ = planner.record(plan, results_of(plan, ["smoke"])) }
-  expect full_run(edit planner, ["smoke"]).finding == :caught
+  expect run_change(edit planner, [], suite, ["smoke"], full: true).finding == :caught
 }
 
 test "suspicion goes by the order of recording, and not of planning" {
-  var planner = at_start()
+  var planner = warm_planner(settings, suite)
   first = planner.plan([], suite, full: true)
-  for _ in 0..3 { _ = full_run(edit planner, ["smoke", "unit"]) }
+  for _ in 0..3 {
+    _ = run_change(edit planner, [], suite, ["smoke", "unit"], full: true)
+  }
+
   report = planner.record(first, results_of(first, ["unit", "smoke"]))
   expect report.finding == :inconclusive and report.set_aside == ["smoke", "unit"]
 }

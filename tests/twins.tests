@@ -2,7 +2,7 @@
 
 import random
 import worthwhile { Check, Planner, Settings }
-import ./helpers { broken_if, gets_through }
+import ./helpers { broken_if, got_through, run_change }
 
 fn cases(count: Int) -> List<Text> { List.filled_by(count, at => "case {at}") }
 
@@ -16,9 +16,10 @@ test "twenty cases that fail together don't crowd out a migration" {
   suite = suite_of(twins, 1s, 30s)
   var planner = Planner(Settings { min_budget: 40s, max_budget: 40s }), missed = 0
   for round in 0..1000 {
-    expect not gets_through(edit planner, ["db"], suite, twins) or round < 100
-    if gets_through(edit planner, ["db"], suite, ["migrate"]) and round >= 100 { missed += 1 }
-    for _ in 0..3 { _ = gets_through(edit planner, ["docs"], suite, []) }
+    expect run_change(edit planner, ["db"], suite, twins).verdict is :failed or round < 100
+    report = run_change(edit planner, ["db"], suite, ["migrate"])
+    if got_through(report, ["migrate"]) and round >= 100 { missed += 1 }
+    for _ in 0..3 { _ = run_change(edit planner, ["docs"], suite, []) }
   }
 
   expect missed <= 45
@@ -36,8 +37,9 @@ test "nor do two hundred, when the changes come at random" {
     breaks_twins = is_db and tenth == 0
     broken = if breaks_twins { twins } else { broken_if(is_db and tenth == 1, "migrate") }
     tag = if is_db { "db" } else { "docs" }
-    is_missed = gets_through(edit planner, [tag], suite, broken, full: number < 1000)
+    report = run_change(edit planner, [tag], suite, broken, full: number < 1000)
     if number < 1000 or broken.is_empty() { continue }
+    is_missed = got_through(report, broken)
     if breaks_twins { twins_missed.push(is_missed) } else { migrate_missed.push(is_missed) }
   }
 
