@@ -36,10 +36,16 @@ test "a failed check and a flaky one are listed apart" {
   expect failed == ["links"] and flaky == ["build"]
 }
 
-test "each check is in exactly one list" (build: Outcome?, links: Outcome?) {
-  var results = List<(Text, Outcome)>()
-  if build is some(outcome) { results.push(("build", outcome)) }
-  if links is some(outcome) { results.push(("links", outcome)) }
-  Report { passed, failed, flaky, skipped, unreported, .. } = report(results)
-  expect (passed + failed + flaky + skipped + unreported).sorted() == ["build", "links"]
+test "each check is in exactly one list" (build: Outcome?, links: Outcome?, unit: Outcome?) {
+  var results = Map<Text, Outcome>()
+  for (name, outcome) in [("build", build), ("links", links), ("unit", unit)] {
+    if outcome is some(known) { results[name] = known }
+  }
+
+  all = entries + [Entry { name: "unit", duration: 1s, decision: :chosen, needs: ["build"] }]
+  Report { passed, failed, flaky, skipped, blocked, unreported, .. } =
+    report_on(all, false, results, _ => false)
+  expect (passed + failed + flaky + skipped + blocked + unreported).sorted()
+    == ["build", "links", "unit"]
+  expect blocked.has("unit") == (build == :failed and unit is none)
 }

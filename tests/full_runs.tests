@@ -1,3 +1,5 @@
+// Full runs measure the miss rate, which moves the budget.
+
 import random
 import worthwhile { Check, Finding, MissRate, Outcome, Planner, Settings }
 import ./helpers {

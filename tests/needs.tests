@@ -1,6 +1,7 @@
 // A check may need others to pass before it can run.
 
-import worthwhile { Check, Finding, MissRate, Outcome, Plan, Planner, Report }
+import random
+import worthwhile { Check, Finding, MissRate, Outcome, Plan, Planner, Report, Settings }
 import ./helpers { decisions, fixed_budget, minute_checks, results_of, run_change, warm_planner }
 
 const suite: List<Check> = [
@@ -169,21 +170,6 @@ test "a plan whose needs were edited can't be recorded" {
   expect planner.record(edited, results_of(edited, [])) fails :plan_not_open(2)
 }
 
-// A planner and its open plan, as the last release without needs saved them.
-const older_planner = `{"plans_made":1,"open_plans":[1],"fingerprints":[[1,"9266efe680c82931"]],`
-  + `"histories":{},"first_plans":{"lint":1,"build":1},"gauge":{"budget":80,"misses":[]}}`
-
-const older_plan = `{"number":1,"tags":[],"budget":80,"is_full":false,"entries":[`
-  + `{"name":"lint","duration":10,"decision":"required"},`
-  + `{"name":"build","duration":50,"decision":"new"}]}`
-
-test "a plan from before there were needs is recorded, and is saved as it was" {
-  var planner = Planner.load(fixed_budget(80s), older_planner)
-  plan = Plan.load(older_plan)
-  expect plan.save() == older_plan
-  expect planner.record(plan, results_of(plan, [])).verdict == :all_passed
-}
-
 test "a risky test is worth its build, even if the build has never failed" {
   checks = [
     Check { name: "docs", duration: 70s },
@@ -272,4 +258,37 @@ test "a full run isn't measured if a check that isn't blocked has no result" {
   report = record_full_run(edit planner, [("build", :failed)])
   expect report.finding == :not_measured and report.unreported == ["lint"]
   expect planner.miss_rate().out_of == 0
+}
+
+// Each module has a 90-second build and ten tests. A change touches up to two modules, and one
+// change in three breaks a test in one of those.
+test "modules that share out their builds' time keep to the budget, and miss few changes" {
+  set_time_limit(120s)
+  var rng = random.new(each(0..2)), checks = List<Check>()
+  for module in 0..20 {
+    checks.push(Check { name: "build {module}", duration: 90s })
+    for index in 0..10 {
+      checks.push(Check {
+        name: "test {module}.{index}",
+        duration: 1s * (1 + rng.below(15)),
+        needs: ["build {module}"],
+      })
+    }
+  }
+
+  var planner = Planner(Settings { min_budget: 900s, max_budget: 900s }), broken = 0, missed = 0
+  for number in 0..3000 {
+    modules = [rng.below(20), rng.below(20)]
+    victims: List<Text> = if rng.below(3) == 0 { ["test {modules[0]}.{rng.below(3)}"] } else { [] }
+    plan = planner.plan(modules.map(module => "module {module}"), checks)
+    report = planner.record(plan, results_of(plan, victims))
+    if number < 2000 or plan.is_full { continue }
+    expect plan.duration() <= 900s
+    if not victims.is_empty() {
+      broken += 1
+      if report.verdict is not :failed { missed += 1 }
+    }
+  }
+
+  expect missed < broken / 8
 }

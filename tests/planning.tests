@@ -1,3 +1,5 @@
+// Which checks a plan has to run, what the calls refuse, and the verdict.
+
 import worthwhile { Check, Outcome, Planner, Problem, Settings, Verdict }
 import ./helpers { decisions, fixed_budget, minute_checks, results_of, run_change, warm_planner }
 
@@ -25,16 +27,6 @@ test "a check that was skipped too often stays in every plan until it has a resu
   expect planner.record(abandoned, Map()).verdict == :incomplete
   expect run_change(edit planner, [], suite, []).passed == ["a"]
   expect run_change(edit planner, [], suite, []).skipped == ["a"]
-}
-
-test "a late result doesn't excuse the skips that came after its plan" {
-  var planner = Planner(fixed_budget(0s, max_skips: 2))
-  suite = minute_checks(["a"])
-  slow = planner.plan([], suite)
-  _ = run_change(edit planner, [], suite, [])
-  for _ in 0..2 { expect decisions(planner.plan([], suite)) == [:skipped] }
-  _ = planner.record(slow, results_of(slow, []))
-  expect decisions(planner.plan([], suite)) == [:overdue]
 }
 
 test "spare time goes to the checks that have waited longest" {

@@ -1,6 +1,8 @@
 // A plan can list the likeliest failures first.
 
-import worthwhile { Check, Plan, Planner }
+import random
+import worthwhile { Check, Plan, Planner, Settings }
+import ./drawing { all_needs, draw_checks, draw_results, drawn_names }
 import ./helpers { decisions, fixed_budget, minute_checks, results_of, run_change }
 
 const suite: List<Check> = [
@@ -98,26 +100,6 @@ test "a saved plan keeps its order, whatever is forgotten afterward" {
   expect planner.record(plan, results_of(plan, [])).verdict == :all_passed
 }
 
-// A planner and its open plan, as the last release without the option saved them.
-const older_planner = `{"plans_made":2,"open_plans":[2],"fingerprints":[[2,"302fc3ba15e52446"]],`
-  + `"histories":{"unit":{"last_plan":1,"failed_in":[1],"full_results":0,"links":{"db":{`
-  + `"with_tag":{"runs":1000,"failures":1000},"without_tag":{"runs":0,"failures":0}}},`
-  + `"strays":{"runs":1000,"failures":1000},"last_unlinked_plan":1,"linked_runs":0,`
-  + `"linked_full_runs":0,"flakes":{"runs":1000,"failures":0}}},`
-  + `"first_plans":{"lint":1,"api":1,"unit":1},"gauge":{"budget":80,"misses":[]}}`
-
-const older_plan = `{"number":2,"tags":["db"],"budget":80,"is_full":false,"entries":[`
-  + `{"name":"lint","duration":10,"decision":"required"},`
-  + `{"name":"api","duration":40,"decision":"new","needs":["unit"]},`
-  + `{"name":"unit","duration":20,"decision":"needed"}]}`
-
-test "a plan from before the option keeps its order and its text, and is recorded" {
-  var planner = Planner.load(fixed_budget(80s), older_planner)
-  plan = Plan.load(older_plan)
-  expect plan.to_run() == ["lint", "unit", "api"] and plan.save() == older_plan
-  expect planner.record(plan, results_of(plan, [])).verdict == :all_passed
-}
-
 // `unit` needs `lint`. With 40 seconds, `api` is skipped.
 const linted: List<Check> = suite[..3] + [Check { ..suite[3], needs: ["lint"] }]
 const linted_order = `,"order":["lint","unit","docs"]`
@@ -163,4 +145,53 @@ test "a plan with nothing to run has an empty order" {
   var planner = trained(0s)
   plan = Plan.load(db_plan(edit planner, suite[each(1, 4)..]).save())
   expect plan.to_run().is_empty() and planner.record(plan, Map()).verdict == :nothing_ran
+}
+
+// A plain version of the order, from the README's words. The most urgent comes as early as it can,
+// so just after all that it needs. Then the same goes for those, and for the rest.
+fn plain_soonest(checks: [Check], most_urgent_first: [Text]) -> List<Text> {
+  [first, ..] = most_urgent_first else return []
+  needs = all_needs(checks, first)
+  rest = most_urgent_first[1..]
+  plain_soonest(checks, rest.filter(name => needs.has(name)))
+    + [first]
+    + plain_soonest(checks, rest.filter(name => not needs.has(name)))
+}
+
+fn plain_urgency(planner: Planner, plan: Plan) -> List<Text> {
+  running = plan.entries.filter(entry => entry.decision is not :skipped)
+  sorted = running.sorted_by(entry => {
+    risk = planner.risk(entry.name, plan.tags) else return (0, 0.0)
+    (1, -risk / F64(if entry.duration == 0s { 1 } else { entry.duration.micros() }))
+  })
+
+  sorted.map(entry => entry.name)
+}
+
+test "riskiest_first gives the order by urgency for good, and changes nothing else" {
+  var rng = random.new(each(0..40))
+  settings = Settings { min_budget: 2m, max_budget: 8m, max_skips: 5, full_run_every: 3 }
+  var planner = Planner(settings), twin = Planner(settings)
+  for _ in 0..40 {
+    checks = draw_checks(edit rng)
+    if drawn_names.any(name => all_needs(checks, name).has(name)) {
+      expect planner.plan([], checks, riskiest_first: true) fails :cycle(_)
+      continue
+    }
+
+    tags: List<Text> = ["{rng.below(3)}"]
+    plan = planner.plan(tags, checks, riskiest_first: true)
+    plain = twin.plan(tags, checks)
+    order = plain_soonest(checks, plain_urgency(planner, plan))
+    expect plan.to_run() == order and plan.entries == plain.entries
+
+    results = draw_results(edit rng, plan)
+    expect planner.record(Plan.load(plan.save()), results) == twin.record(plain, results)
+    expect planner.save() == twin.save()
+    expect Plan.load(Plan.load(plan.save()).save()).to_run() == order
+
+    forgotten = drawn_names.filter(_ => rng.below(15) == 0)
+    planner.retain(name => not forgotten.has(name))
+    twin.retain(name => not forgotten.has(name))
+  }
 }

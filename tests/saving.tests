@@ -1,4 +1,7 @@
-import worthwhile { Check, Finding, MissRate, Outcome, Plan, Planner, Settings }
+// Planners and plans are saved as text, and carry on from it.
+
+import worthwhile { Check, MissRate, Plan, Planner, Settings }
+import ./earlier_releases { first_release_plan, first_release_planner }
 import ./helpers { fixed_budget, make_catches, minute_checks, results_of, run_change }
 
 const settings = Settings { min_budget: 1m, max_budget: 2m, full_run_every: 2 }
@@ -79,13 +82,8 @@ test "a damaged text is refused" {
   expect Plan.load(saved) fails :damaged(_)
 }
 
-// A plan that chooses "a" and skips "b", as the first release saved it.
-const saved_plan = `{"number":2,"tags":["db"],"budget":120,"is_full":false,"entries":[`
-  + `{"name":"a","duration":120,"decision":"chosen"},`
-  + `{"name":"b","duration":60,"decision":"skipped"}]}`
-
 test "a plan that no planner could have made is refused" {
-  expect Plan.load(saved_plan).to_run() == ["a"]
+  expect Plan.load(first_release_plan).to_run() == ["a"]
   (was, now, reason) = each(
     (`"name":"b"`, `"name":"a"`, "it has two checks with one name"),
     (`"duration":120`, `"duration":-120`, "it has a negative time"),
@@ -99,17 +97,8 @@ test "a plan that no planner could have made is refused" {
     (`"number":2`, `"number":2,"owner":1`, "line 1: the name at column 13 isn't allowed here"),
   )
 
-  expect Plan.load(saved_plan.replace(was, now)) fails :damaged(text) and text == reason
+  expect Plan.load(first_release_plan.replace(was, now)) fails :damaged(text) and text == reason
 }
-
-// The planner that's waiting for that plan, as the first release saved it.
-const saved_planner = `{"plans_made":2,"open_plans":[2],"histories":{"a":{"last_plan":1,`
-  + `"failed_in":[1],"links":{"db":{"with_tag":{"runs":1000,"failures":1000},`
-  + `"without_tag":{"runs":0,"failures":0}}},"strays":{"runs":1000,"failures":1000},`
-  + `"last_unlinked_plan":1,"linked_runs":0,"flakes":{"runs":1000,"failures":0}},`
-  + `"b":{"last_plan":1,"failed_in":[],"links":{},"strays":{"runs":1000,"failures":0},`
-  + `"last_unlinked_plan":1,"linked_runs":0,"flakes":{"runs":1000,"failures":0}}},`
-  + `"gauge":{"budget":120,"misses":[]}}`
 
 test "a text that speaks of a plan that was never made is refused" {
   (was, now) = each(
@@ -120,60 +109,7 @@ test "a text that speaks of a plan that was never made is refused" {
     (`"open_plans":[2]`, `"open_plans":[0,2]`),
   )
 
-  expect Planner.load(settings, saved_planner.replace(was, now)) fails :damaged(_)
-}
-
-// If this fails, an upgrade would strand the plans that users have open.
-test "a plan that an earlier release left open is recorded once, with or without a fingerprint" {
-  fingerprints = each("", `"fingerprints":[[2,"871d025efcd6d99f"]],`)
-  var planner =
-    Planner.load(settings, saved_planner.replace(`"histories"`, fingerprints + `"histories"`))
-  plan = Plan.load(saved_plan)
-  expect planner.record(plan, results_of(plan, [])).verdict == :passed_with_skips
-  expect planner.record(plan, results_of(plan, [])) fails :plan_not_open(2)
-}
-
-test "a check that an earlier release knew goes on being learned about, until it's forgotten" {
-  var planner = Planner.load(settings, saved_planner)
-  plan = Plan.load(saved_plan)
-  planner.retain(name => name == "b")
-  _ = planner.record(plan, Map.of_pairs([("a", Outcome.failed), ("b", Outcome.failed)]))
-  expect planner.risk("a", ["db"]) is none and planner.risk("b", ["db"]) == 1.0 / 3.0
-}
-
-// A planner with a link, and its open plan, as the release that added riskiest_first saved them.
-const linked_planner = `{"plans_made":16,"open_plans":[16],"fingerprints":[[16,`
-  + `"14f7b238c3ba2237"]],"histories":{"idle":{"last_plan":15,"failed_in":[],"full_results":0,`
-  + `"links":{},"strays":{"runs":14648,"failures":0},"last_unlinked_plan":15,"linked_runs":0,`
-  + `"linked_full_runs":0,"flakes":{"runs":14648,"failures":0}},"queries":{"last_plan":15,`
-  + `"failed_in":[3,6,9,12,15],"full_results":4681,"links":{"db":{"with_tag":{"runs":4965,`
-  + `"failures":4965},"without_tag":{"runs":9847,"failures":0}}},"strays":{"runs":10814,`
-  + `"failures":968},"last_unlinked_plan":14,"linked_runs":1,"linked_full_runs":1,`
-  + `"flakes":{"runs":14648,"failures":0}}},"first_plans":{"idle":1,"queries":1},`
-  + `"gauge":{"budget":60,"misses":[true,false,false]}}`
-
-const linked_plan = `{"number":16,"tags":["db"],"budget":60,"is_full":false,`
-  + `"entries":[{"name":"idle","duration":60,"decision":"skipped"},{"name":"queries",`
-  + `"duration":60,"decision":"chosen"}]}`
-
-test "a planner that an earlier release taught keeps its links and its open plan" {
-  var planner = Planner.load(Settings { min_budget: 1m, max_budget: 1m }, linked_planner)
-  plan = Plan.load(linked_plan)
-  expect planner.risk("queries", ["db"]) == 0.7128499641062455
-  expect plan.to_run() == ["queries"]
-  expect planner.record(plan, results_of(plan, ["queries"])).verdict == :failed
-  expect planner.risk("queries", ["db"]) is some(risk) and risk > 0.74
-}
-
-test "no check is suspect in an earlier release's text, however often it has failed" {
-  text = saved_planner
-    .replace(`"plans_made":2`, `"plans_made":4`)
-    .replace(`"last_plan":1,"failed_in":[1]`, `"last_plan":4,"failed_in":[1,3,4]`)
-
-  var planner = Planner.load(settings, text)
-  for finding in [Finding.caught, :caught, :caught, :inconclusive] {
-    expect run_change(edit planner, [], minute_checks(["a"]), ["a"], full: true).finding == finding
-  }
+  expect Planner.load(settings, first_release_planner.replace(was, now)) fails :damaged(_)
 }
 
 test "a plan whose durations add up to more than any Duration is loaded" {

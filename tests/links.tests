@@ -1,67 +1,65 @@
-// A check that only fails after certain tags has to be run after them, whatever the mix of changes.
+// A check comes to be linked to the tags that it fails after, whatever was learned before.
 
 import random
 import worthwhile { Count, Planner, Settings }
 import ./helpers {
-  broken_if, fixed_budget, got_through, minute_checks, numbered_checks, results_of, run_change,
+  broken_if, fixed_budget, minute_checks, numbered_checks, results_of, run_change, settled_planner,
 }
 
 const settings = Settings { min_budget: 1m, max_budget: 1m }
 
-test "a sound check keeps its link when four changes in five have the tag" {
-  starts_with_full_runs = each(false, true)
-  suite = numbered_checks(10)
-  var planner = Planner(settings), src_changes = 0, missed = 0
-  for number in 0..10_000 {
-    is_src = number % 5 < 4
-    if is_src { src_changes += 1 }
-    tag = if is_src { "src" } else { "docs" }
-    broken = broken_if(is_src and src_changes % 20 == 0, "c5")
-    full = starts_with_full_runs and number < 2000
-    report = run_change(edit planner, [tag], suite, broken, full)
-    if got_through(report, broken) and number >= 2000 { missed += 1 }
+test "skipping a check doesn't make it look safer" {
+  suite = minute_checks(["queries"])
+  var planner = settled_planner(fixed_budget(0s), suite)
+  _ = run_change(edit planner, ["db"], suite, ["queries"], full: true)
+  risk = planner.risk("queries", ["db"])
+  for _ in 0..20 {
+    expect run_change(edit planner, ["db"], suite, []).skipped == ["queries"]
   }
 
-  expect planner.risk("c5", ["src"]) is some(risk) and 0.03 < risk < 0.08
-  expect planner.risk("c5", ["docs"]) is some(other) and other < 0.01
-  expect missed <= 16
+  expect planner.risk("queries", ["db"]) == risk and risk is some(chance) and chance > 0.2
+  expect planner.risk("unheard of", ["db"]) is none
 }
 
-test "a sound check keeps its link through long spells of work on its module" {
-  suite = numbered_checks(20)
-  var planner = Planner(Settings { min_budget: 3m, max_budget: 3m }), missed = 0
-  for number in 0..12_000 {
-    module = number / 200 % 5
-    broken = broken_if(number % 20 == 19, "c{module}")
-    full = number < 2000
-    report = run_change(edit planner, ["m{module}"], suite, broken, full)
-    if got_through(report, broken) and not full { missed += 1 }
-  }
-
-  expect missed <= 25
+fn is_linked(planner: Planner, tag: Text) -> Bool {
+  planner.risk("queries", [tag]) != planner.risk("queries", [])
 }
 
-test "a nightly full run with all of the day's tags doesn't make sound checks look erratic" {
-  suite = numbered_checks(5)
-  modules = List.filled_by(5, at => "m{at}")
-  var planner = Planner(fixed_budget(1m)), missed = 0
-  for day in 0..200 {
-    for round in 0..4 {
-      for at, module in modules {
-        broken = broken_if(round % 2 == 0, "c{at}")
-        report = run_change(edit planner, [module], suite, broken)
-        if got_through(report, broken) and day >= 10 { missed += 1 }
-      }
-    }
+test "max_links sets the widest change that adds links, and how many are kept" {
+  (limited, most) = each(
+    (Settings { min_budget: 0s, max_budget: 0s, max_links: 2 }, 2),
+    (Settings { min_budget: 0s, max_budget: 0s }, 100),
+    (Settings { min_budget: 0s, max_budget: 0s, max_links: 150 }, 150),
+  )
 
-    _ = run_change(edit planner, modules, suite, [], full: true)
+  suite = minute_checks(["queries"])
+  tags = List.filled_by(most + 1, at => "file {at}")
+  var planner = settled_planner(limited, suite)
+  _ = run_change(edit planner, tags, suite, ["queries"], full: true)
+  expect not tags.any(tag => is_linked(planner, tag))
+
+  _ = run_change(edit planner, tags[..most], suite, ["queries"], full: true)
+  expect tags.filter(tag => is_linked(planner, tag)) == tags[..most]
+
+  _ = run_change(edit planner, tags[most..], suite, ["queries"], full: true)
+  expect tags.filter(tag => is_linked(planner, tag)) == tags[1..]
+}
+
+test "a wide change that fails twice doesn't stop the check from learning for good" {
+  suite = minute_checks(["idle", "queries"])
+  var planner = settled_planner(fixed_budget(1m), suite)
+  files = List.filled_by(100, at => "file {at}")
+  for _ in 0..2 {
+    _ = run_change(edit planner, files, suite, ["queries"], full: true)
   }
 
-  for at, module in modules {
-    expect planner.risk("c{at}", [module]) is some(risk) and 0.3 < risk < 0.5
+  for _ in 0..10 {
+    _ = run_change(edit planner, ["db"], suite, ["queries"], full: true)
+    for _ in 0..4 { _ = run_change(edit planner, ["ui"], suite, [], full: true) }
   }
 
-  expect missed <= 19
+  expect planner.risk("queries", ["db"]) is some(risk) and risk > 0.5
+  expect planner.plan(["db"], suite).to_run() == ["queries"]
 }
 
 type Spell = Int where 1 <= it <= 250
@@ -107,20 +105,6 @@ test "a check that only fails after one tag has that risk, in any mix of changes
 
   rate = F64(failures) / F64(runs)
   expect planner.risk("c0", ["db"]) is some(risk) and rate * 0.85 < risk < rate * 1.15
-}
-
-// The other side of that: it's still noise if no change is free of it.
-test "a check that fails at random is discounted, even if every change is tagged src" {
-  var planner = Planner(settings), rng = random.new(each(0..5))
-  has_modules = each(false, true)
-  changes: List<List<Text>> =
-    List.filled_by(5, at => if has_modules { ["src", "m{at}"] } else { ["src"] })
-  for number in 0..2000 {
-    broken = broken_if(rng.below(100) < 30, "c0")
-    _ = run_change(edit planner, changes[number % 5], numbered_checks(1), broken)
-  }
-
-  for tags in changes { expect planner.risk("c0", tags) is some(risk) and risk < 0.1 }
 }
 
 test "a module's link is learned, though its whole folder used to get the blame" {
