@@ -111,3 +111,8 @@ test "a planner that an earlier release taught keeps its links and its open plan
   expect planner.record(plan, results_of(plan, ["queries"])).verdict == :failed
   expect planner.risk("queries", ["db"]) is some(risk) and risk > 0.74
 }
+
+test "a loaded planner is saved with its fields' names, order and values, even the retired one" {
+  expect Planner.load(fixed_budget(1m), linked_planner).save()
+    == linked_planner.replace(`"gauge"`, `"last_tags":[],"gauge"`)
+}
