@@ -38,6 +38,7 @@ pub fn Needs.new(entries: [Entry]) -> Needs fails Tangle {
     fail :cycle(entries[on_a_cycle(direct, places, stuck)].name)
   }
 
+  // Their places serve as levels, which shows that there's no cycle.
   prove are_levels(entries, places)
   Needs { direct, order, places }
 }
