@@ -79,7 +79,7 @@ For a longer example, demo/main.stet puts 4,000 changes to a made-up codebase th
 
 ## What you can rely on
 
-It's proved that a plan never leaves out a mandatory check, that optional checks only use the time that's left, that a skipped check never counts as a pass, and that only full runs move the miss rate and the budget. It's only tested that the planner picks the checks that will fail, and that has been done on made-up codebases, and not on a real one. [What's proved](#whats-proved) and [What's only tested](#whats-only-tested) give the full lists.
+It's proved that a plan never leaves out a mandatory check, that optional checks only use the time that's left, that a skipped check never counts as a pass, and that results only move the miss rate and the budget if they're from a full run. It's only tested that the planner picks the checks that will fail, and that has been done on made-up codebases, and not on a real one. [What's proved](#whats-proved) and [What's only tested](#whats-only-tested) give the full lists.
 
 ## Calls
 
