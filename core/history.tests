@@ -39,7 +39,7 @@ test "a link to a rare tag outlasts any number of other changes" {
   expect history.risk_of(["db"]) > 0.3
 }
 
-test "the weakest links make room for new ones" {
+test "the links with the fewest failures make room for new ones" {
   var history = steady()
   history.see(["db"], :failed, 2)
   for tag in ["a", "b", "c"] { history.see([tag], :failed) }
